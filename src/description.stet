@@ -1,0 +1,280 @@
+// Turns the text of a frame's file into a Frame. README.md describes the statements.
+import math { pi }
+import vectors { vec2 }
+import ./frame { Base, Coupler, Frame, LineLoad, PointLoad, Section, Spot, TieRefusal, Tube }
+import ./geometry { Point }
+import ./statement { Mistake, Statement }
+
+const gravity = 9.81
+
+// A mistake that belongs to no one line, such as a missing statement, has no line number.
+pub data Invalid { line_number: Int?, message: Text }
+
+// Statements are read in this order, so a file can have them in any.
+table Keyword | word: Str {
+  factor      | "require"
+  section     | "section"
+  tube        | "tube"
+  coupler     | "coupler"
+  base        | "base"
+  deck        | "deck"
+  wind        | "wind"
+  load        | "load"
+  tie_point   | "tie-point"
+  tie         | "tie"
+}
+
+data Entry { line_number: Int, keyword: Keyword, statement: Statement }
+
+type Reader {
+  frame: Frame = Frame { required_factor: 0.0 },
+  has_factor: Bool = false,
+  sections: Map<Text, Section> = Map(),
+  couplers: Map<(Point, Size, Size), F64> = Map(),
+}
+
+pub fn parse(text: Str) -> Frame {
+  var reader = Reader {}
+  for entry in entries(text).sorted_by(each_entry => Int(each_entry.keyword)) {
+    reader.read_entry(entry) catch mistake { fail on_line(entry.line_number, mistake) }
+  }
+
+  if not reader.has_factor {
+    fail missing("a required safety factor, such as 'require 3'")
+  }
+
+  if reader.frame.tubes.is_empty() { fail missing("a tube") }
+  for (at, first, second), stiffness in reader.couplers {
+    reader.frame.couplers.push(Coupler { at, tubes: (first, second), stiffness })
+  }
+
+  reader.frame
+}
+
+fn entries(text: Str) -> List<Entry> {
+  var found = List<Entry>()
+  for index, line in text.trim_prefix("\u{feff}").lines() {
+    var statement = Statement(line)
+    if statement.is_at_end() { continue }
+    keyword = read_keyword(edit statement) catch mistake { fail on_line(index + 1, mistake) }
+    found.push(Entry { line_number: index + 1, keyword, statement })
+  }
+
+  found
+}
+
+fn read_keyword(edit words: Statement) -> Keyword {
+  what = "one of {Keyword.all.map(keyword => keyword.word).join(", ")}"
+  word = words.word(what)
+  Keyword.all.first_where(keyword => keyword.word == word) else fail statement.expected(what, word)
+}
+
+fn on_line(line_number: Int, mistake: Mistake) -> Invalid {
+  Invalid { line_number, message: mistake.message }
+}
+
+fn missing(what: Str) -> Invalid {
+  Invalid { line_number: none, message: "the frame needs {what}" }
+}
+
+fn Reader.read_entry(edit self, entry: Entry) {
+  var copies = entry.statement.copies()
+  for edit words in copies {
+    match entry.keyword {
+      :factor => @read_factor(edit words)
+      :section => @read_section(edit words)
+      :tube => @read_tube(edit words)
+      :coupler => @read_coupler(edit words)
+      :base => @read_base(edit words)
+      :deck => @read_deck(edit words)
+      :wind => @read_wind(edit words)
+      :load => @read_load(edit words)
+      :tie_point => @read_tie_point(edit words)
+      :tie => @read_tie(edit words)
+    }
+
+    words.end()
+  }
+}
+
+fn Reader.read_factor(edit self, edit words: Statement) {
+  if @has_factor {
+    fail Mistake { message: "the required factor is given twice" }
+  }
+
+  factor = words.signed("a safety factor")
+  if factor < 1.0 {
+    fail Mistake { message: "a safety factor has to be at least 1" }
+  }
+
+  @frame.required_factor = factor
+  @has_factor = true
+}
+
+fn Reader.read_section(edit self, edit words: Statement) {
+  name = words.word("the section's name")
+  if @sections.has(name) {
+    fail Mistake { message: "there are two sections named '{name}'" }
+  }
+
+  words.label("diameter")
+  outside = words.positive("a diameter in mm") / 1000.0
+  words.label("wall")
+  wall = words.positive("a wall thickness in mm") / 1000.0
+  words.label("modulus")
+  modulus = words.positive("a modulus in GPa") * 1e6
+  words.label("mass")
+  mass = words.zero_or_more("a mass in kg/m")
+
+  inside = outside - 2.0 * wall
+  if inside < 0.0 {
+    fail Mistake { message: "the wall is thicker than the tube's radius" }
+  }
+
+  area = pi * wall * (outside - wall)
+  @sections[name] = Section {
+    axial_rigidity: modulus * area,
+    bending_rigidity: modulus * area * (outside * outside + inside * inside) / 16.0,
+    weight: mass * gravity / 1000.0,
+  }
+}
+
+fn Reader.read_tube(edit self, edit words: Statement) {
+  name = words.word("the tube's name")
+  kind = words.word("a section's name")
+  section = @sections.get(kind) else fail Mistake { message: "no section is named '{kind}'" }
+  line = words.line()
+  if @frame.tubes.first_where(tube => tube.line.meeting(line) is :overlapping) is some(other) {
+    fail Mistake { message: "the tube from {line.from} to {line.to} overlaps a '{other.name}'" }
+  }
+
+  @frame.tubes.push(Tube { name, section, line })
+}
+
+fn Reader.read_coupler(edit self, edit words: Statement) {
+  name = words.word("a tube's name")
+  other_name = words.word("a second tube's name")
+  words.label("stiffness")
+  stiffness = words.zero_or_more("a stiffness in kNm/rad")
+  only_at: Point? = if words.skip("at") { words.point() } else { none }
+
+  places = @meetings(name, other_name).filter(((at, _, _)) => only_at is none or only_at == at)
+  if places.is_empty() {
+    place = if only_at is some(at) { " at {at}" } else { "" }
+    fail Mistake { message: "no '{name}' meets a '{other_name}'{place}" }
+  }
+
+  for place in places {
+    edit kept = @couplers.get_or_insert(place, stiffness)
+    kept = min(kept, stiffness)
+  }
+}
+
+// Lists where a tube with the first name meets one with the second. Where it meets two at one
+// point, as at a splice, only the first counts, since a second coupler would double its stiffness.
+fn Reader.meetings(self, name: Str, other_name: Str) -> List<(Point, Size, Size)> {
+  others = @tubes_named(other_name)
+  var found = List<(Point, Size, Size)>()
+  for tube in @tubes_named(name) {
+    var coupled_at = Set<Point>()
+    for other in others {
+      if name == other_name and other >= tube { break }
+      meeting = @frame.tubes[tube].line.meeting(@frame.tubes[other].line)
+      if meeting is :at(point) and coupled_at.add(point) {
+        found.push((point, min(tube, other), max(tube, other)))
+      }
+    }
+  }
+
+  found
+}
+
+fn Reader.tubes_named(self, name: Str) -> List<Size> {
+  var found = List<Size>()
+  for index, tube in @frame.tubes {
+    if tube.name == name { found.push(index) }
+  }
+
+  found
+}
+
+fn Reader.read_spot(self, edit words: Statement) -> Spot {
+  name = words.word("a tube's name")
+  at = words.point()
+  tube = @frame.tubes.find_where(each_tube => each_tube.name == name and each_tube.line.has(at))
+    else fail Mistake { message: "no '{name}' passes through {at}" }
+  Spot { tube, at }
+}
+
+fn Reader.read_base(edit self, edit words: Statement) {
+  spot = @read_spot(edit words)
+  stiffness = if words.skip("stiffness") {
+    words.zero_or_more("a stiffness in kNm/rad")
+  } else {
+    0.0
+  }
+
+  if @frame.bases.any(base => base.spot.at == spot.at) {
+    fail Mistake { message: "there's already a base at {spot.at}" }
+  }
+
+  @frame.bases.push(Base { spot, stiffness })
+}
+
+// Reads a part of one tube, which has no load on it yet.
+fn Reader.read_stretch(self, edit words: Statement) -> LineLoad {
+  name = words.word("a tube's name")
+  line = words.line()
+  tube = @frame.tubes.find_where(each_tube => {
+    each_tube.name == name and each_tube.line.has(line.from) and each_tube.line.has(line.to)
+  }) else fail Mistake { message: "no one '{name}' runs from {line.from} to {line.to}" }
+
+  LineLoad { tube, line, force_per_metre: vec2(0.0, 0.0) }
+}
+
+fn Reader.read_deck(edit self, edit words: Statement) {
+  var load = @read_stretch(edit words)
+  words.label("down")
+  load.force_per_metre.y = -words.positive("a load in kN/m")
+  @frame.line_loads.push(load)
+}
+
+fn Reader.read_wind(edit self, edit words: Statement) {
+  var load = @read_stretch(edit words)
+  words.label("out")
+  load.force_per_metre.x = words.signed("a load in kN/m")
+  @frame.line_loads.push(load)
+}
+
+fn Reader.read_load(edit self, edit words: Statement) {
+  spot = @read_spot(edit words)
+  if words.is_at_end() {
+    fail Mistake { message: "expected 'down' or 'out', but the line ends" }
+  }
+
+  down = if words.skip("down") { words.signed("a load in kN") } else { 0.0 }
+  out = if words.skip("out") { words.signed("a load in kN") } else { 0.0 }
+  @frame.point_loads.push(PointLoad { spot, force: vec2(out, -down) })
+}
+
+fn Reader.read_tie_point(edit self, edit words: Statement) {
+  spot = @read_spot(edit words)
+  words.label("stiffness")
+  stiffness = words.positive("a stiffness in kN/m")
+  @frame.tie_points.permit(spot, stiffness) catch refusal { fail explain(refusal, spot.at) }
+}
+
+fn Reader.read_tie(edit self, edit words: Statement) {
+  at = words.point()
+  @frame.tie_points.fit(at) catch refusal { fail explain(refusal, at) }
+}
+
+fn explain(refusal: TieRefusal, at: Point) -> Mistake {
+  Mistake {
+    message: match refusal {
+      :already_permitted => "there's already a tie-point at {at}"
+      :not_permitted => "a tie has to be at a tie-point, and there's none at {at}"
+      :already_fitted => "there's already a tie at {at}"
+    },
+  }
+}

@@ -1,0 +1,94 @@
+const two_lifts = """
+  require 3
+  section steel diameter 48.3 wall 4 modulus 210 mass 4.37
+  tube standard steel 0,0 0,4 repeat 2 by 1.2,0
+  tube transom steel -0.2,2 1.2,2 repeat 2 by 0,2
+  coupler transom standard stiffness 15
+  base standard 0,0 repeat 2 by 1.2,0
+  deck transom 0,4 1.2,4 down 5
+  tie-point standard 0,2 stiffness 500 repeat 2 by 0,2
+
+  """
+
+fn couplers_of(text: Str) -> Text {
+  parse(text).couplers.map(coupler => "{coupler.at}={coupler.stiffness}").join(" ")
+}
+
+test "a section has the tabled properties of a 48.3 by 4 tube" {
+  section = parse(two_lifts).tubes[0].section
+  expect (section.axial_rigidity / 210e6).is_near(5.57e-4, 0.005e-4)
+  expect (section.bending_rigidity / 210e6).is_near(13.77e-8, 0.005e-8)
+  expect section.weight.is_near(0.04287, 0.000_005)
+}
+
+test "loads act down and out from the wall" {
+  read = parse(two_lifts + "wind standard 0,0 0,4 out 0.3\nload transom 0.6,2 down 2 out -1")
+  expect read.line_loads.map(load => load.force_per_metre) == [vec2(0.0, -5.0), vec2(0.3, 0.0)]
+  expect read.point_loads == [
+    PointLoad { spot: Spot { tube: 2, at: Point { x: 600, y: 2000 } }, force: vec2(-1.0, -2.0) },
+  ]
+}
+
+test "statements can come in any order" {
+  expect parse(two_lifts.lines().reversed().join("\r\n")).couplers.size == 4
+}
+
+test "the looser of two lines for one coupler counts" {
+  loose = "coupler standard transom stiffness 2 at 1.2,2\n"
+  expect couplers_of(two_lifts + loose) == "0,2=15 1.2,2=2 0,4=15 1.2,4=15"
+  expect couplers_of(loose + two_lifts) == "1.2,2=2 0,2=15 0,4=15 1.2,4=15"
+}
+
+test "a transom at a splice gets one coupler" {
+  splice = "tube standard steel 0,4 0,6\ncoupler standard standard stiffness 7"
+  expect couplers_of(two_lifts + splice) == "0,2=15 1.2,2=15 0,4=15 1.2,4=15 0,4=7"
+}
+
+fn mistake_in(line: Str) -> Text {
+  _ = parse(two_lifts + line) catch invalid {
+    return if invalid.line_number == 9 { invalid.message } else { "on the wrong line" }
+  }
+
+  "accepted"
+}
+
+test "a tie is refused off the permitted points, or on top of another" {
+  expect parse(two_lifts + "tie 0,4").tie_points.all.map(point => point.is_fitted) == [false, true]
+  expect mistake_in("tie 0,3") == "a tie has to be at a tie-point, and there's none at 0,3"
+  expect mistake_in("tie 0,2 repeat 2 by 0,2 repeat 2 by 0,2") == "there's already a tie at 0,4"
+  expect mistake_in("tie-point transom 0,2 stiffness 9") == "there's already a tie-point at 0,2"
+}
+
+test "a mistake is explained, with its line" {
+  expect mistake_in("ledger").starts_with("expected one of require, section, tube,")
+  expect mistake_in("require 2") == "the required factor is given twice"
+  expect mistake_in("section steel") == "there are two sections named 'steel'"
+  expect mistake_in("section rod diameter 10 wall 6 modulus 210 mass 1")
+    == "the wall is thicker than the tube's radius"
+  expect mistake_in("tube brace alloy 0,0 1.2,2") == "no section is named 'alloy'"
+  expect mistake_in("tube brace steel 0,0 0,0") == "both ends are at 0,0"
+  expect mistake_in("tube extra steel 0,3 0,5") == "the tube from 0,3 to 0,5 overlaps a 'standard'"
+  expect mistake_in("coupler brace standard stiffness 0") == "no 'brace' meets a 'standard'"
+  expect mistake_in("coupler transom standard stiffness 1 at 0,3")
+    == "no 'transom' meets a 'standard' at 0,3"
+  expect mistake_in("coupler transom standard stiffness -1")
+    == "a stiffness in kNm/rad can't be negative"
+  expect mistake_in("base standard 0,0") == "there's already a base at 0,0"
+  expect mistake_in("base standard 0.6,0") == "no 'standard' passes through 0.6,0"
+  expect mistake_in("deck transom 0,2 1.3,2 down 1") == "no one 'transom' runs from 0,2 to 1.3,2"
+  expect mistake_in("load standard 0,4") == "expected 'down' or 'out', but the line ends"
+  expect mistake_in("load standard 0,4 5") == "didn't expect '5'"
+}
+
+test "a frame needs a factor of at least 1, and a tube" {
+  expect parse("") fails Invalid { line_number: none, .. }
+  expect parse("require 2") fails Invalid { line_number: none, message: "the frame needs a tube" }
+  expect parse("require 0.9") fails Invalid { line_number: some(1), .. }
+}
+
+test "a damaged file is read or refused, without a panic" (position: u16, new_byte: u8?) {
+  var bytes = copy two_lifts.bytes
+  index = Int(position) % bytes.size
+  if new_byte is some(byte) { bytes[index] = byte } else { bytes.truncate(index) }
+  _ = parse(bytes.utf8_lossy()) catch _ { return }
+}

@@ -1,0 +1,61 @@
+// A plane scaffold frame, as the engineer describes it. Forces are in kN and lengths in metres,
+// apart from a Point's.
+import vectors { Vec2 }
+import ./geometry { Line, Point }
+
+pub data Frame {
+  required_factor: F64,
+  tubes: List<Tube> = [],
+  couplers: List<Coupler> = [],
+  bases: List<Base> = [],
+  point_loads: List<PointLoad> = [],
+  line_loads: List<LineLoad> = [],
+  tie_points: TiePoints = TiePoints.new(),
+}
+
+pub data Section {
+  axial_rigidity: F64,    // EA, in kN
+  bending_rigidity: F64,  // EI, in kN m²
+  weight: F64,            // in kN/m
+}
+
+// A tube is straight, and continuous through the couplers along it.
+pub data Tube { name: Text, section: Section, line: Line }
+
+// A point on one tube. Tubes that cross are joined only if a coupler holds them.
+pub data Spot { tube: Size, at: Point }
+
+// Holds two tubes together at a point, and resists their turning on each other, in kN m/rad.
+pub data Coupler { at: Point, tubes: (Size, Size), stiffness: F64 }
+
+// Holds a spot still, and resists its turning, in kN m/rad.
+pub data Base { spot: Spot, stiffness: F64 }
+
+pub data PointLoad { spot: Spot, force: Vec2<F64> }
+
+pub data LineLoad { tube: Size, line: Line, force_per_metre: Vec2<F64> }
+
+// A place where the wall can take a tie. The tie is a level spring, in kN/m, that pulls and pushes.
+pub data TiePoint { spot: Spot, stiffness: F64, is_fitted: Bool = false }
+
+pub type TiePoints { pub readonly all: List<TiePoint> }
+  // No point is listed twice, so ties with different indexes are at different points.
+  claim every i in 0..@all.size {
+    every j in 0..i { @all[i].spot.at != @all[j].spot.at }
+  }
+
+pub type TieRefusal = already_permitted | not_permitted | already_fitted
+
+pub fn TiePoints.new() -> TiePoints { TiePoints { all: [] } }
+
+pub fn TiePoints.permit(edit self, spot: Spot, stiffness: F64) {
+  if @all.any(point => point.spot.at == spot.at) { fail TieRefusal.already_permitted }
+  @all.push(TiePoint { spot, stiffness })
+}
+
+// Records a tie that the scaffold has before any are added.
+pub fn TiePoints.fit(edit self, at: Point) {
+  index = @all.find_where(point => point.spot.at == at) else fail TieRefusal.not_permitted
+  if @all[index].is_fitted { fail TieRefusal.already_fitted }
+  @all[index].is_fitted = true
+}
