@@ -28,6 +28,10 @@ pub data Spot { tube: Size, at: Point }
 // Holds two tubes together at a point, and resists their turning on each other, in kN m/rad.
 pub data Coupler { at: Point, tubes: (Size, Size), stiffness: F64 }
 
+pub fn Coupler.spots(self) -> (Spot, Spot) {
+  (Spot { tube: @tubes.0, at: @at }, Spot { tube: @tubes.1, at: @at })
+}
+
 // Holds a spot still, and resists its turning, in kN m/rad.
 pub data Base { spot: Spot, stiffness: F64 }
 

@@ -38,6 +38,11 @@ pub fn Line.has(self, point: Point) -> Bool {
   @offset(point) == 0 and 0 <= @progress(point) <= @progress(@to)
 }
 
+// Says whether the other line is between this one's ends, even if rounding has put it to one side.
+pub fn Line.is_alongside(self, other: Line) -> Bool {
+  [other.from, other.to].all(end => 0 <= @progress(end) <= @progress(@to))
+}
+
 // Says where two lines touch or cross. A crossing is rounded to the nearest millimetre.
 pub fn Line.meeting(self, other: Line) -> Meeting {
   before = @offset(other.from)

@@ -1,0 +1,202 @@
+// A frame as the solver sees it: spans and springs, between numbered degrees of freedom.
+//
+// Tubes that a coupler holds share the x and y of a joint, but each has its own rotation there.
+import arrays
+import graph { UnionFind }
+import vectors { Vec2, vec2 }
+import ./beam { Beam, Ends }
+import ./frame { Frame, Spot }
+import ./geometry { Line, Point }
+import ./skyline { Matrix }
+
+// A base is a spring so stiff, in kN/m, that it gives by less than rounding error would show.
+pub const base_stiffness = 1e18
+
+// The indexes of a spot's degrees of freedom.
+pub data Freedoms { x: Size, y: Size, turn: Size }
+
+// The part of a tube between two neighbouring spots.
+pub data Span { tube: Size, line: Line, beam: Beam, freedoms: [Size; 6], load_per_metre: Vec2<F64> }
+
+// With no `other`, a spring is fixed to the ground or the wall.
+data Spring { freedom: Size, other: Size? = none, stiffness: F64 }
+
+pub type Model {
+  pub readonly frame: Frame,
+  pub readonly spans: List<Span>,
+  freedoms: Map<Spot, Freedoms>,
+  springs: List<Spring>,
+  zeros: Matrix,
+}
+
+pub fn Model.new(take frame: Frame) -> Model {
+  points = points_along_tubes(frame)
+  (freedoms, size) = number_freedoms(frame, points)
+  var spans = List<Span>()
+  for tube, along in points {
+    for index in 1..along.size {
+      spans.push(span_of(frame, freedoms, tube, Line { from: along[index - 1], to: along[index] }))
+    }
+  }
+
+  springs = springs_of(frame, freedoms)
+  zeros = empty_matrix(size, spans, springs)
+  Model { frame, spans, freedoms, springs, zeros }
+}
+
+// Lists, in order along each tube, its ends and the points where something acts on it.
+fn points_along_tubes(frame: Frame) -> List<List<Point>> {
+  var points = frame.tubes.map(tube => Set.of([tube.line.from, tube.line.to]))
+  for coupler in frame.couplers {
+    for tube in [coupler.tubes.0, coupler.tubes.1] { _ = points[tube].add(coupler.at) }
+  }
+
+  for base in frame.bases { _ = points[base.spot.tube].add(base.spot.at) }
+  for load in frame.point_loads { _ = points[load.spot.tube].add(load.spot.at) }
+  for load in frame.line_loads { points[load.tube].extend([load.line.from, load.line.to]) }
+  for point in frame.tie_points.all { _ = points[point.spot.tube].add(point.spot.at) }
+
+  List.filled_by(points.size, tube => {
+    points[tube].keys().sorted_by(point => frame.tubes[tube].line.progress(point))
+  })
+}
+
+// Returns each spot's freedoms, and how many there are in all.
+fn number_freedoms(frame: Frame, points: [List<Point>]) -> (Map<Spot, Freedoms>, Size) {
+  spots = spots_in_solving_order(points)
+  var indexes = Map<Spot, Size>(), joints = UnionFind()
+  for index, spot in spots { indexes[spot] = index }
+  for coupler in frame.couplers {
+    (first, second) = coupler.spots()
+    _ = joints.union(indexes[first], indexes[second])
+  }
+
+  var freedoms = Map<Spot, Freedoms>(), x_of_joint = Map<Size, Size>(), size: Size = 0
+  for index, spot in spots {
+    x = x_of_joint.get_or_insert(joints.find(index), size)
+    if x == size { size += 2 }
+    freedoms[spot] = Freedoms { x, y: x + 1, turn: size }
+    size += 1
+  }
+
+  (freedoms, size)
+}
+
+// Working along the frame's longer direction keeps the matrix's entries near its diagonal.
+fn spots_in_solving_order(points: [List<Point>]) -> List<Spot> {
+  var spots = List<Spot>()
+  for tube, along in points { spots.append(along.map(at => Spot { tube, at })) }
+  is_tall = Set.of(spots.map(spot => spot.at.y)).size >= Set.of(spots.map(spot => spot.at.x)).size
+  spots.sorted_by(spot => if is_tall { (spot.at.y, spot.at.x) } else { (spot.at.x, spot.at.y) })
+}
+
+fn span_of(frame: Frame, freedoms: Map<Spot, Freedoms>, tube: Size, line: Line) -> Span {
+  section = frame.tubes[tube].section
+  var load_per_metre = vec2(0.0, -section.weight)
+  for load in frame.line_loads {
+    if load.tube == tube and load.line.is_alongside(line) { load_per_metre += load.force_per_metre }
+  }
+
+  run = line.to.metres() - line.from.metres()
+  from = freedoms[Spot { tube, at: line.from }]
+  to = freedoms[Spot { tube, at: line.to }]
+  Span {
+    tube,
+    line,
+    beam: Beam { section, length: run.length(), direction: run.scale(1.0 / run.length()) },
+    freedoms: [from.x, from.y, from.turn, to.x, to.y, to.turn],
+    load_per_metre,
+  }
+}
+
+fn springs_of(frame: Frame, freedoms: Map<Spot, Freedoms>) -> List<Spring> {
+  var springs = frame.couplers.map(coupler => {
+    (first, second) = coupler.spots()
+    Spring {
+      freedom: freedoms[first].turn,
+      other: freedoms[second].turn,
+      stiffness: coupler.stiffness,
+    }
+  })
+
+  for base in frame.bases {
+    held = freedoms[base.spot]
+    springs.push(Spring { freedom: held.x, stiffness: base_stiffness })
+    springs.push(Spring { freedom: held.y, stiffness: base_stiffness })
+    springs.push(Spring { freedom: held.turn, stiffness: base.stiffness })
+  }
+
+  springs
+}
+
+fn empty_matrix(size: Size, spans: [Span], springs: [Spring]) -> Matrix {
+  var first_columns = List.filled_by(size, row => Size(row))
+  for span in spans { make_room(edit first_columns, span.freedoms) }
+  for spring in springs {
+    if spring.other is some(other) { make_room(edit first_columns, [spring.freedom, other]) }
+  }
+
+  Matrix(first_columns)
+}
+
+fn make_room(edit first_columns: [Size], linked: [Size]) {
+  for row in linked {
+    for column in linked { first_columns[row] = min(first_columns[row], column) }
+  }
+}
+
+pub fn Model.size(self) -> Size { @zeros.size() }
+
+pub fn Model.freedoms_at(self, spot: Spot) -> Freedoms { @freedoms[spot] }
+
+pub fn Span.ends(self, movements: [F64]) -> Ends {
+  arrays.map(@freedoms, freedom => movements[freedom])
+}
+
+// Returns the stiffness with ties at these tie points, and each span under its compression.
+pub fn Model.stiffness(self, ties: [Size], compressions: [F64]) -> Matrix {
+  var matrix = copy @zeros
+  for index, span in @spans {
+    deformations = span.beam.deformations(compressions[index])
+    for i in 0..6 {
+      for j in 0..=i {
+        var entry = 0.0
+        for way in deformations { entry += way.stiffness * way.weights[i] * way.weights[j] }
+        matrix.add(span.freedoms[i], span.freedoms[j], entry)
+      }
+    }
+  }
+
+  for spring in @springs { spring.add_to(edit matrix) }
+  for tie in ties {
+    point = @frame.tie_points.all[tie]
+    Spring { freedom: @freedoms[point.spot].x, stiffness: point.stiffness }.add_to(edit matrix)
+  }
+
+  matrix
+}
+
+fn Spring.add_to(self, edit matrix: Matrix) {
+  matrix.add(@freedom, @freedom, @stiffness)
+  if @other is some(other) {
+    matrix.add(other, other, @stiffness)
+    matrix.add(@freedom, other, -@stiffness)
+  }
+}
+
+// Returns the load on each freedom, with each span under its compression.
+pub fn Model.loads(self, compressions: [F64]) -> List<F64> {
+  var loads = List.filled(@size(), 0.0)
+  for index, span in @spans {
+    for end, load in span.beam.joint_loads(span.load_per_metre, compressions[index]) {
+      loads[span.freedoms[end]] += load
+    }
+  }
+
+  for load in @frame.point_loads {
+    loads[@freedoms[load.spot].x] += load.force.x
+    loads[@freedoms[load.spot].y] += load.force.y
+  }
+
+  loads
+}
