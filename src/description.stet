@@ -252,9 +252,18 @@ fn Reader.read_load(edit self, edit words: Statement) {
     fail Mistake { message: "expected 'down' or 'out', but the line ends" }
   }
 
-  down = if words.skip("down") { words.signed("a load in kN") } else { 0.0 }
-  out = if words.skip("out") { words.signed("a load in kN") } else { 0.0 }
-  @frame.point_loads.push(PointLoad { spot, force: vec2(out, -down) })
+  var force = vec2(0.0, 0.0)
+  loop {
+    if words.skip("down") {
+      force.y -= words.signed("a load in kN")
+    } else if words.skip("out") {
+      force.x += words.signed("a load in kN")
+    } else {
+      break
+    }
+  }
+
+  @frame.point_loads.push(PointLoad { spot, force })
 }
 
 fn Reader.read_tie_point(edit self, edit words: Statement) {

@@ -147,6 +147,8 @@ fn make_room(edit first_columns: [Size], linked: [Size]) {
 
 pub fn Model.size(self) -> Size { @zeros.size() }
 
+pub fn Model.spots(self) -> List<Spot> { @freedoms.keys() }
+
 pub fn Model.freedoms_at(self, spot: Spot) -> Freedoms { @freedoms[spot] }
 
 pub fn Span.ends(self, movements: [F64]) -> Ends {

@@ -1,5 +1,6 @@
 // Frames that the tests of several modules use.
 import math { pi }
+import random { Rng }
 import ./description
 import ./model { Model }
 
@@ -21,4 +22,48 @@ pub fn portal(coupler_stiffness: F64) -> Text {
     base standard 0,0 repeat 2 by 1.2,0
 
     """
+}
+
+// Returns a scaffold of up to 3 lifts and 2 bays, with a mix of hinges, braces and loads. It may
+// be a mechanism. Its tie points are up the inner standard, and some may be fitted.
+pub fn random_scaffold(edit rng: Rng) -> Text {
+  (lifts, bays) = (rng.between(1, 3), rng.between(1, 2))
+  (up, across) = ("repeat {lifts} by 0,2", "repeat {bays + 1} by 1.25,0")
+  (top, width) = (2 * lifts, 1.25 * F64(bays))
+  var text = """
+    section heavy diameter 48.3 wall 3.2 modulus 210 mass {one_of(edit rng, [0.0, 3.56, 50.0])}
+    tube standard heavy 0,0 0,{top} {across}
+    tube transom steel -0.25,2 {width},2 {up}
+    coupler transom standard stiffness {one_of(edit rng, [0.0, 0.5, 15.0, 1000.0])}
+    base standard 0,0 stiffness {one_of(edit rng, [0.0, 0.0, 20.0])} {across}
+    deck transom -0.25,{top} {width},{top} down {rng.between(1, 9)}
+    load transom 0.5,2 down {rng.between(-2, 9)} out {rng.between(-1, 1)}
+    wind standard {width},0 {width},{top} out {one_of(edit rng, [0.0, 0.3, -0.3])}
+
+    """
+  if rng.chance(0.3) { text.add("coupler transom standard stiffness 0 at 0,2\n") }
+  if rng.chance(0.4) {
+    text.add("tube brace heavy 0,0 1.25,2 repeat {rng.between(1, lifts)} by 0,2\n")
+    text.add("coupler brace standard stiffness {one_of(edit rng, [0.0, 2.0])}\n")
+  }
+
+  for height in 1..=top {
+    if rng.chance(0.25) { continue }
+    text.add("tie-point standard 0,{height} stiffness {one_of(edit rng, [5.0, 200.0, 9000.0])}\n")
+    if rng.chance(0.1) { text.add("tie 0,{height}\n") }
+  }
+
+  text
+}
+
+fn one_of(edit rng: Rng, choices: [F64]) -> F64 { choices[rng.below(choices.size)] }
+
+// Returns some of the model's tie points.
+pub fn random_ties(edit rng: Rng, model: Model) -> List<Size> {
+  var ties = List<Size>()
+  for tie in 0..model.frame.tie_points.all.size {
+    if rng.chance(0.3) { ties.push(tie) }
+  }
+
+  ties
 }

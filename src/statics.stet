@@ -1,0 +1,87 @@
+// How a frame carries its loads before it buckles, and whether it can carry them at all.
+import random
+import vectors { Vec2, vec2 }
+import ./frame { Base, Spot }
+import ./model { Model, base_stiffness }
+import ./skyline { Factors, Matrix }
+
+// A movement counts as free if the frame resists it with less than this share of the stiffness of
+// the parts that move. Rounding leaves a true mechanism about 1e-16, and a scaffold 200 m tall with
+// no ties has about 1e-8. Just above the limit, rounding can cost a result 1 part in 10,000.
+const least_stiffness = 1e-12
+
+// Only `solve` makes one, so whatever takes one can't be given a frame that moves freely.
+pub type Equilibrium {
+  pub readonly ties: List<Size>,
+  pub readonly movements: List<F64>,
+  pub readonly compressions: List<F64>,  // the greatest in each span
+}
+
+// Solves by first-order theory, with ties at these tie points. Returns none if the frame moves
+// freely.
+pub fn solve(model: Model, ties: [Size]) -> Equilibrium? {
+  stiffness = model.stiffness(ties, no_compressions(model))
+  factors = try stiffness.factor()
+  if not (softest_movement(stiffness, factors).stiffness >= least_stiffness) { return none }
+
+  loads = model.loads(no_compressions(model))
+  movements = factors.solve(loads)
+
+  // Rounding would give a tube that carries nothing a tiny force, and so a buckling load.
+  noise = 1e-9 * loads.sum(load => load.abs())
+  compressions = model.spans.map(span => {
+    compression = span.beam.compression(span.ends(movements), span.load_per_metre)
+    if compression.abs() <= noise { 0.0 } else { compression }
+  })
+
+  Equilibrium { ties, movements, compressions }
+}
+
+pub fn no_compressions(model: Model) -> List<F64> { List.filled(model.spans.size, 0.0) }
+
+data SoftestMovement { movements: List<F64>, stiffness: F64 }
+
+// Finds the least eigenvalue of the matrix, scaled by its diagonal, by inverse iteration. The
+// pivots alone can hide a mechanism, since rounding may leave every one of them above zero.
+fn softest_movement(stiffness: Matrix, factors: Factors) -> SoftestMovement {
+  var rng = random.new(1), growth = 0.0
+  scales = List.filled_by(stiffness.size(), row => stiffness.diagonal(row).sqrt())
+  var movements = scales.map(scale => (rng.float() - 0.5) / scale)
+  for _ in 0..3 {
+    for row, scale in scales { movements[row] *= scale * scale }
+    movements = factors.solve(movements)
+    var sum_of_squares = 0.0
+    for row, scale in scales { sum_of_squares += (movements[row] * scale).powi(2) }
+    growth = sum_of_squares.sqrt()
+    for edit movement in movements { movement /= growth }
+  }
+
+  SoftestMovement { movements, stiffness: 1.0 / growth }
+}
+
+// For a frame that moves freely, returns the spot that moves furthest.
+pub fn freest_spot(model: Model, ties: [Size]) -> Spot {
+  var stiffness = model.stiffness(ties, no_compressions(model))
+  for row in 0..stiffness.size() {
+    stiffness.add(row, row, 10.0 * least_stiffness * stiffness.diagonal(row))
+  }
+
+  factors = stiffness.factor() else panic("the springs that were added outweigh any rounding")
+  movements = softest_movement(stiffness, factors).movements
+  model.spots().max_by(spot => {
+    freedoms = model.freedoms_at(spot)
+    vec2(movements[freedoms.x], movements[freedoms.y]).length()
+  }) else panic("a frame has a tube")
+}
+
+// Returns the force in a tie, which is negative if the frame pushes on the wall.
+pub fn tie_pull(model: Model, movements: [F64], tie: Size) -> F64 {
+  point = model.frame.tie_points.all[tie]
+  point.stiffness * movements[model.freedoms_at(point.spot).x]
+}
+
+// Returns what the ground does to the frame at a base.
+pub fn base_reaction(model: Model, movements: [F64], base: Base) -> Vec2<F64> {
+  held = model.freedoms_at(base.spot)
+  vec2(movements[held.x], movements[held.y]).scale(-base_stiffness)
+}

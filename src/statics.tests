@@ -1,0 +1,102 @@
+import ./geometry { Line }
+import ./samples { model_of, portal, random_scaffold, random_ties, rigidity }
+
+fn solved(model: Model, ties: [Size]) -> Equilibrium {
+  solve(model, ties) else panic("this frame stands")
+}
+
+fn moves_freely(statements: Str) -> Bool { solve(model_of(statements), []) is none }
+
+test "a tie shares a sideways load with the cantilever that it props" {
+  model = model_of("""
+    tube pole steel 0,0 0,4
+    base pole 0,0 stiffness 1e9
+    load pole 0,4 out 1 down 7
+    tie-point pole 0,4 stiffness 2
+    """)
+  state = solved(model, [0])
+  expect tie_pull(model, state.movements, 0).is_near(2.0 / (2.0 + 3.0 * rigidity / 64.0), 1e-7)
+  expect state.compressions[0].is_near(7.0, 1e-9)
+}
+
+test "a transom that's hinged at both ends carries its deck as a simple beam" {
+  model =
+    model_of(portal(0.0) + "deck transom 0,2 1.2,2 down 5\ntie-point standard 0,2 stiffness 9")
+  state = solved(model, [0])
+  transom = model.spans[2]
+  expect transom.beam.greatest_moment(transom.ends(state.movements), transom.load_per_metre)
+    .is_near(5.0 * 1.44 / 8.0, 1e-9)
+  expect state.compressions[0].is_near(3.0, 1e-9) and state.compressions[2] == 0.0
+}
+
+test "a frame that can move freely has no equilibrium, even if no load moves it" {
+  expect moves_freely("tube pole steel 0,0 0,2")
+  expect moves_freely("tube pole steel 0,0 0,2\nbase pole 0,0\nload pole 0,2 down 1")
+  expect moves_freely(portal(0.0))
+  expect moves_freely(portal(15.0) + "tube stray steel 0,1 1.2,1")
+  expect moves_freely(portal(15.0) + "tube arm steel 0,1 1,1\ncoupler arm standard stiffness 0")
+
+  // Three hinges in a line let the middle one start to move with no force.
+  expect moves_freely("""
+    tube link steel 0,0 3,1 repeat 2 by 3,1
+    coupler link link stiffness 0
+    base link 0,0 repeat 2 by 6,2
+    """)
+}
+
+test "a very loose coupler or a brace is enough to stand" {
+  expect not moves_freely(portal(0.001))
+  expect not moves_freely(
+    portal(0.0) + "tube brace steel 0,0 1.2,2\ncoupler brace standard stiffness 0"
+  )
+}
+
+test "a tower 200 m tall is told from a mechanism" {
+  stiffness = each(0, 1)
+  tower = """
+    tube standard steel 0,0 0,200 repeat 2 by 1.2,0
+    tube transom steel -0.05,2 1.25,2 repeat 100 by 0,2
+    coupler transom standard stiffness {stiffness}
+    base standard 0,0 repeat 2 by 1.2,0
+    """
+  expect moves_freely(tower) == (stiffness == 0)
+}
+
+test "the spot that moves furthest is named" {
+  model = model_of(portal(15.0) + "tube arm steel 0,1 1,1\ncoupler arm standard stiffness 0")
+  expect "{freest_spot(model, []).at}" == "1,1"
+}
+
+test "the bases and the ties balance the loads" (seed: u32) {
+  var rng = random.new(seed)
+  model = model_of(random_scaffold(edit rng))
+  ties = random_ties(edit rng, model)
+  state = solve(model, ties) else return
+
+  // Each force is listed with the point that it acts at.
+  var forces = model.frame.point_loads.map(load => (load.spot.at.metres(), load.force))
+  for load in model.frame.line_loads { forces.push(resultant(load.line, load.force_per_metre)) }
+  for tube in model.frame.tubes {
+    forces.push(resultant(tube.line, vec2(0.0, -tube.section.weight)))
+  }
+
+  for tie in ties {
+    at = model.frame.tie_points.all[tie].spot.at.metres()
+    forces.push((at, vec2(-tie_pull(model, state.movements, tie), 0.0)))
+  }
+
+  var moment = 0.0
+  for base in model.frame.bases {
+    forces.push((base.spot.at.metres(), base_reaction(model, state.movements, base)))
+    moment -= base.stiffness * state.movements[model.freedoms_at(base.spot).turn]
+  }
+
+  expect forces.sum(((_, force)) => force.x).abs() < 1e-6
+  expect forces.sum(((_, force)) => force.y).abs() < 1e-6
+  expect (moment + forces.sum(((at, force)) => at.cross(force))).abs() < 1e-6
+}
+
+fn resultant(line: Line, per_metre: Vec2<F64>) -> (Vec2<F64>, Vec2<F64>) {
+  (from, to) = (line.from.metres(), line.to.metres())
+  ((from + to).scale(0.5), per_metre.scale((to - from).length()))
+}
