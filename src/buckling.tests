@@ -1,0 +1,88 @@
+import math { pi }
+import random
+import ./reference { Reference }
+import ./samples { model_of, portal, random_scaffold, random_ties, rigidity }
+
+// A pinned strut 4 m tall under 1 kN. Its first tie point is at the top.
+const strut = """
+  tube pole steel 0,0 0,4
+  load pole 0,4 down 1
+  tie-point pole 0,4 stiffness 1e9
+
+  """
+
+const euler_load = pi * pi * rigidity / 16.0
+
+fn factor_of(statements: Str, ties: [Size]) -> F64 {
+  model = model_of(statements)
+  critical_factor(model, statics.solve(model, ties) else panic("this frame stands"))
+}
+
+fn is_close(found: F64, expected: F64) -> Bool { found.is_near(expected, 1e-6 * expected) }
+
+test "struts buckle at Euler's loads" {
+  expect is_close(factor_of(strut + "base pole 0,0", [0]), euler_load)
+  expect is_close(factor_of(strut + "base pole 0,0 stiffness 1e9", []), euler_load / 4.0)
+  expect is_close(factor_of(strut + "base pole 0,0 stiffness 1e9", [0]), euler_load * 2.045_748_5)
+}
+
+test "a strut on a soft tie tips over without bending" {
+  soft = strut.replace("1e9", "0.5") + "base pole 0,0"
+  expect is_close(factor_of(soft, [0]), 0.5 * 4.0)
+}
+
+test "a tie halfway up gives four times the load, once it's as stiff as Winter's rule asks" {
+  enough = 4.0 * (4.0 * euler_load) / 4.0
+  braced = strut + "base pole 0,0\ntie-point pole 0,2 stiffness "
+  expect is_close(factor_of("{braced}{enough * 1.01}", [0, 1]), 4.0 * euler_load)
+  expect factor_of("{braced}{enough * 0.99}", [0, 1]) < 3.99 * euler_load
+}
+
+test "a portal sways at the load that its couplers allow" {
+  coupler = each(0.1, 15.0, 1e6)
+  factor = factor_of(portal(coupler) + "load standard 0,2 down 1 repeat 2 by 1.2,0", [])
+
+  // Each standard is a cantilever from a spring, for which kL tan(kL) = spring L / EI. The coupler,
+  // the transom's bending and the standards' stretching are the spring's three parts.
+  stretching = 4.0 * 2.0 / (210e6 * pi * 0.004 * 0.0443 * 1.2 * 1.2)
+  spring = 1.0 / (1.0 / coupler + 1.2 / (6.0 * rigidity) + stretching)
+  kl = 2.0 * (factor / rigidity).sqrt()
+  expect kl < pi / 2.0 and is_close(kl * kl.tan(), spring * 2.0 / rigidity)
+}
+
+test "a pole under its own weight is rated just below Greenhill's load" {
+  factor = factor_of(
+    """
+      section heavy diameter 48.3 wall 4 modulus 210 mass 10
+      tube pole heavy 0,0 0,4
+      base pole 0,0 stiffness 1e9
+      tie-point pole 0,0.04 stiffness 1 repeat 100 by 0,0.04
+      """,
+    [],
+  )
+  greenhill = 7.837 * rigidity / (0.0981 * 64.0)
+  expect 0.98 * greenhill < factor < greenhill
+}
+
+test "a frame with nothing in compression never buckles" {
+  expect factor_of(strut.replace("down 1", "down -1") + "base pole 0,0", [0]) == F64.infinity()
+  expect factor_of(
+    "tube arm steel 0,0 3,4\nbase arm 0,0 stiffness 9\nload arm 3,4 down 3 out 4",
+    [],
+  ) == F64.infinity()
+}
+
+test "the factor is never above that of finite elements, and is close to it" (seed: u32) {
+  var rng = random.new(seed)
+  model = model_of(random_scaffold(edit rng))
+  ties = random_ties(edit rng, model)
+  factor = critical_factor(model, statics.solve(model, ties) else return)
+
+  reference = Reference(model.frame, ties)
+  expect reference.is_stable(0.9999 * factor)
+
+  // Weight makes the force vary along a span, and the real analysis then errs on the safe side.
+  if model.frame.tubes.all(tube => tube.section.weight == 0.0) {
+    expect not reference.is_stable(1.002 * factor)
+  }
+}
