@@ -5,7 +5,7 @@
 // toward too high a buckling load.
 import arrays
 import math { pi }
-import vectors { Vec2 }
+import vectors { Vec2, vec2 }
 import ./frame { Section }
 
 // Movements or forces at both ends: x, y and anticlockwise turning at the start, then at the end.
@@ -104,4 +104,23 @@ pub fn Beam.greatest_moment(self, movements: Ends, load_per_metre: Vec2<F64>) ->
   if (at_end - at_start).abs() >= sag.abs() { return at_ends }
   t = 0.5 - (at_end - at_start) / (2.0 * sag)
   max(at_ends, (at_start + (at_end - at_start) * t - sag * t * (1.0 - t)).abs())
+}
+
+// Returns how far a point moves, at a fraction of the way along a beam with no load between its ends.
+pub fn Beam.movement_at(self, movements: Ends, compression: F64, fraction: F64) -> Vec2<F64> {
+  [_, _, bow, s_curve] = arrays.map(@deformations(0.0), way => way.amount(movements))
+  t = 2.0 * fraction - 1.0
+  q = @load_parameter(compression)
+  bent = if q > 1e-4 {
+    u = q.sqrt()
+    bow * ((u * t).cos() - u.cos()) / (u * u.sin())
+      + s_curve * ((u * t).sin() - t * u.sin()) / (u * u.cos() - u.sin())
+  } else {
+    // This cubic is exact with no axial force. It's used in tension too, as it's only for drawing.
+    (1.0 - t * t) * (bow - s_curve * t) / 2.0
+  }
+
+  vec2(movements[0], movements[1]).scale(1.0 - fraction)
+    + vec2(movements[3], movements[4]).scale(fraction)
+    + vec2(-@direction.y, @direction.x).scale(bent * @length / 2.0)
 }

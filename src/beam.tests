@@ -1,5 +1,3 @@
-import vectors { vec2 }
-
 const section = Section { axial_rigidity: 1000.0, bending_rigidity: 30.0, weight: 0.0 }
 const level = Beam { section, length: 2.0, direction: vec2(1.0, 0.0) }
 const euler_load = pi * pi * 30.0 / 4.0
@@ -44,4 +42,13 @@ test "a standing tube's compression is that at its foot, whichever way it's draw
   falling = Beam { ..level, direction: vec2(0.0, -1.0) }
   expect rising.compression([0.0, 0.0, 0.0, 0.0, -shortening, 0.0], weight).is_near(6.0, 1e-12)
   expect falling.compression([0.0, -shortening, 0.0, 0.0, 0.0, 0.0], weight).is_near(6.0, 1e-12)
+}
+
+test "a bent beam leaves its ends at the angles that they have turned through" {
+  compression = each(-10.0, 0.0, 50.0, 250.0)
+  movements = [0.0, 0.1, 0.3, 0.0, -0.2, 0.5]
+  near_start = level.movement_at(movements, compression, 1e-7).y
+  near_end = level.movement_at(movements, compression, 1.0 - 1e-7).y
+  expect ((near_start - 0.1) / 2e-7).is_near(0.3, 1e-5)
+  expect ((-0.2 - near_end) / 2e-7).is_near(0.5, 1e-5)
 }

@@ -4,6 +4,7 @@
 // By Wittrick and Williams's theorem, a factor is below every buckling factor exactly when the
 // matrix is positive definite and no span has reached its clamped buckling load. So bisection finds
 // the lowest one, and can't settle on a higher one as an iteration might.
+import random
 import ./model { Model }
 import ./skyline { Factors }
 import ./statics { Equilibrium }
@@ -26,6 +27,23 @@ pub fn critical_factor(model: Model, state: Equilibrium) -> F64 {
 // the buckling factor.
 pub fn stands(model: Model, state: Equilibrium, factor: F64) -> Bool {
   factored_stiffness(model, state, factor) is not none
+}
+
+// Returns each freedom's movement as the frame buckles, to no particular scale. `factor` has to be
+// the critical one: the matrix is then all but singular, so inverse iteration finds the shape at
+// once.
+pub fn buckled_shape(model: Model, state: Equilibrium, factor: F64) -> List<F64> {
+  factors = factored_stiffness(model, state, factor) else panic("the frame stands at that factor")
+  unloaded = model.stiffness(state.ties, statics.no_compressions(model))
+  var rng = random.new(1)
+  var shape = List.filled_by(model.size(), _ => rng.float() - 0.5)
+  for _ in 0..4 {
+    shape = factors.solve(unloaded.times(shape))
+    largest = shape.max_by(movement => movement.abs()) else panic("a frame has a tube")
+    shape = shape.map(movement => movement / largest)
+  }
+
+  shape
 }
 
 // Returns none if the frame buckles before its loads reach this factor.

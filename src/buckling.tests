@@ -86,3 +86,21 @@ test "the factor is never above that of finite elements, and is close to it" (se
     expect not reference.is_stable(1.002 * factor)
   }
 }
+
+test "a pinned strut buckles into half a sine wave, and into a whole one if it's tied halfway" {
+  waves = each(1, 2)
+  model = model_of(strut + "base pole 0,0\ntie-point pole 0,2 stiffness 1e6")
+  state = statics.solve(model, List.filled_by(waves, tie => Size(tie))) else panic("it stands")
+  factor = critical_factor(model, state)
+  shape = buckled_shape(model, state, factor)
+
+  // The two spans are each 2 m tall, so this is the sway at every half metre.
+  sways = List.filled_by(8, step => {
+    span = model.spans[step / 4]
+    span.beam.movement_at(span.ends(shape), factor, F64(step % 4) / 4.0).x
+  })
+
+  for step, sway in sways {
+    expect (sway / sways[4 / waves]).is_near((F64(waves * step) * pi / 8.0).sin(), 1e-6)
+  }
+}
