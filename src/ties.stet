@@ -9,15 +9,26 @@ import ./statics
 // Two factors that differ by less than this share are as good as each other.
 const same_factor = 1e-6
 
-// `factor` is the frame's once it has this tie.
-pub data Addition { tie: Size, factor: F64 }
+pub type Goal = pass | tolerate_a_missing_tie
+
+// `factor` is the frame's once it has this tie. A tie that was added to make up for the loss of
+// another one names it in `backs_up`.
+pub data Addition { tie: Size, factor: F64, backs_up: Size? }
 
 pub data Plan {
   starting_factor: F64,  // with only the ties that were already fitted
   additions: List<Addition>,
-  ties: List<Size>,
-  factor: F64,
-  passes: Bool,
+  layout: Rating,
+}
+
+// Only `rate` makes one, so its verdicts are always those of its own ties.
+pub type Rating {
+  pub readonly ties: List<Size>,
+  pub readonly factor: F64,
+  // The factor with each of `ties` removed in turn, or none if the frame then moves freely.
+  pub readonly factors_without: List<F64?>,
+  pub readonly passes: Bool,
+  pub readonly is_tolerant: Bool,
 }
 
 pub data MovesFreely {}
@@ -36,26 +47,65 @@ pub fn fitted_ties(frame: Frame) -> List<Size> {
   ties
 }
 
-pub fn plan(model: Model) -> Plan {
+fn reaches(factor: F64?, required: F64) -> Bool { factor is some(found) and found >= required }
+
+pub fn without(ties: [Size], missing: Size) -> List<Size> { ties.filter(tie => tie != missing) }
+
+// Returns none if the frame moves freely with these ties.
+fn rate(model: Model, ties: [Size]) -> Rating? {
+  required = model.frame.required_factor
+  factor = try factor_with(model, ties)
+  factors_without = ties.map(missing => factor_with(model, without(ties, missing)))
+  passes = reaches(factor, required)
+  is_tolerant = passes and factors_without.all(left => reaches(left, required))
+  Rating { ties, factor, factors_without, passes, is_tolerant }
+}
+
+// Returns the position in `ties` of the one whose loss would leave the frame weakest.
+pub fn Rating.most_needed(self) -> Size? { @factors_without.find_min_by(factor => factor else 0.0) }
+
+pub fn Rating.meets(self, goal: Goal) -> Bool {
+  match goal {
+    :pass => @passes
+    :tolerate_a_missing_tie => @is_tolerant
+  }
+}
+
+pub fn plan(model: Model, goal: Goal) -> Plan {
   var ties = fitted_ties(model.frame), additions = List<Addition>()
   starting_factor = factor_with(model, ties) else fail MovesFreely {}
   var factor = starting_factor
-  while factor < model.frame.required_factor {
-    tie = best_tie(model, ties) else break
+  loop {
+    var backs_up: Size? = none
+    if factor >= model.frame.required_factor {
+      if goal is :pass { break }
+      backs_up = tie_to_back_up(model, ties) else break
+    }
+
+    relied_on = if backs_up is some(missing) { without(ties, missing) } else { copy ties }
+    tie = best_tie(model, relied_on, taken: ties) else break
     ties.push(tie)
-    factor = factor_with(model, ties) else panic("a tie is only chosen if the frame stands with it")
-    additions.push(Addition { tie, factor })
+
+    // A tie can't loosen a frame, but one that's all but free may be found out only now.
+    factor = factor_with(model, ties) else fail MovesFreely {}
+    additions.push(Addition { tie, factor, backs_up })
   }
 
-  Plan { starting_factor, additions, ties, factor, passes: factor >= model.frame.required_factor }
+  Plan { starting_factor, additions, layout: rate(model, ties) else panic("it has just stood") }
 }
 
-// Returns the free tie point that gives the highest factor. Each is solved afresh, since a tie also
-// changes the forces in the tubes.
-fn best_tie(model: Model, ties: [Size]) -> Size? {
+// Returns the tie whose loss would be worst, or none if the layout is tolerant.
+fn tie_to_back_up(model: Model, ties: [Size]) -> Size? {
+  layout = rate(model, ties) else panic("it has just stood")
+  if layout.is_tolerant { none } else { ties[try layout.most_needed()] }
+}
+
+// Returns the tie point, apart from those taken, that gives the highest factor along with `ties`.
+// Each is solved afresh, since a tie also changes the forces in the tubes.
+fn best_tie(model: Model, ties: [Size], taken: [Size]) -> Size? {
   var best: Size? = none, best_factor = 0.0
   for tie in most_swayed_first(model, ties) {
-    if ties.has(tie) { continue }
+    if taken.has(tie) { continue }
     state = statics.solve(model, ties + [tie]) else continue
     if buckling.stands(model, state, best_factor * (1.0 + same_factor)) {
       best = tie

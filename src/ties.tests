@@ -1,4 +1,5 @@
 import random
+import ./reference { Reference }
 import ./samples { model_of, portal, random_scaffold }
 
 // A pinned pole 8 m tall that's tied at the top. It buckles at 4.46 kN, and carries 1 kN.
@@ -16,37 +17,37 @@ fn added_points(model: Model, found: Plan) -> Text {
 }
 
 test "a frame that already passes gets no ties" {
-  found = plan(model_of(pole, required_factor: 4.4))
-  expect found.passes and found.additions.is_empty() and found.ties == [7]
+  found = plan(model_of(pole, required_factor: 4.4), :pass)
+  expect found.layout.passes and found.additions.is_empty() and found.layout.ties == [7]
 }
 
 test "a pinned pole is tied in the middle" {
   model = model_of(pole, required_factor: 17.0)
-  found = plan(model)
-  expect found.passes and added_points(model, found) == "0,4"
-  expect found.factor.is_near(4.0 * found.starting_factor, 1e-4)
+  found = plan(model, :pass)
+  expect found.layout.passes and added_points(model, found) == "0,4"
+  expect found.layout.factor.is_near(4.0 * found.starting_factor, 1e-4)
 }
 
 test "a factor that's out of reach uses every point once, and doesn't pass" {
-  found = plan(model_of(pole, required_factor: 1000.0))
-  expect not found.passes and found.ties.sorted() == [0, 1, 2, 3, 4, 5, 6, 7]
+  found = plan(model_of(pole, required_factor: 1000.0), :pass)
+  expect not found.layout.passes and found.layout.ties.sorted() == [0, 1, 2, 3, 4, 5, 6, 7]
 }
 
 test "two equally weak poles each get a tie, though the first raises nothing" {
   model = model_of(pole + pole.replace(" 0,", " 3,").replace("by 3,", "by 0,"), 17.0)
-  found = plan(model)
-  expect found.passes and added_points(model, found) is "0,4 3,4" | "3,4 0,4"
+  found = plan(model, :pass)
+  expect found.layout.passes and added_points(model, found) is "0,4 3,4" | "3,4 0,4"
 }
 
 test "a frame that moves freely is refused, even if a tie would hold it" {
-  expect plan(model_of(pole.replace("tie 0,8", ""))) fails MovesFreely {}
-  expect plan(model_of(portal(0.0))) fails MovesFreely {}
+  expect plan(model_of(pole.replace("tie 0,8", "")), :pass) fails MovesFreely {}
+  expect plan(model_of(portal(0.0)), :pass) fails MovesFreely {}
 }
 
 test "each tie was needed, and no other point would have been better" (seed: u32) {
   var rng = random.new(seed)
   model = model_of(random_scaffold(edit rng), F64(rng.between(1, 12)))
-  found = plan(model) catch _ { return }
+  found = plan(model, :pass) catch _ { return }
 
   var ties = fitted_ties(model.frame), factor = found.starting_factor
   for added in found.additions {
@@ -61,6 +62,43 @@ test "each tie was needed, and no other point would have been better" (seed: u32
     expect factor_with(model, ties) == factor
   }
 
-  expect found.ties == ties and found.factor == factor
-  expect found.passes or ties.size == model.frame.tie_points.all.size
+  expect found.layout.ties == ties and found.layout.factor == factor
+  expect found.layout.passes or ties.size == model.frame.tie_points.all.size
+}
+
+test "a layout isn't tolerant if it would move freely without a tie" {
+  layout = plan(model_of(pole), :pass).layout
+  expect layout.passes and not layout.is_tolerant and layout.factors_without == [none]
+}
+
+test "a layout isn't tolerant if it would fall short without a tie" {
+  layout = plan(model_of(pole + "tie 0,4", required_factor: 4.0), :pass).layout
+  expect layout.factors_without.all(factor => factor is not none)
+  expect layout.passes and not layout.is_tolerant and layout.most_needed() == 1
+}
+
+test "ties are added until any one can go missing" {
+  model = model_of(pole, required_factor: 4.0)
+  found = plan(model, :tolerate_a_missing_tie)
+  expect found.layout.is_tolerant and added_points(model, found) == "0,7"
+  expect found.additions[0].backs_up == 7
+}
+
+test "finite elements agree with the verdicts" (seed: u32, goal: Goal) {
+  var rng = random.new(seed)
+  required = F64(rng.between(1, 6))
+  model = model_of(random_scaffold(edit rng), required)
+  layout = (plan(model, goal) catch _ { return }).layout
+  expect layout.meets(goal) or layout.ties.size == model.frame.tie_points.all.size
+
+  if layout.passes {
+    expect Reference(model.frame, layout.ties).is_stable(0.9999 * required)
+  }
+
+  if layout.is_tolerant {
+    for position in 0..layout.ties.size {
+      others = layout.ties[..position] + layout.ties[position + 1..]
+      expect Reference(model.frame, others).is_stable(0.9999 * required)
+    }
+  }
 }
