@@ -93,6 +93,13 @@ pub fn Beam.compression(self, movements: Ends, load_per_metre: Vec2<F64>) -> F64
   max(at_start, at_start + @direction.dot(load_per_metre) * @length)
 }
 
+// Returns the compression at whichever end has the larger force, which is negative for tension.
+pub fn Beam.greatest_force(self, movements: Ends, load_per_metre: Vec2<F64>) -> F64 {
+  most = @compression(movements, load_per_metre)
+  least = most - @direction.dot(load_per_metre).abs() * @length
+  if most >= -least { most } else { least }
+}
+
 // Returns the size of the greatest bending moment anywhere along the beam.
 pub fn Beam.greatest_moment(self, movements: Ends, load_per_metre: Vec2<F64>) -> F64 {
   forces = @end_forces(movements, load_per_metre)
@@ -106,7 +113,8 @@ pub fn Beam.greatest_moment(self, movements: Ends, load_per_metre: Vec2<F64>) ->
   max(at_ends, (at_start + (at_end - at_start) * t - sag * t * (1.0 - t)).abs())
 }
 
-// Returns how far a point moves, at a fraction of the way along a beam with no load between its ends.
+// Returns how far a point moves, at a fraction of the way along a beam with no load between its
+// ends.
 pub fn Beam.movement_at(self, movements: Ends, compression: F64, fraction: F64) -> Vec2<F64> {
   [_, _, bow, s_curve] = arrays.map(@deformations(0.0), way => way.amount(movements))
   t = 2.0 * fraction - 1.0

@@ -44,6 +44,12 @@ test "a standing tube's compression is that at its foot, whichever way it's draw
   expect falling.compression([0.0, -shortening, 0.0, 0.0, 0.0, 0.0], weight).is_near(6.0, 1e-12)
 }
 
+test "a hanging tube's greatest force is the tension at its top" {
+  hanging = Beam { ..level, direction: vec2(0.0, -1.0) }
+  stretched = [0.0, 0.0, 0.0, 0.0, -3.0 * 4.0 / (2.0 * 1000.0), 0.0]
+  expect hanging.greatest_force(stretched, vec2(0.0, -3.0)).is_near(-6.0, 1e-12)
+}
+
 test "a bent beam leaves its ends at the angles that they have turned through" {
   compression = each(-10.0, 0.0, 50.0, 250.0)
   movements = [0.0, 0.1, 0.3, 0.0, -0.2, 0.5]

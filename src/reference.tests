@@ -1,8 +1,8 @@
 // A slow, plain analysis to check the real one against. It shares only the Frame with it: tubes are
 // cut into short cubic finite elements, joints are stiff springs, and the matrix is a full one.
 //
-// Whatever acts on a tube has to be at one of its cuts, which are 250 mm apart on a level or upright
-// tube, and at eighths of a brace.
+// Whatever acts on a tube has to be at one of its cuts, which are 250 mm apart on a level or
+// upright tube, and at eighths of a brace.
 import vectors { Vec2, vec2 }
 import ./frame { Frame, Spot }
 
@@ -143,7 +143,10 @@ fn eliminate(take matrix: List<List<F64>>, take right: List<F64>) -> List<F64>? 
   for k in 0..right.size {
     if matrix[k][k] <= 0.0 { return none }
     var linked = List<Int>()
-    for i in k + 1..right.size { if matrix[k][i] != 0.0 { linked.push(i) } }
+    for i in k + 1..right.size {
+      if matrix[k][i] != 0.0 { linked.push(i) }
+    }
+
     for i in linked {
       ratio = matrix[k][i] / matrix[k][k]
       for j in linked { matrix[i][j] -= ratio * matrix[k][j] }

@@ -1,0 +1,107 @@
+// Puts a plan into words and tables.
+import printf
+import unicode
+import ./geometry { Point }
+import ./model { Model }
+import ./statics { Equilibrium }
+import ./ties { Goal, Plan, Rating }
+
+// Factors are rounded down, so that one which falls short never looks as if it passes.
+pub fn factor_text(factor: F64) -> Text {
+  if factor.is_finite() { ((factor * 1000.0).floor() / 1000.0).to_fixed(3) } else { "unlimited" }
+}
+
+// Adding 0 turns -0.00 into 0.00.
+fn force_text(force: F64) -> Text { (force.round_to(2) + 0.0).to_fixed(2) }
+
+fn point_of(model: Model, tie: Size) -> Point { model.frame.tie_points.all[tie].spot.at }
+
+pub fn verdicts(model: Model, layout: Rating, goal: Goal) -> Text {
+  var text = "{strength_verdict(model, layout)}\n{tolerance_verdict(model, layout)}\n"
+  if not layout.meets(goal) { text.add("No permitted point is left for another tie.\n") }
+  text
+}
+
+pub fn strength_verdict(model: Model, layout: Rating) -> Text {
+  verdict = if layout.passes { "PASSES" } else { "FAILS" }
+  "{verdict} with {layout.ties.size.with_noun("tie", "ties")}: "
+    + "the buckling factor is {factor_text(layout.factor)}, "
+    + "and {model.frame.required_factor} is required."
+}
+
+fn tolerance_verdict(model: Model, layout: Rating) -> Text {
+  position = layout.most_needed() else return "There's no tie that could go missing."
+  loss = "without the tie at {point_of(model, layout.ties[position])}"
+  outcome = if layout.factors_without[position] is some(factor) {
+    "the factor is {factor_text(factor)}"
+  } else {
+    "the frame can move freely"
+  }
+
+  if layout.is_tolerant {
+    "Tolerant of a missing tie: at worst, {loss} {outcome}."
+  } else {
+    "Not tolerant of a missing tie: {loss} {outcome}."
+  }
+}
+
+// The analysis holds every base still, but a real base plate can't hold a standard down.
+pub fn uplift_warnings(model: Model, state: Equilibrium) -> Text {
+  var text = ""
+  for base in model.frame.bases {
+    lift = -statics.base_reaction(model, state.movements, base).y
+    if lift.round_to(2) > 0.0 {
+      text.add("Warning: these results need the base at {base.spot.at} ")
+      text.add("to be held down against {force_text(lift)} kN.\n")
+    }
+  }
+
+  text
+}
+
+pub fn additions_table(model: Model, plan: Plan) -> Text {
+  if plan.additions.is_empty() { return "" }
+  var rows: List<List<Text>> = [
+    ["Tie added at", "Factor", ""],
+    ["(as described)", factor_text(plan.starting_factor), ""],
+  ]
+  for added in plan.additions {
+    reason = if added.backs_up is some(tie) { "backs up {point_of(model, tie)}" } else { "" }
+    rows.push(["{point_of(model, added.tie)}", factor_text(added.factor), reason])
+  }
+
+  unicode.format_table(rows, [:left, :right, :left])
+}
+
+pub fn ties_table(model: Model, layout: Rating, state: Equilibrium) -> Text {
+  if layout.ties.is_empty() { return "" }
+  var rows: List<List<Text>> = [["Tie at", "", "Pull kN", "Factor without it"]]
+  positions = List.filled_by(layout.ties.size, position => position)
+  for position in positions.sorted_by(each_one => -point_of(model, layout.ties[each_one]).y) {
+    tie = layout.ties[position]
+    rows.push([
+      "{point_of(model, tie)}",
+      if model.frame.tie_points.all[tie].is_fitted { "fitted" } else { "added" },
+      force_text(statics.tie_pull(model, state.movements, tie)),
+      layout.factors_without[position].map(factor => factor_text(factor)) else "moves freely",
+    ])
+  }
+
+  unicode.format_table(rows, [:left, :left, :right, :right])
+}
+
+pub fn tubes_table(model: Model, state: Equilibrium) -> Text {
+  var rows: List<List<Text>> = [["Tube", "From", "To", "Compression kN", "Moment kNm"]]
+  for span in model.spans {
+    ends = span.ends(state.movements)
+    rows.push([
+      printf.replace_control_chars(model.frame.tubes[span.tube].name),
+      "{span.line.from}",
+      "{span.line.to}",
+      force_text(span.beam.greatest_force(ends, span.load_per_metre)),
+      force_text(span.beam.greatest_moment(ends, span.load_per_metre)),
+    ])
+  }
+
+  unicode.format_table(rows, [:left, :left, :left, :right, :right])
+}
