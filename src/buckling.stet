@@ -47,7 +47,7 @@ pub fn buckled_shape(model: Model, state: Equilibrium, factor: F64) -> List<F64>
 }
 
 // Returns none if the frame buckles before its loads reach this factor.
-fn factored_stiffness(model: Model, state: Equilibrium, factor: F64) -> Factors? {
+pub fn factored_stiffness(model: Model, state: Equilibrium, factor: F64) -> Factors? {
   if factor >= clamped_factor(model, state) { return none }
   model.stiffness(state.ties, state.compressions.map(force => force * factor)).factor()
 }

@@ -13,6 +13,7 @@ pub data Invalid { line_number: Int?, message: Text }
 // Statements are read in this order, so a file can have them in any.
 table Keyword | word: Str {
   factor      | "require"
+  lean        | "lean"
   section     | "section"
   tube        | "tube"
   coupler     | "coupler"
@@ -29,6 +30,7 @@ data Entry { line_number: Int, keyword: Keyword, statement: Statement }
 type Reader {
   frame: Frame = Frame { required_factor: 0.0 },
   has_factor: Bool = false,
+  has_lean: Bool = false,
   sections: Map<Text, Section> = Map(),
   couplers: Map<(Point, Size, Size), F64> = Map(),
 }
@@ -82,6 +84,7 @@ fn Reader.read_entry(edit self, entry: Entry) {
   for edit words in copies {
     match entry.keyword {
       :factor => @read_factor(edit words)
+      :lean => @read_lean(edit words)
       :section => @read_section(edit words)
       :tube => @read_tube(edit words)
       :coupler => @read_coupler(edit words)
@@ -109,6 +112,14 @@ fn Reader.read_factor(edit self, edit words: Statement) {
 
   @frame.required_factor = factor
   @has_factor = true
+}
+
+fn Reader.read_lean(edit self, edit words: Statement) {
+  if @has_lean { fail Mistake { message: "the lean is given twice" } }
+  offset = words.zero_or_more("a distance out of plumb")
+  words.label("in")
+  @frame.lean = offset / words.positive("a height")
+  @has_lean = true
 }
 
 fn Reader.read_section(edit self, edit words: Statement) {

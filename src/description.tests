@@ -29,6 +29,11 @@ test "loads act down and out from the wall" {
   ]
 }
 
+test "the lean is 1 in 200 unless it's given" {
+  expect parse(two_lifts).lean == 0.005 and parse(two_lifts + "lean 1 in 100").lean == 0.01
+  expect parse(two_lifts + "lean 0 in 1\nlean 1 in 100") fails Invalid { line_number: some(10), .. }
+}
+
 test "statements can come in any order" {
   expect parse(two_lifts.lines().reversed().join("\r\n")).couplers.size == 4
 }
@@ -60,7 +65,7 @@ test "a tie is refused off the permitted points, or on top of another" {
 }
 
 test "a mistake is explained, with its line" {
-  expect mistake_in("ledger").starts_with("expected one of require, section, tube,")
+  expect mistake_in("ledger").starts_with("expected one of require, lean, section, tube,")
   expect mistake_in("require 2") == "the required factor is given twice"
   expect mistake_in("section steel") == "there are two sections named 'steel'"
   expect mistake_in("section rod diameter 10 wall 6 modulus 210 mass 1")

@@ -5,6 +5,8 @@ import ./geometry { Line, Point }
 
 pub data Frame {
   required_factor: F64,
+  // How far out of plumb the frame may stand, as a share of its height.
+  lean: F64 = 1.0 / 200.0,
   tubes: List<Tube> = [],
   couplers: List<Coupler> = [],
   bases: List<Base> = [],

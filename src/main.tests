@@ -33,9 +33,9 @@ test "a pole's whole report" with scenarios {
         (as described)   2.229
         0,4              8.917
 
-        Tie at          Pull kN  Factor without it
-        0,8     fitted     0.25              1.226
-        0,4     added      0.00              2.229
+        Tie at          Pull kN  Leaning kN  Factor without it
+        0,8     fitted     0.25        0.26              1.226
+        0,4     added      0.00        0.00              2.229
 
         Tube  From  To   Compression kN  Moment kNm
         pole  0,0   0,4            2.00        0.00

@@ -2,6 +2,7 @@
 import printf
 import unicode
 import ./geometry { Point }
+import ./leaning
 import ./model { Model }
 import ./statics { Equilibrium }
 import ./ties { Goal, Plan, Rating }
@@ -75,7 +76,8 @@ pub fn additions_table(model: Model, plan: Plan) -> Text {
 
 pub fn ties_table(model: Model, layout: Rating, state: Equilibrium) -> Text {
   if layout.ties.is_empty() { return "" }
-  var rows: List<List<Text>> = [["Tie at", "", "Pull kN", "Factor without it"]]
+  var rows: List<List<Text>> = [["Tie at", "", "Pull kN", "Leaning kN", "Factor without it"]]
+  leaning_pulls = leaning.greatest_pulls(model, state)
   positions = List.filled_by(layout.ties.size, position => position)
   for position in positions.sorted_by(each_one => -point_of(model, layout.ties[each_one]).y) {
     tie = layout.ties[position]
@@ -83,11 +85,12 @@ pub fn ties_table(model: Model, layout: Rating, state: Equilibrium) -> Text {
       "{point_of(model, tie)}",
       if model.frame.tie_points.all[tie].is_fitted { "fitted" } else { "added" },
       force_text(statics.tie_pull(model, state.movements, tie)),
+      if leaning_pulls is some(pulls) { force_text(pulls[position]) } else { "buckled" },
       layout.factors_without[position].map(factor => factor_text(factor)) else "moves freely",
     ])
   }
 
-  unicode.format_table(rows, [:left, :left, :right, :right])
+  unicode.format_table(rows, [:left, :left, :right, :right, :right])
 }
 
 pub fn tubes_table(model: Model, state: Equilibrium) -> Text {

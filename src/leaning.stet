@@ -1,0 +1,24 @@
+// The pull on the ties of a frame that isn't quite plumb.
+//
+// Upright loads on a perfect frame hardly touch its ties, so first-order theory alone would ask for
+// anchors that hold nothing. A real frame leans, and its loads then push it further over.
+import ./buckling
+import ./model { Model }
+import ./statics { Equilibrium, tie_pull }
+
+// Returns the pull on each of the ties by second-order theory, with the frame leaning whichever way
+// pulls that tie harder. Returns none if the frame buckles under its loads as they are.
+pub fn greatest_pulls(model: Model, state: Equilibrium) -> List<F64>? {
+  factors = try buckling.factored_stiffness(model, state, 1.0)
+  loads = model.loads(state.compressions)
+  var sideways = List.filled(loads.size, 0.0)
+  for spot in model.spots() {
+    // Coupled spots share their x and y, so this assigns and doesn't add.
+    freedoms = model.freedoms_at(spot)
+    sideways[freedoms.x] = -loads[freedoms.y] * model.frame.lean
+  }
+
+  plumb = factors.solve(loads)
+  from_lean = factors.solve(sideways)
+  state.ties.map(tie => tie_pull(model, plumb, tie) + tie_pull(model, from_lean, tie).abs())
+}
