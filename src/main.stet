@@ -5,8 +5,10 @@ import cli
 import io
 import system
 import ./description
+import ./figure { Figure }
 import ./model { Model }
 import ./report
+import ./sketch
 import ./statics
 import ./ties { Goal, Plan }
 
@@ -45,8 +47,10 @@ fn free_movement(model: Model) -> Refusal {
 
 fn present(model: Model, plan: Plan, goal: Goal) {
   state = statics.solve(model, plan.layout.ties) else panic("a rated layout stands")
+  figure = Figure(model, state)
   sections = [
     report.verdicts(model, plan.layout, goal) + report.uplift_warnings(model, state),
+    "{report.caption(plan.layout)}\n{sketch.draw(model, figure, plan.layout.ties)}",
     report.additions_table(model, plan),
     report.ties_table(model, plan.layout, state),
     report.tubes_table(model, state),

@@ -29,6 +29,21 @@ test "a pole's whole report" with scenarios {
         PASSES with 2 ties: the buckling factor is 8.917, and 3 is required.
         Not tolerant of a missing tie: without the tie at 0,8 the factor is 1.226.
 
+        The buckled shape, exaggerated, with the wall on the left:
+        |======⠑⢄    tie at 0,8
+        |       ⠈⢆
+        |        ⠈⡆
+        |        ⢀⠇
+        |       ⢀⠎
+        |      ⢀⠎
+        |====⢀⠔⠁     tie at 0,4
+        |   ⢀⠎
+        |   ⡎
+        |   ⢇
+        |   ⠈⢆
+        |    ⠈⢆
+        |      ⠁
+
         Tie added at    Factor
         (as described)   2.229
         0,4              8.917

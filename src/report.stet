@@ -46,6 +46,14 @@ fn tolerance_verdict(model: Model, layout: Rating) -> Text {
   }
 }
 
+pub fn caption(layout: Rating) -> Str {
+  if layout.factor.is_finite() {
+    "The buckled shape, exaggerated, with the wall on the left:"
+  } else {
+    "Nothing is in compression, so the frame doesn't buckle:"
+  }
+}
+
 // The analysis holds every base still, but a real base plate can't hold a standard down.
 pub fn uplift_warnings(model: Model, state: Equilibrium) -> Text {
   var text = ""
