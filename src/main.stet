@@ -1,4 +1,4 @@
-// scaffold-ties FILE [--tolerant]
+// scaffold-ties FILE [--tolerant] [--svg PICTURE]
 //
 // Reads a scaffold frame, adds wall ties until it's safe against buckling, and reports on it.
 import cli
@@ -10,6 +10,7 @@ import ./model { Model }
 import ./report
 import ./sketch
 import ./statics
+import ./svg
 import ./ties { Goal, Plan }
 
 // Finds the load at which a scaffold frame buckles, and adds wall ties where they raise it most.
@@ -18,9 +19,10 @@ import ./ties { Goal, Plan }
 data Options {
   file: cli.FileOrDash,  // the frame, as README.md describes it
   tolerant: Bool,        // go on adding ties until the frame passes with any one of them missing
+  svg: cli.File?,        // also draw the buckled shape to scale, in this file
 }
 
-Options is cli.Cli { file as "FILE" }
+Options is cli.Cli { file as "FILE", svg as "--svg PICTURE" }
 
 data Refusal { exit_code: u8, message: Text }
 
@@ -45,9 +47,11 @@ fn free_movement(model: Model) -> Refusal {
   }
 }
 
-fn present(model: Model, plan: Plan, goal: Goal) {
+fn present(model: Model, plan: Plan, goal: Goal, picture: Path?) {
   state = statics.solve(model, plan.layout.ties) else panic("a rated layout stands")
   figure = Figure(model, state)
+  if picture is some(path) { io.save(path, svg.draw(model, figure, plan.layout, state)) }
+
   sections = [
     report.verdicts(model, plan.layout, goal) + report.uplift_warnings(model, state),
     "{report.caption(plan.layout)}\n{sketch.draw(model, figure, plan.layout.ties)}",
@@ -59,10 +63,16 @@ fn present(model: Model, plan: Plan, goal: Goal) {
 }
 
 fn run(options: Options) -> u8 {
+  if options.svg is some(picture) and options.file.path() is some(input) {
+    if io.is_same_file(picture.path(), input) {
+      fail Refusal { exit_code: 2, message: "the picture would replace the frame's file" }
+    }
+  }
+
   model = read_model(options.file)
   goal: Goal = if options.tolerant { :tolerate_a_missing_tie } else { :pass }
   plan = ties.plan(model, goal) catch _ { fail free_movement(model) }
-  present(model, plan, goal)
+  present(model, plan, goal, options.svg?.path())
   if plan.layout.meets(goal) { 0 } else { 1 }
 }
 

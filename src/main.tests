@@ -1,5 +1,5 @@
 // These tests run the real main on a simulated machine.
-import server/scenarios { CommandResult, run_command }
+import server/scenarios { CommandResult, read_file, run_command }
 
 const example: [u8] = embed "../examples/independent.txt"
 
@@ -117,5 +117,29 @@ test "bad input exits with 2" with scenarios {
       == refusal(2, "line 8: there's already a tie at 0,8")
     expect run_command("-", input: "require 3") == refusal(2, "the frame needs a tube")
     expect run_command("").exit_code == 2
+  })
+}
+
+test "--svg also saves a picture, with every span and tie" with scenarios {
+  with_tool(() => {
+    expect run_command("example --svg shape.svg") == run_command("example")
+    picture = read_file("shape.svg") else panic("it wasn't saved")
+    expect picture.contains("PASSES with 4 ties: the buckling factor is 3.762")
+    expect picture.contains("fitted tie at 0.3,16, pull 0.54 kN")
+      and picture.count("added tie") == 3
+
+    // Each tube is drawn straight, and each span bent.
+    expect picture.count("<polyline") == 10 + 24
+  })
+}
+
+test "no picture is saved over the input, or for a frame that's refused" with scenarios {
+  with_tool(() => {
+    expect run_command("example --svg example")
+      == refusal(2, "the picture would replace the frame's file")
+    expect read_file("example") == example.utf8_lossy()
+    expect run_command("- --svg shape.svg", input: pole.replace("tie 0,8", "require 3")).exit_code
+      == 3
+    expect read_file("shape.svg") is none
   })
 }

@@ -1,6 +1,7 @@
 // Puts a plan into words and tables.
 import printf
 import unicode
+import ./frame { TiePoint }
 import ./geometry { Point }
 import ./leaning
 import ./model { Model }
@@ -13,7 +14,11 @@ pub fn factor_text(factor: F64) -> Text {
 }
 
 // Adding 0 turns -0.00 into 0.00.
-fn force_text(force: F64) -> Text { (force.round_to(2) + 0.0).to_fixed(2) }
+pub fn force_text(force: F64) -> Text { (force.round_to(2) + 0.0).to_fixed(2) }
+
+pub fn origin(tied: TiePoint) -> Text {
+  if tied.is_fitted { "fitted" } else { "added" }
+}
 
 fn point_of(model: Model, tie: Size) -> Point { model.frame.tie_points.all[tie].spot.at }
 
@@ -91,7 +96,7 @@ pub fn ties_table(model: Model, layout: Rating, state: Equilibrium) -> Text {
     tie = layout.ties[position]
     rows.push([
       "{point_of(model, tie)}",
-      if model.frame.tie_points.all[tie].is_fitted { "fitted" } else { "added" },
+      origin(model.frame.tie_points.all[tie]),
       force_text(statics.tie_pull(model, state.movements, tie)),
       if leaning_pulls is some(pulls) { force_text(pulls[position]) } else { "buckled" },
       layout.factors_without[position].map(factor => factor_text(factor)) else "moves freely",

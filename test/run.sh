@@ -35,6 +35,9 @@ echo 'tie 0,8' >> pole
 expect_exit 0 "$PROGRAM" pole
 expect_text out 'PASSES with 2 ties: the buckling factor is 8.917'
 
+expect_exit 0 "$PROGRAM" pole --svg shape.svg
+expect_text shape.svg '</svg>'
+
 expect_exit 1 "$PROGRAM" - --tolerant < pole
 expect_text out 'Not tolerant'
 

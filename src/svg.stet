@@ -1,0 +1,117 @@
+// Draws the frame, its ties and its buckled shape to scale, as an SVG picture.
+import markup
+import vectors { Vec2, vec2 }
+import ./figure { Figure }
+import ./model { Model }
+import ./report
+import ./statics { Equilibrium }
+import ./ties { Rating }
+
+// These are in pixels.
+const wall_face = 44.0
+const gap_from_wall = 30.0
+const top = 84.0
+const bottom_margin = 40.0
+const label_room = 250.0
+const least_width = 680.0
+
+// `corner` is the figure's top left one, in metres.
+data Page { corner: Vec2<F64>, pixels_per_metre: F64 }
+
+fn Page.place(self, point: Vec2<F64>) -> Vec2<F64> {
+  offset = vec2(point.x - @corner.x, @corner.y - point.y).scale(@pixels_per_metre)
+  vec2((wall_face + gap_from_wall + offset.x).round_to(1), (top + offset.y).round_to(1))
+}
+
+pub fn draw(model: Model, figure: Figure, layout: Rating, state: Equilibrium) -> Text {
+  page = Page {
+    corner: vec2(figure.low.x, figure.high.y),
+    pixels_per_metre: max(30.0, 640.0 / (figure.high - figure.low).length()),
+  }
+
+  far = page.place(vec2(figure.high.x, figure.low.y))
+  width = max(least_width, far.x + label_room).ceil()
+  height = (far.y + bottom_margin).ceil()
+  picture: Html = """
+    <svg xmlns="http://www.w3.org/2000/svg" width="{width}" height="{height}" viewBox="0 0 {width} {height}" font-family="sans-serif" font-size="13">
+    <rect width="{width}" height="{height}" fill="#ffffff"/>
+    <text x="20" y="28" font-size="15" font-weight="bold">{report.strength_verdict(model, layout)}</text>
+    <text x="20" y="48" fill="#555555">{report.caption(layout)}</text>
+    <rect x="{wall_face - 24.0}" y="{top - 16.0}" width="24" height="{far.y - top + 32.0}" fill="#d9c7b0"/>
+    <g fill="none" stroke="#c2c8ce" stroke-width="2">{straight_frame(model, page)}</g>
+    <g fill="#e8a33d">{decks(model, page)}</g>
+    <g fill="none" stroke="#c0392b" stroke-width="2.5" stroke-linejoin="round">{curves(figure, page)}</g>
+    <g fill="#333333">{fittings(model, figure, page)}</g>
+    <g fill="#1f5fa8">{wall_ties(model, figure, state, page, label_x: far.x + 20.0)}</g>
+    </svg>
+
+    """
+  picture.xml()
+}
+
+fn polyline(points: [Vec2<F64>]) -> Html {
+  "<polyline points=\"{points.map(point => "{point.x},{point.y}").join(" ")}\"/>\n"
+}
+
+fn straight_frame(model: Model, page: Page) -> List<Html> {
+  model.frame.tubes.map(tube => {
+    polyline([page.place(tube.line.from.metres()), page.place(tube.line.to.metres())])
+  })
+}
+
+fn curves(figure: Figure, page: Page) -> List<Html> {
+  figure.curves.map(curve => polyline(curve.map(point => page.place(point))))
+}
+
+fn decks(model: Model, page: Page) -> List<Html> {
+  var boards = List<Html>()
+  for load in model.frame.line_loads {
+    if load.force_per_metre.y == 0.0 { continue }
+    (from, to) = (page.place(load.line.from.metres()), page.place(load.line.to.metres()))
+    corners = "{from.x},{from.y} {to.x},{to.y} {to.x},{to.y - 6.0} {from.x},{from.y - 6.0}"
+    boards.push("<polygon points=\"{corners}\"/>\n")
+  }
+
+  boards
+}
+
+// Returns a dot for each coupler, and a triangle for each base.
+fn fittings(model: Model, figure: Figure, page: Page) -> List<Html> {
+  var marks = List<Html>()
+  for coupler in model.frame.couplers {
+    at = page.place(figure.position(model, coupler.spots().0))
+    marks.push("<circle cx=\"{at.x}\" cy=\"{at.y}\" r=\"3\"/>\n")
+  }
+
+  for base in model.frame.bases {
+    at = page.place(base.spot.at.metres())
+    corners = "{at.x},{at.y} {at.x - 8.0},{at.y + 12.0} {at.x + 8.0},{at.y + 12.0}"
+    marks.push("<polygon points=\"{corners}\"/>\n")
+  }
+
+  marks
+}
+
+fn wall_ties(
+  model: Model,
+  figure: Figure,
+  state: Equilibrium,
+  page: Page,
+  label_x: F64,
+) -> List<Html> {
+  var marks = List<Html>()
+  for tie in state.ties {
+    point = model.frame.tie_points.all[tie]
+    at = page.place(figure.position(model, point.spot))
+    pull = report.force_text(statics.tie_pull(model, state.movements, tie))
+    label = "{report.origin(point)} tie at {point.spot.at}, pull {pull} kN"
+    marks.push("""
+      <line x1="{wall_face}" y1="{at.y}" x2="{at.x}" y2="{at.y}" stroke="#1f5fa8" stroke-width="4"/>
+      <circle cx="{wall_face}" cy="{at.y}" r="5"/>
+      <text x="{label_x}" y="{at.y + 4.0}">{label}</text>
+
+      """)
+  }
+
+  marks
+}
