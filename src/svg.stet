@@ -12,7 +12,7 @@ const wall_face = 44.0
 const gap_from_wall = 30.0
 const top = 84.0
 const bottom_margin = 40.0
-const label_room = 250.0
+const label_room = 300.0
 const least_width = 680.0
 
 // `corner` is the figure's top left one, in metres.

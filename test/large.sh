@@ -1,0 +1,25 @@
+#!/bin/sh
+# Runs a scaffold 100 m tall through the built program, $PROGRAM.
+set -e
+
+cat > tall <<'END'
+require 3
+section steel diameter 48.3 wall 4 modulus 210 mass 4.37
+tube standard steel 0.3,0 0.3,100 repeat 2 by 1.2,0
+tube transom steel 0.25,2 1.55,2 repeat 50 by 0,2
+coupler transom standard stiffness 15
+base standard 0.3,0 repeat 2 by 1.2,0
+deck transom 0.3,100 1.5,100 down 5
+wind standard 1.5,0 1.5,100 out 0.2
+tie-point standard 0.3,2 stiffness 800 repeat 50 by 0,2
+END
+"$PROGRAM" tall --tolerant --svg tall.svg > out
+grep -q '^PASSES with 35 ties' out
+grep -q '^Tolerant of a missing tie' out
+test "$(grep -c 'added tie' tall.svg)" = 35
+
+# With hinges for couplers, the same frame sways freely.
+code=0
+sed 's/stiffness 15/stiffness 0/' tall | "$PROGRAM" - > out 2> err || code=$?
+test "$code" = 3
+test ! -s out
