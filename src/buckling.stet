@@ -13,6 +13,9 @@ const precision = 1e-9
 
 // Returns the buckling factor, from just below. It's infinite if nothing is in compression.
 pub fn critical_factor(model: Model, state: Equilibrium) -> F64 {
+  // The factor that's given is one at which the frame was found to stand.
+  claim result == 0.0 or not result.is_finite() or stands(model, state, result)
+
   var stable = 0.0, unstable = clamped_factor(model, state)
   if not unstable.is_finite() { return unstable }
   while unstable - stable > precision * unstable {

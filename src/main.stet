@@ -63,6 +63,9 @@ fn present(model: Model, plan: Plan, goal: Goal, picture: Path?) {
 }
 
 fn run(options: Options) -> u8 {
+  // Nothing is reported for a frame that was refused.
+  claim before present(_, _, _, _) { ties.plan returned _ }
+
   if options.svg is some(picture) and options.file.path() is some(input) {
     if io.is_same_file(picture.path(), input) {
       fail Refusal { exit_code: 2, message: "the picture would replace the frame's file" }

@@ -38,9 +38,22 @@ pub fn factor_with(model: Model, ties: [Size]) -> F64? {
   buckling.critical_factor(model, try statics.solve(model, ties))
 }
 
+// Every tie is at a permitted point, and no two are at the same one.
+spec fn is_layout(frame: Frame, ties: [Size]) -> Bool {
+  points = frame.tie_points.all
+  (every tie in ties { tie < points.size }) and every i in 0..ties.size {
+    every j in 0..i { points[ties[i]].spot.at != points[ties[j]].spot.at }
+  }
+}
+
 pub fn fitted_ties(frame: Frame) -> List<Size> {
+  claim is_layout(frame, result)
+  claim every tie, point in frame.tie_points.all { result.has(tie) == point.is_fitted }
+
   var ties = List<Size>()
   for tie, point in frame.tie_points.all {
+    invariant is_layout(frame, ties) and every earlier in ties { earlier < tie }
+
     if point.is_fitted { ties.push(tie) }
   }
 
@@ -49,7 +62,11 @@ pub fn fitted_ties(frame: Frame) -> List<Size> {
 
 fn reaches(factor: F64?, required: F64) -> Bool { factor is some(found) and found >= required }
 
-pub fn without(ties: [Size], missing: Size) -> List<Size> { ties.filter(tie => tie != missing) }
+fn without(ties: [Size], missing: Size) -> List<Size> {
+  claim every tie: Size { result.has(tie) == (ties.has(tie) and tie != missing) }
+
+  ties.filter(tie => tie != missing)
+}
 
 // Returns none if the frame moves freely with these ties.
 fn rate(model: Model, ties: [Size]) -> Rating? {
@@ -72,6 +89,32 @@ pub fn Rating.meets(self, goal: Goal) -> Bool {
 }
 
 pub fn plan(model: Model, goal: Goal) -> Plan {
+  // A frame that can move freely is refused.
+  claim if factor_with(model, fitted_ties(model.frame)) is none { fails }
+
+  // The ties that were fitted stay, and the others are the additions.
+  claim if succeeds {
+    result.layout.ties == fitted_ties(model.frame) + result.additions.map(added => added.tie)
+  }
+
+  claim if succeeds { is_layout(model.frame, result.layout.ties) }
+
+  // A layout passes exactly when the factor with its own ties is enough.
+  claim if succeeds {
+    factor_with(model, result.layout.ties) is some(factor)
+      and identical(result.layout.factor, factor)
+      and result.layout.passes == (factor >= model.frame.required_factor)
+  }
+
+  // It's tolerant exactly when it also passes with each tie removed in turn.
+  claim if succeeds {
+    result.layout.is_tolerant
+      == (result.layout.passes and every missing in result.layout.ties {
+        factor_with(model, without(result.layout.ties, missing)) is some(factor)
+          and factor >= model.frame.required_factor
+      })
+  }
+
   var ties = fitted_ties(model.frame), additions = List<Addition>()
   starting_factor = factor_with(model, ties) else fail MovesFreely {}
   var factor = starting_factor
@@ -103,6 +146,8 @@ fn tie_to_back_up(model: Model, ties: [Size]) -> Size? {
 // Returns the tie point, apart from those taken, that gives the highest factor along with `ties`.
 // Each is solved afresh, since a tie also changes the forces in the tubes.
 fn best_tie(model: Model, ties: [Size], taken: [Size]) -> Size? {
+  claim if result is some(tie) { tie < model.frame.tie_points.all.size and not taken.has(tie) }
+
   var best: Size? = none, best_factor = 0.0
   for tie in most_swayed_first(model, ties) {
     if taken.has(tie) { continue }
