@@ -62,6 +62,17 @@ test "a tower 200 m tall is told from a mechanism" {
   expect moves_freely(tower) == (stiffness == 0)
 }
 
+test "a scaffold moves freely exactly when it's all hinges, with no brace and no tie" (seed: u32) {
+  var rng = random.new(seed)
+  model = model_of(random_scaffold(edit rng))
+  ties = random_ties(edit rng, model)
+  is_mechanism = ties.is_empty()
+    and model.frame.tubes.all(tube => tube.name != "brace")
+    and model.frame.couplers.all(coupler => coupler.stiffness == 0.0)
+    and model.frame.bases.all(base => base.stiffness == 0.0)
+  expect (solve(model, ties) is none) == is_mechanism
+}
+
 test "the spot that moves furthest is named" {
   model = model_of(portal(15.0) + "tube arm steel 0,1 1,1\ncoupler arm standard stiffness 0")
   expect "{freest_spot(model, []).at}" == "1,1"
