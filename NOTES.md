@@ -16,3 +16,23 @@
 5. A layout is called tolerant of a missing tie only after it passes with each tie removed in turn.
 6. A frame that can move freely is refused, and gets no safety factor.
 7. The forces that I'm shown balance the loads that I gave.
+
+## Other rules
+- A frame that's so nearly free that rounding could spoil its factor is refused like a free one.
+- A layout that would move freely without some tie isn't tolerant, and gets no factor for that case.
+- A frame that passes with no ties has none to lose. It meets `--tolerant`, but isn't called tolerant.
+- With `--tolerant`, each extra tie goes where it most raises the factor of the worst missing-tie case.
+- Of equally good tie points, the one that moves furthest in the buckled shape is chosen.
+- If the goal is out of reach, every permitted point gets a tie, and the report is of that layout.
+- Factors are printed rounded down. With nothing in compression the factor is "unlimited", and passes.
+- Where a tube's weight makes its force vary between two joints, the greatest compression is used for
+  the whole span. So a long span that's loaded mainly by its own weight is rated low.
+- Ties are level springs that both pull and push. Bases neither slide nor lift, and the report warns
+  of one that has to be held down under the loads as given, with every tie in place.
+- If two lines give the same coupler, the looser one counts.
+- A tube that meets two of one name at a point, as at a splice, is coupled to the first in the file.
+  A base, load or tie-point there goes on the first too.
+- A crossing is rounded to the nearest millimetre. Tubes may not overlap, and a point has one base.
+- Points are within 1000 m of 0,0. Other numbers are 0, or from 0.000001 to 1,000,000,000 in size.
+  The required factor is at least 1.
+- The picture is never saved over the frame's own file.
