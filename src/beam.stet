@@ -3,7 +3,6 @@
 // Its stiffness comes from the exact solution of the beam-column equation (the "stability
 // functions"). Cubic finite elements would need several pieces to a span, and would always err
 // toward too high a buckling load.
-import arrays
 import math { pi }
 import vectors { Vec2, vec2 }
 import ./frame { Section }
@@ -76,7 +75,7 @@ pub fn Beam.joint_loads(self, load_per_metre: Vec2<F64>, compression: F64) -> En
 
 // Returns what the joints do to the beam, by first-order theory.
 fn Beam.end_forces(self, movements: Ends, load_per_metre: Vec2<F64>) -> Ends {
-  var forces = arrays.map(@joint_loads(load_per_metre, 0.0), load => -load)
+  var forces = @joint_loads(-load_per_metre, 0.0)
   for deformation in @deformations(0.0) {
     resistance = deformation.stiffness * deformation.amount(movements)
     for index in 0..6 { forces[index] += resistance * deformation.weights[index] }
@@ -116,7 +115,8 @@ pub fn Beam.greatest_moment(self, movements: Ends, load_per_metre: Vec2<F64>) ->
 // Returns how far a point moves, at a fraction of the way along a beam with no load between its
 // ends.
 pub fn Beam.movement_at(self, movements: Ends, compression: F64, fraction: F64) -> Vec2<F64> {
-  [_, _, bow, s_curve] = arrays.map(@deformations(0.0), way => way.amount(movements))
+  ways = @deformations(0.0)
+  (bow, s_curve) = (ways[2].amount(movements), ways[3].amount(movements))
   t = 2.0 * fraction - 1.0
   q = @load_parameter(compression)
   bent = if q > 1e-4 {

@@ -1,7 +1,6 @@
 // A frame as the solver sees it: spans and springs, between numbered degrees of freedom.
 //
 // Tubes that a coupler holds share the x and y of a joint, but each has its own rotation there.
-import arrays
 import graph { UnionFind }
 import vectors { Vec2, vec2 }
 import ./beam { Beam, Ends }
@@ -152,7 +151,9 @@ pub fn Model.spots(self) -> List<Spot> { @freedoms.keys() }
 pub fn Model.freedoms_at(self, spot: Spot) -> Freedoms { @freedoms[spot] }
 
 pub fn Span.ends(self, movements: [F64]) -> Ends {
-  arrays.map(@freedoms, freedom => movements[freedom])
+  var ends = [0.0; 6]
+  for end, freedom in @freedoms { ends[end] = movements[freedom] }
+  ends
 }
 
 // Returns the stiffness with ties at these tie points, and each span under its compression.
