@@ -25,6 +25,8 @@
 - Of equally good tie points, the one that moves furthest in the buckled shape is chosen.
 - If the goal is out of reach, every permitted point gets a tie, and the report is of that layout.
 - Factors are printed rounded down. With nothing in compression the factor is "unlimited", and passes.
+  A force too small to tell from rounding counts as none only if the frame would stand with it at a
+  million times the required factor. Otherwise the factor is a number that allows for it.
 - Where a tube's weight makes its force vary between two joints, the greatest compression is used for
   the whole span. So a long span that's loaded mainly by its own weight is rated low.
 - Ties are level springs that both pull and push. Bases neither slide nor lift, and the report warns

@@ -74,7 +74,7 @@ pub fn Beam.joint_loads(self, load_per_metre: Vec2<F64>, compression: F64) -> En
 }
 
 // Returns what the joints do to the beam, by first-order theory.
-fn Beam.end_forces(self, movements: Ends, load_per_metre: Vec2<F64>) -> Ends {
+pub fn Beam.end_forces(self, movements: Ends, load_per_metre: Vec2<F64>) -> Ends {
   var forces = @joint_loads(-load_per_metre, 0.0)
   for deformation in @deformations(0.0) {
     resistance = deformation.stiffness * deformation.amount(movements)
@@ -90,6 +90,13 @@ pub fn Beam.compression(self, movements: Ends, load_per_metre: Vec2<F64>) -> F64
   forces = @end_forces(movements, load_per_metre)
   at_start = forces[0] * @direction.x + forces[1] * @direction.y
   max(at_start, at_start + @direction.dot(load_per_metre) * @length)
+}
+
+// Returns how far the compression may be out, just because the movements have been rounded.
+pub fn Beam.compression_rounding(self, movements: Ends) -> F64 {
+  across = (movements[0].abs() + movements[3].abs()) * @direction.x.abs()
+  up = (movements[1].abs() + movements[4].abs()) * @direction.y.abs()
+  4.0 * F64.epsilon() * (across + up) * @section.axial_rigidity / @length
 }
 
 // Returns the compression at whichever end has the larger force, which is negative for tension.

@@ -11,14 +11,35 @@ import ./statics { Equilibrium }
 
 const precision = 1e-9
 
+// The search goes no higher, so that it stays finite however slight a compression is.
+const largest_factor = 1e50
+
+// A frame with nothing in compression may still have a force that rounding hides. Its factor is
+// unlimited only if it would stand, with that force, at this many times the required factor.
+const unlimited_margin = 1e6
+
 // Returns the buckling factor, from just below. It's infinite if nothing is in compression.
 pub fn critical_factor(model: Model, state: Equilibrium) -> F64 {
   // The factor that's given is one at which the frame was found to stand.
   claim result == 0.0 or not result.is_finite() or stands(model, state, result)
 
-  var stable = 0.0, unstable = clamped_factor(model, state)
-  if not unstable.is_finite() { return unstable }
+  // It's unlimited exactly when no span is in compression, and no hidden force could matter.
+  claim result.is_finite() or result == F64.infinity()
+  claim (result == F64.infinity())
+    == ((every compression in state.compressions { compression <= 0.0 })
+      and stands(model, state, 1e6 * model.frame.required_factor))
+
+  if state.compressions.all(compression => compression <= 0.0)
+      and stands(model, state, unlimited_margin * model.frame.required_factor) {
+    return F64.infinity()
+  }
+
+  clamped = clamped_factor(model, state)
+  var stable = 0.0
+  var unstable = if 0.0 <= clamped < largest_factor { clamped } else { largest_factor }
   while unstable - stable > precision * unstable {
+    invariant 0.0 <= stable <= 1e50 and 0.0 <= unstable <= 1e50
+
     middle = (stable + unstable) / 2.0
     if stands(model, state, middle) { stable = middle } else { unstable = middle }
   }
@@ -52,13 +73,13 @@ pub fn buckled_shape(model: Model, state: Equilibrium, factor: F64) -> List<F64>
 // Returns none if the frame buckles before its loads reach this factor.
 pub fn factored_stiffness(model: Model, state: Equilibrium, factor: F64) -> Factors? {
   if factor >= clamped_factor(model, state) { return none }
-  model.stiffness(state.ties, state.compressions.map(force => force * factor)).factor()
+  model.stiffness(state.ties, state.worst_compressions(factor)).factor()
 }
 
 // Returns the least factor at which some span would buckle even with its ends clamped.
 fn clamped_factor(model: Model, state: Equilibrium) -> F64 {
   var least = F64.infinity()
-  for index, compression in state.compressions {
+  for index, compression in state.worst_compressions(1.0) {
     if compression > 0.0 {
       least = min(least, model.spans[index].beam.clamped_buckling_load() / compression)
     }

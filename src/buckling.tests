@@ -72,6 +72,77 @@ test "a frame with nothing in compression never buckles" {
   ) == F64.infinity()
 }
 
+// A mast 20 m tall that's clamped at its foot, and the load that buckles it.
+const mast = "tube mast steel 0,0 0,20\nbase mast 0,0 stiffness 1e9\n"
+const mast_load = pi * pi * rigidity / 1600.0
+
+test "a huge load elsewhere doesn't hide a compression" {
+  elsewhere = each(
+    "load mast 0,0 down 1e9",
+    "load mast 0,0 out 1e9",
+    "load mast 0,20 out 1e9",
+    "tube rod steel 5,0 5,1\nbase rod 5,0 stiffness 1e9\nload rod 5,1 down -1e9",
+  )
+  factor = factor_of("{mast}load mast 0,20 down 0.9\n{elsewhere}", [])
+  expect 0.9999 * mast_load / 0.9 < factor <= mast_load / 0.9
+}
+
+test "a compression that's lost in rounding still limits the factor" {
+  rod = "tube rod steel 5,0 5,1\nbase rod 5,0 stiffness 1e9\nload rod 5,1 down -1e9"
+  expect 0.0 < factor_of("{mast}load mast 0,20 down 0.000001\n{rod}", []) <= mast_load / 0.000_001
+}
+
+test "a sloping mast isn't overrated, however hard it's pushed sideways" {
+  sideways = F64(10.pow(each(0..=8)))
+  sign = each(1.0, -1.0)
+
+  // These loads are 5 kN along the mast, and 5 times `sideways` across it.
+  factor = factor_of(
+    """
+      {mast.replace("0,20", "12,16")}
+      load mast 12,16 down 4 out -3
+      load mast 12,16 down {3.0 * sign * sideways} out {4.0 * sign * sideways}
+      """,
+    [],
+  )
+  expect 0.0 < factor <= mast_load / 5.0
+  if sideways <= 1000.0 { expect factor > 0.9999 * mast_load / 5.0 }
+}
+
+test "a base doesn't sink under a huge load, and strain a braced frame" {
+  braced = portal(0.0) + """
+    tube brace steel 0,0 1.2,2
+    coupler brace standard stiffness 0
+    load standard 1.2,2 down 0.001
+    tie-point standard 0,2 stiffness 1e6
+
+    """
+  expect is_close(factor_of(braced + "load standard 0,0 down 1e9", [0]), factor_of(braced, [0]))
+}
+
+test "a load on a base changes no factor" (seed: u32) {
+  var rng = random.new(seed)
+  scaffold = random_scaffold(edit rng)
+  model = model_of(scaffold)
+  ties = random_ties(edit rng, model)
+  factor = critical_factor(model, statics.solve(model, ties) else return)
+  grounded = "load standard 0,0 down 1e{rng.between(0, 9)}"
+  found = factor_of(scaffold + grounded, ties)
+  expect if factor.is_finite() { is_close(found, factor) } else { found == factor }
+}
+
+test "a scaffold that's only pulled upward is unlimited, though its transoms carry nothing" {
+  lifts = each(1, 3, 20)
+  scaffold = """
+    tube standard steel 0.3,0 0.3,{2 * lifts} repeat 3 by 1.2,0
+    tube transom steel 0.3,2 2.7,2 repeat {lifts} by 0,2
+    coupler transom standard stiffness {each(0.5, 15.0, 1000.0)}
+    base standard 0.3,0 repeat 3 by 1.2,0
+    load standard 0.3,{2 * lifts} down {each(-0.01, -7.0, -5000.0)} repeat 3 by 1.2,0
+    """
+  expect factor_of(scaffold, []) == F64.infinity()
+}
+
 test "the factor is never above that of finite elements, and is close to it" (seed: u32) {
   var rng = random.new(seed)
   model = model_of(random_scaffold(edit rng))

@@ -48,7 +48,11 @@ fn drawn_shape(model: Model, state: Equilibrium, ends: [Vec2<F64>]) -> (List<F64
   shape = buckling.buckled_shape(model, state, factor)
   compressions = state.compressions.map(force => force * factor)
   movements = movements_along_spans(model, shape, compressions).flat_map(curve => copy curve)
-  furthest = movements.max_by(movement => movement.length()) else panic("a frame has a tube")
+  most = movements.map(movement => movement.length()).max() else panic("a frame has a tube")
+
+  // Two bulges may be equal and opposite, and rounding shouldn't choose between them.
+  furthest = movements.last_where(movement => movement.length() >= 0.999_999 * most)
+    else panic("one is the furthest")
   (low, high) = box_around(ends)
   drawn_metres = min(0.5, 0.08 * (high - low).length())
   scale = drawn_metres.copysign(furthest.x) / furthest.length()

@@ -9,7 +9,7 @@ import ./geometry { Line, Point }
 import ./skyline { Matrix }
 
 // A base is a spring so stiff, in kN/m, that it gives by less than rounding error would show.
-pub const base_stiffness = 1e18
+pub const base_stiffness = 1e30
 
 // The indexes of a spot's degrees of freedom.
 pub data Freedoms { x: Size, y: Size, turn: Size }
@@ -171,12 +171,13 @@ pub fn Model.stiffness(self, ties: [Size], compressions: [F64]) -> Matrix {
   }
 
   for spring in @springs { spring.add_to(edit matrix) }
-  for tie in ties {
-    point = @frame.tie_points.all[tie]
-    Spring { freedom: @freedoms[point.spot].x, stiffness: point.stiffness }.add_to(edit matrix)
-  }
-
+  for tie in ties { @tie_spring(tie).add_to(edit matrix) }
   matrix
+}
+
+fn Model.tie_spring(self, tie: Size) -> Spring {
+  point = @frame.tie_points.all[tie]
+  Spring { freedom: @freedoms[point.spot].x, stiffness: point.stiffness }
 }
 
 fn Spring.add_to(self, edit matrix: Matrix) {
@@ -189,13 +190,39 @@ fn Spring.add_to(self, edit matrix: Matrix) {
 
 // Returns the load on each freedom, with each span under its compression.
 pub fn Model.loads(self, compressions: [F64]) -> List<F64> {
-  var loads = List.filled(@size(), 0.0)
+  var loads = @point_loads()
   for index, span in @spans {
     for end, load in span.beam.joint_loads(span.load_per_metre, compressions[index]) {
       loads[span.freedoms[end]] += load
     }
   }
 
+  loads
+}
+
+// Returns the part of each freedom's load that these movements leave unresisted, by first-order
+// theory. It works from each part's own forces, which rounding spoils far less than the matrix.
+pub fn Model.unbalanced_loads(self, ties: [Size], movements: [F64]) -> List<F64> {
+  var loads = @point_loads()
+  for span in @spans {
+    for end, force in span.beam.end_forces(span.ends(movements), span.load_per_metre) {
+      loads[span.freedoms[end]] -= force
+    }
+  }
+
+  for spring in @springs { spring.resist(movements, edit loads) }
+  for tie in ties { @tie_spring(tie).resist(movements, edit loads) }
+  loads
+}
+
+fn Spring.resist(self, movements: [F64], edit loads: [F64]) {
+  force = @stiffness * (movements[@freedom] - (@other.map(other => movements[other]) else 0.0))
+  loads[@freedom] -= force
+  if @other is some(other) { loads[other] += force }
+}
+
+fn Model.point_loads(self) -> List<F64> {
+  var loads = List.filled(@size(), 0.0)
   for load in @frame.point_loads {
     loads[@freedoms[load.spot].x] += load.force.x
     loads[@freedoms[load.spot].y] += load.force.y

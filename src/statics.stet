@@ -14,7 +14,15 @@ const least_stiffness = 1e-12
 pub type Equilibrium {
   pub readonly ties: List<Size>,
   pub readonly movements: List<F64>,
-  pub readonly compressions: List<F64>,  // the greatest in each span
+  // The greatest in each span, or 0 if it can't be told from rounding.
+  pub readonly compressions: List<F64>,
+  // How much more than that any span may really carry.
+  pub readonly doubt: F64,
+}
+
+// Returns the most that each span may carry, under the loads times this factor.
+pub fn Equilibrium.worst_compressions(self, factor: F64) -> List<F64> {
+  @compressions.map(compression => (compression + @doubt) * factor)
 }
 
 // Solves by first-order theory, with ties at these tie points. Returns none if the frame moves
@@ -24,17 +32,31 @@ pub fn solve(model: Model, ties: [Size]) -> Equilibrium? {
   factors = try stiffness.factor()
   if not (softest_movement(stiffness, factors).stiffness >= least_stiffness) { return none }
 
-  loads = model.loads(no_compressions(model))
-  movements = factors.solve(loads)
+  var movements = factors.solve(model.loads(no_compressions(model)))
+  correction = factors.solve(model.unbalanced_loads(ties, movements))
+  for freedom, amount in correction { movements[freedom] += amount }
 
   // Rounding would give a tube that carries nothing a tiny force, and so a buckling load.
-  noise = 1e-9 * loads.sum(load => load.abs())
+  noise = force_noise(model, movements, correction)
   compressions = model.spans.map(span => {
     compression = span.beam.compression(span.ends(movements), span.load_per_metre)
     if compression.abs() <= noise { 0.0 } else { compression }
   })
 
-  Equilibrium { ties, movements, compressions }
+  // A force that was dropped may have been as large as the noise, and out by as much again.
+  Equilibrium { ties, movements, compressions, doubt: 2.0 * noise }
+}
+
+// Estimates the largest error in a span's compression, from how much the first solution had to be
+// corrected. The size of the loads is no guide, since a load can go straight into the ground.
+fn force_noise(model: Model, movements: [F64], correction: [F64]) -> F64 {
+  var noise = 0.0
+  for span in model.spans {
+    corrected_by = span.beam.compression(span.ends(correction), vec2(0.0, 0.0)).abs()
+    noise = max(noise, corrected_by + span.beam.compression_rounding(span.ends(movements)))
+  }
+
+  noise
 }
 
 pub fn no_compressions(model: Model) -> List<F64> { List.filled(model.spans.size, 0.0) }
