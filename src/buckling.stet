@@ -11,6 +11,10 @@ import ./statics { Equilibrium }
 
 const precision = 1e-9
 
+// Rounding can stiffen a frame by about 1e-16 of the stiffness of its parts, which shows if it's
+// nearly free. Taking this share off first makes the error fall on the safe side.
+const rounding_allowance = 1e-15
+
 // The search goes no higher, so that it stays finite however slight a compression is.
 const largest_factor = 1e50
 
@@ -73,7 +77,9 @@ pub fn buckled_shape(model: Model, state: Equilibrium, factor: F64) -> List<F64>
 // Returns none if the frame buckles before its loads reach this factor.
 pub fn factored_stiffness(model: Model, state: Equilibrium, factor: F64) -> Factors? {
   if factor >= clamped_factor(model, state) { return none }
-  model.stiffness(state.ties, state.worst_compressions(factor)).factor()
+  var stiffness = model.stiffness(state.ties, state.worst_compressions(factor))
+  stiffness.scale_diagonal(1.0 - rounding_allowance)
+  stiffness.factor()
 }
 
 // Returns the least factor at which some span would buckle even with its ends clamped.

@@ -31,6 +31,23 @@ test "a strut on a soft tie tips over without bending" {
   expect is_close(factor_of(soft, [0]), 0.5 * 4.0)
 }
 
+test "rounding doesn't raise the factor of a strut that's all but free" (seed: u32) {
+  var rng = random.new(seed)
+  for _ in 0..20 {
+    height = F64(rng.between(2, 6))
+    tie = 1e-6 * F64(rng.between(1, 99))
+    model = model_of("""
+      tube pole steel 0,0 0,{height}
+      base pole 0,0
+      load pole 0,{height} down 1
+      tie-point pole 0,{height} stiffness {tie.to_fixed(6)}
+      tie-point pole 0,1.{rng.between(100, 949)} stiffness 1
+      """)
+    factor = critical_factor(model, statics.solve(model, [0]) else continue)
+    expect 0.995 * tie * height < factor <= tie * height
+  }
+}
+
 test "a tie halfway up gives four times the load, once it's as stiff as Winter's rule asks" {
   enough = 4.0 * (4.0 * euler_load) / 4.0
   braced = strut + "base pole 0,0\ntie-point pole 0,2 stiffness "

@@ -26,6 +26,10 @@ pub fn Matrix.add(edit self, i: Size, j: Size, amount: F64) {
 
 pub fn Matrix.diagonal(self, row: Size) -> F64 { @entries[@row_starts[row + 1] - 1] }
 
+pub fn Matrix.scale_diagonal(edit self, by_factor: F64) {
+  for row in 0..@size() { @entries[@row_starts[row + 1] - 1] *= by_factor }
+}
+
 fn Matrix.left_of_diagonal(self, row: Size) -> [F64] {
   @entries[@row_starts[row]..@row_starts[row + 1] - 1]
 }

@@ -7,7 +7,7 @@ import ./skyline { Factors, Matrix }
 
 // A movement counts as free if the frame resists it with less than this share of the stiffness of
 // the parts that move. Rounding leaves a true mechanism about 1e-16, and a scaffold 200 m tall with
-// no ties has about 1e-8. Just above the limit, rounding can cost a result 1 part in 10,000.
+// no ties has about 1e-8. Just above the limit, allowing for rounding costs a factor 0.1%.
 const least_stiffness = 1e-12
 
 // Only `solve` makes one, so whatever takes one can't be given a frame that moves freely.
@@ -84,10 +84,7 @@ fn softest_movement(stiffness: Matrix, factors: Factors) -> SoftestMovement {
 // For a frame that moves freely, returns the spot that moves furthest.
 pub fn freest_spot(model: Model, ties: [Size]) -> Spot {
   var stiffness = model.stiffness(ties, no_compressions(model))
-  for row in 0..stiffness.size() {
-    stiffness.add(row, row, 10.0 * least_stiffness * stiffness.diagonal(row))
-  }
-
+  stiffness.scale_diagonal(1.0 + 10.0 * least_stiffness)
   factors = stiffness.factor() else panic("the springs that were added outweigh any rounding")
   movements = softest_movement(stiffness, factors).movements
   model.spots().max_by(spot => {
