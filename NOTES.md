@@ -34,7 +34,9 @@
 - If two lines give the same coupler, the looser one counts.
 - A tube that meets two of one name at a point, as at a splice, is coupled to the first in the file.
   A base, load or tie-point there goes on the first too.
-- A crossing is rounded to the nearest millimetre. Tubes may not overlap, and a point has one base.
+- A crossing is named by the nearest millimetre, but analysed where the tubes really cross. A tube's
+  crossings that have one name are one joint.
+- Tubes may not overlap, and a point has one base.
 - Points are within 1000 m of 0,0. Other numbers are 0, or from 0.000001 to 1,000,000,000 in size.
   The required factor is at least 1.
 - The picture is never saved over the frame's own file.

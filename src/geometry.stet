@@ -24,6 +24,11 @@ pub fn Point.moved(self, offset: Point) -> Point? {
   Point { x: try Millimetres.of(@x + offset.x), y: try Millimetres.of(@y + offset.y) }
 }
 
+// Returns the step from the line's start to its end, in metres.
+pub fn Line.run(self) -> Vec2<F64> {
+  vec2(F64(@to.x - @from.x) / 1000.0, F64(@to.y - @from.y) / 1000.0)
+}
+
 // Returns a number that grows along the line, and is 0 at its start.
 pub fn Line.progress(self, point: Point) -> Int {
   (point.x - @from.x) * (@to.x - @from.x) + (point.y - @from.y) * (@to.y - @from.y)
@@ -55,6 +60,16 @@ pub fn Line.meeting(self, other: Line) -> Meeting {
     x: part_way(other.from.x, other.to.x, before, before - after),
     y: part_way(other.from.y, other.to.y, before, before - after),
   })
+}
+
+// Returns the step, in metres, from the point where two lines were found to meet to where they
+// really do.
+pub fn Line.rounding_at(self, other: Line, meeting: Point) -> Vec2<F64> {
+  if @offset(meeting) == 0 and other.offset(meeting) == 0 { return vec2(0.0, 0.0) }
+  turn = F64(@offset(other.to) - @offset(other.from))
+  (@run().scale(F64(other.offset(meeting))) - other.run().scale(F64(@offset(meeting)))).scale(
+    1.0 / turn
+  )
 }
 
 // The two lines are parts of one longer line.

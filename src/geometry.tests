@@ -23,6 +23,14 @@ test "lines meet where they touch or cross" {
   expect standard.meeting(line(5, 0, 5, 4000)) == :apart
 }
 
+test "a rounded crossing knows where it really is" {
+  (standard, brace) = (line(0, 0, 0, 4000), line(-1000, 0, 2000, 2000))
+  at = Point { x: 0, y: 667 }
+  for step in [standard.rounding_at(brace, at), brace.rounding_at(standard, at)] {
+    expect step.x == 0.0 and step.y.is_near(2.0 / 3.0 - 0.667, 1e-15)
+  }
+}
+
 test "it doesn't matter which line is asked, or which way it runs" (first: Line, second: Line) {
   expect first.meeting(second) == second.meeting(first)
   expect first.meeting(second) == first.meeting(Line { from: second.to, to: second.from })

@@ -31,10 +31,12 @@ pub type Model {
 pub fn Model.new(take frame: Frame) -> Model {
   points = points_along_tubes(frame)
   (freedoms, size) = number_freedoms(frame, points)
+  roundings = joint_roundings(frame, freedoms)
   var spans = List<Span>()
   for tube, along in points {
     for index in 1..along.size {
-      spans.push(span_of(frame, freedoms, tube, Line { from: along[index - 1], to: along[index] }))
+      line = Line { from: along[index - 1], to: along[index] }
+      spans.push(span_of(frame, freedoms, roundings, tube, line))
     }
   }
 
@@ -89,16 +91,40 @@ fn spots_in_solving_order(points: [List<Point>]) -> List<Spot> {
   spots.sorted_by(spot => if is_tall { (spot.at.y, spot.at.x) } else { (spot.at.x, spot.at.y) })
 }
 
-fn span_of(frame: Frame, freedoms: Map<Spot, Freedoms>, tube: Size, line: Line) -> Span {
+// The step from a joint's point to where its tubes really cross, by the joint's x freedom.
+type Roundings = Map<Size, Vec2<F64>>
+
+// A joint that stayed at the nearest millimetre would kink its tubes, and three hinges in a line
+// would then stand as a shallow arch. Of several crossings at one joint, the nearest counts.
+fn joint_roundings(frame: Frame, freedoms: Map<Spot, Freedoms>) -> Roundings {
+  var roundings: Roundings = Map()
+  for coupler in frame.couplers {
+    (first, second) = (frame.tubes[coupler.tubes.0].line, frame.tubes[coupler.tubes.1].line)
+    step = first.rounding_at(second, coupler.at)
+    edit kept = roundings.get_or_insert(freedoms[coupler.spots().0].x, step)
+    if step.length() < kept.length() { kept = step }
+  }
+
+  roundings
+}
+
+fn span_of(
+  frame: Frame,
+  freedoms: Map<Spot, Freedoms>,
+  roundings: Roundings,
+  tube: Size,
+  line: Line,
+) -> Span {
   section = frame.tubes[tube].section
   var load_per_metre = vec2(0.0, -section.weight)
   for load in frame.line_loads {
     if load.tube == tube and load.line.is_alongside(line) { load_per_metre += load.force_per_metre }
   }
 
-  run = line.to.metres() - line.from.metres()
   from = freedoms[Spot { tube, at: line.from }]
   to = freedoms[Spot { tube, at: line.to }]
+  exact = vec2(0.0, 0.0)
+  run = line.run() + (roundings.get(to.x) else exact) - (roundings.get(from.x) else exact)
   Span {
     tube,
     line,

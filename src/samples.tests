@@ -2,15 +2,19 @@
 import math { pi }
 import random { Rng }
 import ./description
+import ./geometry { Line, Millimetres, Point }
 import ./model { Model }
 
 // EI of the section named `steel`, in kN m².
 pub const rigidity = 210e6 * pi * (0.0483.powi(4) - 0.0403.powi(4)) / 64.0
 
 // `steel` is weightless, so that the textbook answers apply.
+pub fn heading(required_factor: F64) -> Text {
+  "require {required_factor}\nsection steel diameter 48.3 wall 4 modulus 210 mass 0\n"
+}
+
 pub fn model_of(statements: Str, required_factor: F64 = 1.0) -> Model {
-  heading = "require {required_factor}\nsection steel diameter 48.3 wall 4 modulus 210 mass 0\n"
-  Model(description.parse(heading + statements))
+  Model(description.parse(heading(required_factor) + statements))
 }
 
 // Two pinned standards 2 m tall and 1.2 m apart, with a transom across the top.
@@ -56,7 +60,51 @@ pub fn random_scaffold(edit rng: Rng) -> Text {
   text
 }
 
-fn one_of(edit rng: Rng, choices: [F64]) -> F64 { choices[rng.below(choices.size)] }
+// Returns up to 7 tubes at any angle, between points a metre apart, with couplers at some of the
+// places where they meet. Some are spliced end to end. It has no loads.
+pub fn random_heap(edit rng: Rng) -> Text {
+  var text = "", lines = List<Line>(), bases = Set<Point>(), tie_points = Set<Point>()
+  for _ in 0..rng.between(1, 7) {
+    line = random_line(edit rng, lines) else continue
+    name = "t{lines.size}"
+    text.add("tube {name} steel {line.from} {line.to}\n")
+    for index, other in lines {
+      if other.meeting(line) is :at(_) and rng.chance(0.9) {
+        text.add("coupler {name} t{index} stiffness {one_of(edit rng, [0.0, 0.0, 15.0])}\n")
+      }
+    }
+
+    if rng.chance(0.5) and bases.add(line.from) {
+      text.add("base {name} {line.from} stiffness {one_of(edit rng, [0.0, 20.0])}\n")
+    }
+
+    if tie_points.add(line.to) { text.add("tie-point {name} {line.to} stiffness 200\n") }
+    lines.push(line)
+  }
+
+  if lines.is_empty() { random_heap(edit rng) } else { text }
+}
+
+// Returns none if the line that was drawn has no length, or overlaps another.
+fn random_line(edit rng: Rng, lines: [Line]) -> Line? {
+  var from = random_point(edit rng), to = random_point(edit rng)
+  if rng.choice(lines) is some(other) and rng.chance(0.5) {
+    from = other.to
+    if rng.chance(0.4) {
+      to = try from.moved(Point { x: from.x - other.from.x, y: from.y - other.from.y })
+    }
+  }
+
+  if from == to { return none }
+  line = Line { from, to }
+  if lines.any(other => other.meeting(line) is :overlapping) { none } else { line }
+}
+
+fn random_point(edit rng: Rng) -> Point {
+  Point { x: Millimetres(1000 * rng.below(4)), y: Millimetres(1000 * rng.below(4)) }
+}
+
+pub fn one_of(edit rng: Rng, choices: [F64]) -> F64 { choices[rng.below(choices.size)] }
 
 // Returns some of the model's tie points.
 pub fn random_ties(edit rng: Rng, model: Model) -> List<Size> {

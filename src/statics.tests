@@ -1,5 +1,7 @@
+import ./description
 import ./geometry { Line }
-import ./samples { model_of, portal, random_scaffold, random_ties, rigidity }
+import ./linkage
+import ./samples { model_of, one_of, portal, random_heap, random_scaffold, random_ties, rigidity }
 
 fn solved(model: Model, ties: [Size]) -> Equilibrium {
   solve(model, ties) else panic("this frame stands")
@@ -71,6 +73,91 @@ test "a scaffold moves freely exactly when it's all hinges, with no brace and no
     and model.frame.couplers.all(coupler => coupler.stiffness == 0.0)
     and model.frame.bases.all(base => base.stiffness == 0.0)
   expect (solve(model, ties) is none) == is_mechanism
+}
+
+test "a heap of tubes moves freely exactly when it's a mechanism of rigid bars" (seed: u32) {
+  var rng = random.new(seed), mechanisms = 0
+  for _ in 0..100 {
+    model = model_of(random_heap(edit rng))
+    ties = random_ties(edit rng, model)
+    is_mechanism = linkage.is_mechanism(model.frame, ties)
+    expect (solve(model, ties) is none) == is_mechanism
+    if is_mechanism {
+      mechanisms += 1
+      expect model.spots().has(freest_spot(model, ties))
+    }
+  }
+
+  // Both kinds have to turn up, or this shows little.
+  expect 10 <= mechanisms <= 95
+}
+
+// What's added to a sound scaffold. The last three are two links that are spliced between its
+// standards, at any slope, and hinged to both.
+table Part            | is_loose: Bool {
+  uncoupled_tube      | true
+  arm_on_a_hinge      | true
+  arm_on_a_coupler    | false
+  links_in_line       | true
+  links_out_of_line   | false
+  links_with_a_sleeve | false
+}
+
+fn random_part(edit rng: random.Rng, part: Part, height: Int) -> Text {
+  (run, rise) = (rng.between(900, 1500), rng.between(-900, 900))
+  (x, y) = (rng.between(600, 1200), 1000 * rng.between(1, height - 1))
+  (start, middle) = (point_text(x - run, y - rise), point_text(x, y))
+  kink = if part is :links_out_of_line { 20 } else { 0 }
+  end = point_text(x + run, y + rise + kink)
+  arm = "tube part steel {start} {middle}\n"
+  stiffness = if part is :arm_on_a_coupler { 2 } else { 0 }
+  coupler = "coupler part standard stiffness {stiffness}\n"
+  splice = "coupler part part stiffness {if part is :links_with_a_sleeve { 2 } else { 0 }}\n"
+  match part {
+    :uncoupled_tube => arm
+    :arm_on_a_hinge | :arm_on_a_coupler => arm + coupler
+    :links_in_line | :links_out_of_line | :links_with_a_sleeve =>
+      "{arm}tube part steel {middle} {end}\n{coupler}{splice}"
+  }
+}
+
+fn point_text(x: Int, y: Int) -> Text { "{F64(x) / 1000.0},{F64(y) / 1000.0}" }
+
+test "one loose part on a sound scaffold is found, and named" (seed: u32) {
+  var rng = random.new(seed)
+  lifts = rng.between(1, 12)
+  scaffold = """
+    tube standard steel 0.3,0 0.3,{2 * lifts} repeat 2 by 1.2,0
+    tube transom steel 0.3,2 1.5,2 repeat {lifts} by 0,2
+    coupler transom standard stiffness {one_of(edit rng, [0.5, 15.0, 1000.0])}
+    base standard 0.3,0 repeat 2 by 1.2,0
+
+    """
+  for part in Part.all {
+    added = random_part(edit rng, part, 2 * lifts)
+    frame = description.parse(samples.heading(1.0) + scaffold + added) catch invalid {
+      // A level part can land on a transom.
+      expect invalid.message.contains("overlaps")
+      continue
+    }
+
+    model = Model(frame)
+    expect linkage.is_mechanism(model.frame, []) == part.is_loose
+    expect (solve(model, []) is none) == part.is_loose
+    if part.is_loose {
+      expect model.frame.tubes[freest_spot(model, []).tube].name == "part"
+    }
+  }
+}
+
+test "three hinges in a line are found, though two are between whole millimetres" {
+  expect moves_freely("""
+    tube post steel 0,0 0,3 repeat 2 by 3,0
+    base post 0,0 stiffness 1e4 repeat 2 by 3,0
+    tube link steel -2,0 1,1 repeat 2 by 3,1
+    coupler link link stiffness 0
+    coupler link post stiffness 0
+    """)
 }
 
 test "the spot that moves furthest is named" {
