@@ -18,7 +18,8 @@
 7. The forces that I'm shown balance the loads that I gave.
 
 ## Other rules
-- A frame that's so nearly free that rounding could spoil its factor is refused like a free one.
+- A frame that's so nearly free that rounding could spoil its factor is refused like a free one. A
+  few very short spans don't make it so, but a run of them that's over 50 mm long can.
 - A layout that would move freely without some tie isn't tolerant, and gets no factor for that case.
 - A frame that passes with no ties has none to lose. It meets `--tolerant`, but isn't called tolerant.
 - With `--tolerant`, each extra tie goes where it most raises the factor of the worst missing-tie case.

@@ -9,12 +9,13 @@ import ./frame { Section }
 
 // Movements or forces at both ends: x, y and anticlockwise turning at the start, then at the end.
 pub type Ends = [F64; 6]
+pub type End = Int where 0 <= it < 6  // an index into those
 
 // `direction` has a length of 1.
 pub data Beam { section: Section, length: F64, direction: Vec2<F64> }
 
 // One way for a beam to deform. How far it has is the dot product of `weights` and its movements.
-pub data Deformation { weights: Ends, stiffness: F64 }
+data Deformation { weights: Ends, stiffness: F64 }
 
 // What a beam's bending stiffness is multiplied by, when its ends turn in opposite directions (a
 // bow) and in the same direction (an S). With no axial force they are 1 and 3.
@@ -45,7 +46,7 @@ fn Beam.stability(self, compression: F64) -> Stability {
 }
 
 // Returns the stretch, the tilt, the bow and the S. Their energies add up to the beam's.
-pub fn Beam.deformations(self, compression: F64) -> [Deformation; 4] {
+fn Beam.deformations(self, compression: F64) -> [Deformation; 4] {
   (x, y) = (@direction.x, @direction.y)
   (tilt_x, tilt_y) = (-y / @length, x / @length)
   bending = 4.0 * @section.bending_rigidity / @length
@@ -62,6 +63,22 @@ pub fn Beam.deformations(self, compression: F64) -> [Deformation; 4] {
       stiffness: bending * stability.s_curve,
     },
   ]
+}
+
+// Returns the forces at the ends, for a unit of each movement.
+pub fn Beam.stiffness(self, compression: F64) -> [Ends; 6] {
+  deformations = @deformations(compression)
+  var forces = [[0.0; 6]; 6]
+  for i in 0..6 {
+    for j in 0..=i {
+      var entry = 0.0
+      for way in deformations { entry += way.stiffness * way.weights[i] * way.weights[j] }
+      forces[i][j] = entry
+      forces[j][i] = entry
+    }
+  }
+
+  forces
 }
 
 fn Deformation.amount(self, movements: Ends) -> F64 { math.dot(@weights, movements) }

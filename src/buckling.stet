@@ -71,7 +71,7 @@ pub fn buckled_shape(model: Model, state: Equilibrium, factor: F64) -> List<F64>
     shape = shape.map(movement => movement / largest)
   }
 
-  shape
+  model.datums.spread(shape)
 }
 
 // Returns none if the frame buckles before its loads reach this factor.

@@ -18,7 +18,7 @@ pub fn greatest_pulls(model: Model, state: Equilibrium) -> List<F64>? {
     sideways[freedoms.x] = -loads[freedoms.y] * model.frame.lean
   }
 
-  plumb = factors.solve(loads)
-  from_lean = factors.solve(sideways)
+  plumb = model.movements_under(loads, factors)
+  from_lean = model.movements_under(sideways, factors)
   state.ties.map(tie => tie_pull(model, plumb, tie) + tie_pull(model, from_lean, tie).abs())
 }

@@ -3,10 +3,11 @@
 // Tubes that a coupler holds share the x and y of a joint, but each has its own rotation there.
 import graph { UnionFind }
 import vectors { Vec2, vec2 }
-import ./beam { Beam, Ends }
+import ./beam { Beam, End, Ends }
+import ./datums { Datums, Link, Term }
 import ./frame { Frame, Spot }
 import ./geometry { Line, Point }
-import ./skyline { Matrix }
+import ./skyline { Factors, Matrix }
 
 // A base is a spring so stiff, in kN/m, that it gives by less than rounding error would show.
 pub const base_stiffness = 1e30
@@ -20,9 +21,14 @@ pub data Span { tube: Size, line: Line, beam: Beam, freedoms: [Size; 6], load_pe
 // With no `other`, a spring is fixed to the ground or the wall.
 data Spring { freedom: Size, other: Size? = none, stiffness: F64 }
 
+// An entry of a span's own stiffness, and the position in the frame's matrix that it's added at.
+data Share { row: End, column: End, position: Size }
+
 pub type Model {
   pub readonly frame: Frame,
   pub readonly spans: List<Span>,
+  pub readonly datums: Datums,
+  shares: List<List<Share>>,  // for each span
   freedoms: Map<Spot, Freedoms>,
   springs: List<Spring>,
   zeros: Matrix,
@@ -41,8 +47,17 @@ pub fn Model.new(take frame: Frame) -> Model {
   }
 
   springs = springs_of(frame, freedoms)
-  zeros = empty_matrix(size, spans, springs)
-  Model { frame, spans, freedoms, springs, zeros }
+  links = spans.map(span => Link {
+    from: span.freedoms[0],
+    to: span.freedoms[3],
+    length: span.beam.length,
+  })
+
+  datums = Datums(links, held: Set.of(frame.bases.map(base => freedoms[base.spot].x)))
+  terms = spans.map(span => datums.terms(span.freedoms))
+  zeros = empty_matrix(size, datums, terms, springs)
+  shares = terms.map(of_span => shares_of(of_span, zeros))
+  Model { frame, spans, datums, shares, freedoms, springs, zeros }
 }
 
 // Lists, in order along each tube, its ends and the points where something acts on it.
@@ -154,9 +169,16 @@ fn springs_of(frame: Frame, freedoms: Map<Spot, Freedoms>) -> List<Spring> {
   springs
 }
 
-fn empty_matrix(size: Size, spans: [Span], springs: [Spring]) -> Matrix {
+fn empty_matrix(size: Size, datums: Datums, terms: [List<Term>], springs: [Spring]) -> Matrix {
   var first_columns = List.filled_by(size, row => Size(row))
-  for span in spans { make_room(edit first_columns, span.freedoms) }
+  for row in 0..size {
+    make_room(edit first_columns, [row, datums.of(row) else row])
+  }
+
+  for of_span in terms {
+    make_room(edit first_columns, of_span.map(term => term.unknown))
+  }
+
   for spring in springs {
     if spring.other is some(other) { make_room(edit first_columns, [spring.freedom, other]) }
   }
@@ -168,6 +190,18 @@ fn make_room(edit first_columns: [Size], linked: [Size]) {
   for row in linked {
     for column in linked { first_columns[row] = min(first_columns[row], column) }
   }
+}
+
+fn shares_of(terms: [Term], zeros: Matrix) -> List<Share> {
+  var shares = List<Share>()
+  for index, row in terms {
+    for column in terms[..=index] {
+      position = zeros.position(row.unknown, column.unknown)
+      shares.push(Share { row: row.end, column: column.end, position })
+    }
+  }
+
+  shares
 }
 
 pub fn Model.size(self) -> Size { @zeros.size() }
@@ -182,23 +216,33 @@ pub fn Span.ends(self, movements: [F64]) -> Ends {
   ends
 }
 
-// Returns the stiffness with ties at these tie points, and each span under its compression.
+// Returns the stiffness with ties at these tie points, and each span under its compression. Its
+// rows are the datums' unknowns, so solve it by `movements_under`.
 pub fn Model.stiffness(self, ties: [Size], compressions: [F64]) -> Matrix {
   var matrix = copy @zeros
   for index, span in @spans {
-    deformations = span.beam.deformations(compressions[index])
-    for i in 0..6 {
-      for j in 0..=i {
-        var entry = 0.0
-        for way in deformations { entry += way.stiffness * way.weights[i] * way.weights[j] }
-        matrix.add(span.freedoms[i], span.freedoms[j], entry)
-      }
+    block = span.beam.stiffness(compressions[index])
+    for share in @shares[index] {
+      matrix.add_at(share.position, block[share.row][share.column])
     }
   }
 
   for spring in @springs { spring.add_to(edit matrix) }
-  for tie in ties { @tie_spring(tie).add_to(edit matrix) }
+  for tie in ties {
+    spring = @tie_spring(tie)
+    spring.add_to(edit matrix)
+    if @datums.of(spring.freedom) is some(datum) {
+      matrix.add(datum, datum, spring.stiffness)
+      matrix.add(datum, spring.freedom, spring.stiffness)
+    }
+  }
+
   matrix
+}
+
+// Returns each freedom's movement under a load on each, given the factors of the frame's stiffness.
+pub fn Model.movements_under(self, loads: [F64], factors: Factors) -> List<F64> {
+  @datums.spread(factors.solve(@datums.gather(loads)))
 }
 
 fn Model.tie_spring(self, tie: Size) -> Spring {

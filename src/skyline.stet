@@ -17,12 +17,17 @@ pub fn Matrix.new(first_columns: [Size]) -> Matrix {
 
 pub fn Matrix.size(self) -> Size { @first_columns.size }
 
-// Adds to an entry, and so to its mirror image too.
-pub fn Matrix.add(edit self, i: Size, j: Size, amount: F64) {
-  row = max(i, j)
-  column = min(i, j)
-  @entries[@row_starts[row]..@row_starts[row + 1]][column - @first_columns[row]] += amount
+// Returns where an entry and its mirror image are stored, in this matrix and in any copy of it.
+pub fn Matrix.position(self, i: Size, j: Size) -> Size {
+  (row, column) = (max(i, j), min(i, j))
+  if column < @first_columns[row] { panic("the matrix has room for every entry that's used") }
+  @row_starts[row] + column - @first_columns[row]
 }
+
+pub fn Matrix.add_at(edit self, position: Size, amount: F64) { @entries[position] += amount }
+
+// Adds to an entry, and so to its mirror image too.
+pub fn Matrix.add(edit self, i: Size, j: Size, amount: F64) { @add_at(@position(i, j), amount) }
 
 pub fn Matrix.diagonal(self, row: Size) -> F64 { @entries[@row_starts[row + 1] - 1] }
 

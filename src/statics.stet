@@ -32,8 +32,8 @@ pub fn solve(model: Model, ties: [Size]) -> Equilibrium? {
   factors = try stiffness.factor()
   if not (softest_movement(stiffness, factors).stiffness >= least_stiffness) { return none }
 
-  var movements = factors.solve(model.loads(no_compressions(model)))
-  correction = factors.solve(model.unbalanced_loads(ties, movements))
+  var movements = model.movements_under(model.loads(no_compressions(model)), factors)
+  correction = model.movements_under(model.unbalanced_loads(ties, movements), factors)
   for freedom, amount in correction { movements[freedom] += amount }
 
   // Rounding would give a tube that carries nothing a tiny force, and so a buckling load.
@@ -86,7 +86,7 @@ pub fn freest_spot(model: Model, ties: [Size]) -> Spot {
   var stiffness = model.stiffness(ties, no_compressions(model))
   stiffness.scale_diagonal(1.0 + 10.0 * least_stiffness)
   factors = stiffness.factor() else panic("the springs that were added outweigh any rounding")
-  movements = softest_movement(stiffness, factors).movements
+  movements = model.datums.spread(softest_movement(stiffness, factors).movements)
   model.spots().max_by(spot => {
     freedoms = model.freedoms_at(spot)
     vec2(movements[freedoms.x], movements[freedoms.y]).length()

@@ -1,4 +1,3 @@
-import ./description
 import ./geometry { Line }
 import ./linkage
 import ./samples { model_of, one_of, portal, random_heap, random_scaffold, random_ties, rigidity }
@@ -105,7 +104,9 @@ table Part            | is_loose: Bool {
 
 fn random_part(edit rng: random.Rng, part: Part, height: Int) -> Text {
   (run, rise) = (rng.between(900, 1500), rng.between(-900, 900))
-  (x, y) = (rng.between(600, 1200), 1000 * rng.between(1, height - 1))
+
+  // This may be just above a transom, but a level part can't overlap one.
+  (x, y) = (rng.between(600, 1200), 1000 * rng.between(1, height - 1) + 1)
   (start, middle) = (point_text(x - run, y - rise), point_text(x, y))
   kink = if part is :links_out_of_line { 20 } else { 0 }
   end = point_text(x + run, y + rise + kink)
@@ -134,20 +135,24 @@ test "one loose part on a sound scaffold is found, and named" (seed: u32) {
 
     """
   for part in Part.all {
-    added = random_part(edit rng, part, 2 * lifts)
-    frame = description.parse(samples.heading(1.0) + scaffold + added) catch invalid {
-      // A level part can land on a transom.
-      expect invalid.message.contains("overlaps")
-      continue
-    }
-
-    model = Model(frame)
+    model = model_of(scaffold + random_part(edit rng, part, 2 * lifts))
     expect linkage.is_mechanism(model.frame, []) == part.is_loose
     expect (solve(model, []) is none) == part.is_loose
     if part.is_loose {
       expect model.frame.tubes[freest_spot(model, []).tube].name == "part"
     }
   }
+}
+
+test "an arm that's coupled 2 mm from a transom isn't loose" {
+  expect not moves_freely("""
+    tube standard steel 0.3,0 0.3,12 repeat 2 by 1.2,0
+    tube transom steel 0.3,2 1.5,2 repeat 6 by 0,2
+    coupler transom standard stiffness 0.5
+    base standard 0.3,0 repeat 2 by 1.2,0
+    tube arm steel -0.155,9.997 0.943,10
+    coupler arm standard stiffness 2
+    """)
 }
 
 test "three hinges in a line are found, though two are between whole millimetres" {
