@@ -23,6 +23,7 @@
 - A layout that would move freely without some tie isn't tolerant, and gets no factor for that case.
 - A frame that passes with no ties has none to lose. It meets `--tolerant`, but isn't called tolerant.
 - With `--tolerant`, each extra tie goes where it most raises the factor of the worst missing-tie case.
+  If that case would move freely wherever the tie went, it goes where it most helps the whole layout.
 - Of equally good tie points, the one that moves furthest in the buckled shape is chosen.
 - If the goal is out of reach, every permitted point gets a tie, and the report is of that layout.
 - Factors are printed rounded down. With nothing in compression the factor is "unlimited", and passes.

@@ -125,8 +125,15 @@ pub fn plan(model: Model, goal: Goal) -> Plan {
       backs_up = tie_to_back_up(model, ties) else break
     }
 
-    relied_on = if backs_up is some(missing) { without(ties, missing) } else { copy ties }
-    tie = best_tie(model, relied_on, taken: ties) else break
+    var backup: Size? = none
+    if backs_up is some(missing) {
+      backup = best_tie(model, without(ties, missing), taken: ties)
+    }
+
+    // If no point could make up for the loss, the goal is out of reach, and the rest get ties
+    // anyway.
+    if backup is none { backs_up = none }
+    tie = backup else best_tie(model, ties, taken: ties) else first_untied(model, ties) else break
     ties.push(tie)
 
     // A tie can't loosen a frame, but one that's all but free may be found out only now.
@@ -141,6 +148,14 @@ pub fn plan(model: Model, goal: Goal) -> Plan {
 fn tie_to_back_up(model: Model, ties: [Size]) -> Size? {
   layout = rate(model, ties) else panic("it has just stood")
   if layout.is_tolerant { none } else { ties[try layout.most_needed()] }
+}
+
+fn first_untied(model: Model, ties: [Size]) -> Size? {
+  for tie in 0..model.frame.tie_points.all.size {
+    if not ties.has(tie) { return tie }
+  }
+
+  none
 }
 
 // Returns the tie point, apart from those taken, that gives the highest factor along with `ties`.
@@ -168,7 +183,9 @@ fn most_swayed_first(model: Model, ties: [Size]) -> List<Size> {
   points = model.frame.tie_points.all
   var order = List.filled_by(points.size, tie => Size(tie))
   state = statics.solve(model, ties) else return order
-  shape = buckling.buckled_shape(model, state, buckling.critical_factor(model, state))
+  factor = buckling.critical_factor(model, state)
+  if not factor.is_finite() { return order }
+  shape = buckling.buckled_shape(model, state, factor)
   order.sort_by(tie => -shape[model.freedoms_at(points[tie].spot).x].abs())
   order
 }

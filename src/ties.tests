@@ -1,6 +1,6 @@
 import random
 import ./reference { Reference }
-import ./samples { model_of, portal, random_scaffold }
+import ./samples { model_of, portal, random_heap, random_scaffold }
 
 // A pinned pole 8 m tall that's tied at the top. It buckles at 4.46 kN, and carries 1 kN.
 const pole = """
@@ -82,6 +82,94 @@ test "ties are added until any one can go missing" {
   found = plan(model, :tolerate_a_missing_tie)
   expect found.layout.is_tolerant and added_points(model, found) == "0,7"
   expect found.additions[0].backs_up == 7
+}
+
+// Two poles that don't touch. The first has one tie point, so nothing can back up its tie.
+const two_poles = """
+  tube pole steel 0,0 0,4 repeat 2 by 2,0
+  base pole 0,0 repeat 2 by 2,0
+  tie-point pole 0,4 stiffness 100
+  tie-point pole 2,1 stiffness 100 repeat 4 by 0,1
+  tie 0,4 repeat 2 by 2,0
+
+  """
+
+test "if no point can back up a tie, every point still gets one" {
+  model = model_of(two_poles + each("load pole 2,4 down 1", ""))
+  found = plan(model, :tolerate_a_missing_tie)
+  expect found.layout.passes and not found.layout.is_tolerant
+  expect found.layout.ties.sorted() == [0, 1, 2, 3, 4]
+  expect found.additions.all(added => added.backs_up is none)
+}
+
+// A frame that moves freely counts as having a factor of 0.
+fn strength(model: Model, ties: [Size]) -> F64 { factor_with(model, ties) else 0.0 }
+
+fn all_but(ties: [Size], position: Size) -> List<Size> { ties[..position] + ties[position + 1..] }
+
+// Follows a plan step by step, trying every choice that it had. Returns how many ties were backups.
+fn check_tolerant_plan(model: Model, found: Plan) -> Int {
+  required = model.frame.required_factor
+  every_point = List.filled_by(model.frame.tie_points.all.size, tie => Size(tie))
+  var ties = fitted_ties(model.frame), backups = 0
+  for added in found.additions {
+    free = every_point.filter(tie => not ties.has(tie))
+    expect free.has(added.tie)
+
+    // Until the frame passes, a tie is for the whole layout. After that it's for the worst loss.
+    var relied_on = copy ties, backs_up: Size? = none
+    if strength(model, ties) >= required {
+      left = List.filled_by(ties.size, position => strength(model, all_but(ties, position)))
+      worst = left.find_min_by(factor => factor) else panic("with no ties, the goal was met")
+      expect left[worst] < required
+      if free.any(tie => strength(model, all_but(ties, worst) + [tie]) > 0.0) {
+        relied_on = all_but(ties, worst)
+        backs_up = ties[worst]
+        backups += 1
+      }
+    }
+
+    expect added.backs_up == backs_up
+    chosen = strength(model, relied_on + [added.tie])
+    expect free.all(tie => strength(model, relied_on + [tie]) <= chosen * 1.000_002)
+    ties.push(added.tie)
+    expect added.factor == strength(model, ties)
+  }
+
+  expect found.layout.ties == ties
+  var least = strength(model, ties)
+  for position in 0..ties.size { least = min(least, strength(model, all_but(ties, position))) }
+  expect found.layout.is_tolerant == (least >= required)
+  expect least >= required or ties.size == every_point.size
+  backups
+}
+
+test "each backup is the best one for the worst loss, and none is spare" (seed: u32) {
+  var rng = random.new(seed), backups = 0
+
+  // Many scaffolds need no backup, so this goes on until it has seen some.
+  for _ in 0..200 {
+    model = model_of(random_scaffold(edit rng), F64(rng.between(1, 12)))
+    backups += check_tolerant_plan(model, plan(model, :tolerate_a_missing_tie) catch _ { continue })
+    if backups >= 3 { break }
+  }
+
+  expect backups >= 3
+}
+
+test "the same holds for a heap of tubes, where a tie may have no possible backup" (seed: u32) {
+  var rng = random.new(seed)
+  for _ in 0..10 {
+    var heap = random_heap(edit rng)
+    frame = model_of(heap).frame
+    for point in frame.tie_points.all {
+      heap.add("load {frame.tubes[point.spot.tube].name} {point.spot.at} down {rng.below(3)}\n")
+      if rng.chance(0.5) { heap.add("tie {point.spot.at}\n") }
+    }
+
+    model = model_of(heap, F64(rng.between(1, 12)))
+    _ = check_tolerant_plan(model, plan(model, :tolerate_a_missing_tie) catch _ { continue })
+  }
 }
 
 test "finite elements agree with the verdicts" (seed: u32, goal: Goal) {
