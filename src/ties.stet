@@ -88,6 +88,14 @@ pub fn Rating.meets(self, goal: Goal) -> Bool {
   }
 }
 
+spec fn falls_short(model: Model, ties: [Size], goal: Goal) -> Bool {
+  required = model.frame.required_factor
+  not reaches(factor_with(model, ties), required)
+    or (goal is :tolerate_a_missing_tie and any missing in ties {
+      not reaches(factor_with(model, without(ties, missing)), required)
+    })
+}
+
 pub fn plan(model: Model, goal: Goal) -> Plan {
   // A frame that can move freely is refused.
   claim if factor_with(model, fitted_ties(model.frame)) is none { fails }
@@ -115,10 +123,27 @@ pub fn plan(model: Model, goal: Goal) -> Plan {
       })
   }
 
+  // The search gives up only when every permitted point has a tie.
+  claim if succeeds and not result.layout.meets(goal) {
+    every tie in 0..model.frame.tie_points.all.size { result.layout.ties.has(tie) }
+  }
+
+  // No tie is added once the goal is met, so the layout before each one fell short of it.
+  claim if succeeds {
+    every count in fitted_ties(model.frame).size..result.layout.ties.size {
+      falls_short(model, result.layout.ties[..count], goal)
+    }
+  }
+
   var ties = fitted_ties(model.frame), additions = List<Addition>()
   starting_factor = factor_with(model, ties) else fail MovesFreely {}
   var factor = starting_factor
   loop {
+    invariant factor_with(model, ties) is some(found) and identical(found, factor)
+    invariant every count in fitted_ties(model.frame).size..ties.size {
+      falls_short(model, ties[..count], goal)
+    }
+
     var backs_up: Size? = none
     if factor >= model.frame.required_factor {
       if goal is :pass { break }
@@ -134,7 +159,10 @@ pub fn plan(model: Model, goal: Goal) -> Plan {
     // anyway.
     if backup is none { backs_up = none }
     tie = backup else best_tie(model, ties, taken: ties) else first_untied(model, ties) else break
+    prove falls_short(model, ties, goal)
+    spec earlier = ties
     ties.push(tie)
+    prove every count in 0..=earlier.size { ties[..count] == earlier[..count] }
 
     // A tie can't loosen a frame, but one that's all but free may be found out only now.
     factor = factor_with(model, ties) else fail MovesFreely {}
@@ -146,11 +174,21 @@ pub fn plan(model: Model, goal: Goal) -> Plan {
 
 // Returns the tie whose loss would be worst, or none if the layout is tolerant.
 fn tie_to_back_up(model: Model, ties: [Size]) -> Size? {
+  claim if result is not none { falls_short(model, ties, :tolerate_a_missing_tie) }
+  claim if result is none {
+    rate(model, ties) is some(rated) and (rated.is_tolerant or not rated.passes)
+  }
+
   layout = rate(model, ties) else panic("it has just stood")
   if layout.is_tolerant { none } else { ties[try layout.most_needed()] }
 }
 
 fn first_untied(model: Model, ties: [Size]) -> Size? {
+  claim match result {
+    some(tie) => tie < model.frame.tie_points.all.size and not ties.has(tie)
+    none => every tie in 0..model.frame.tie_points.all.size { ties.has(tie) }
+  }
+
   for tie in 0..model.frame.tie_points.all.size {
     if not ties.has(tie) { return tie }
   }
