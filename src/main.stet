@@ -11,7 +11,7 @@ import ./report
 import ./sketch
 import ./statics
 import ./svg
-import ./ties { Goal, Plan }
+import ./ties { Goal, Plan, Rating }
 
 // Finds the load at which a scaffold frame buckles, and adds wall ties where they raise it most.
 // Exits with 0 if the goal is met, 1 if it isn't, 2 for a mistake in the input or a file that can't
@@ -24,7 +24,7 @@ data Options {
 
 Options is cli.Cli { file as "FILE", svg as "--svg PICTURE" }
 
-data Refusal { exit_code: u8, message: Text }
+data Refusal { exit_code: u8, message: Text } where 2 <= exit_code <= 3
 
 fn read_model(file: cli.FileOrDash) -> Model {
   bytes = io.reader_or_stdin(file.path()).read_all()
@@ -48,6 +48,10 @@ fn free_movement(model: Model) -> Refusal {
 }
 
 fn present(model: Model, plan: Plan, goal: Goal, picture: Path?) {
+  claim if succeeds {
+    io.printed() is some(out) and out.starts_with(report.verdict_lines(model, plan.layout).bytes)
+  }
+
   state = statics.solve(model, plan.layout.ties) else panic("a rated layout stands")
   figure = Figure(model, state)
   if picture is some(path) { io.save(path, svg.draw(model, figure, plan.layout, state)) }
@@ -62,9 +66,27 @@ fn present(model: Model, plan: Plan, goal: Goal, picture: Path?) {
   io.with_stdout(add => add(sections.filter(section => not section.is_empty()).join("\n")))
 }
 
+spec fn exit_code_for(layout: Rating, must_be_tolerant: Bool) -> Int {
+  is_met = if must_be_tolerant { layout.is_tolerant } else { layout.passes }
+  if is_met { 0 } else { 1 }
+}
+
 fn run(options: Options) -> u8 {
   // Nothing is reported for a frame that was refused.
   claim before present(_, _, _, _) { ties.plan returned _ }
+
+  // The verdicts that are printed, and the exit code, are those of the plan for the file's frame.
+  claim if succeeds {
+    any read_model(_) returned model {
+      any ties.plan(planned, goal) returned plan {
+        identical(planned, model)
+          and (goal is :tolerate_a_missing_tie) == options.tolerant
+          and io.printed() is some(out)
+          and out.starts_with(report.verdict_lines(model, plan.layout).bytes)
+          and result == exit_code_for(plan.layout, options.tolerant)
+      }
+    }
+  }
 
   if options.svg is some(picture) and options.file.path() is some(input) {
     if io.is_same_file(picture.path(), input) {
@@ -80,6 +102,17 @@ fn run(options: Options) -> u8 {
 }
 
 fn main() -> u8 {
+  // The codes 0 and 1 come only from a plan, or 0 from a request for help.
+  claim every run(_) returned code { result == code }
+  claim if run failed _ { result >= 2 }
+  claim run called or cli.read<Options> failed _
+
+  // The report is the first thing that's printed.
+  claim before present(_, _, _, _) { io.printed() == [] }
+
+  // A frame that can move freely exits with 3, and nothing is printed or saved.
+  claim if ties.plan failed _ { result == 3 and io.printed() == [] and io.save never called }
+
   options = cli.read<Options>("scaffold-ties") catch e { return cli.report(e) }
   run(options) catch failure {
     match failure {

@@ -22,13 +22,29 @@ pub fn origin(tied: TiePoint) -> Text {
 
 fn point_of(model: Model, tie: Size) -> Point { model.frame.tie_points.all[tie].spot.at }
 
+// Returns the first two lines of the report.
+pub fn verdict_lines(model: Model, layout: Rating) -> Text {
+  claim result.bytes
+    == strength_verdict(model, layout).bytes
+      + ['\n']
+      + tolerance_verdict(model, layout).bytes
+      + ['\n']
+
+  "{strength_verdict(model, layout)}\n{tolerance_verdict(model, layout)}\n"
+}
+
 pub fn verdicts(model: Model, layout: Rating, goal: Goal) -> Text {
-  var text = "{strength_verdict(model, layout)}\n{tolerance_verdict(model, layout)}\n"
+  claim result.starts_with(verdict_lines(model, layout))
+
+  var text = verdict_lines(model, layout)
   if not layout.meets(goal) { text.add("No permitted point is left for another tie.\n") }
   text
 }
 
 pub fn strength_verdict(model: Model, layout: Rating) -> Text {
+  claim result.starts_with(if layout.passes { "PASSES with " } else { "FAILS with " })
+  claim result.contains("the buckling factor is {factor_text(layout.factor)}, ")
+
   verdict = if layout.passes { "PASSES" } else { "FAILS" }
   "{verdict} with {layout.ties.size.with_noun("tie", "ties")}: "
     + "the buckling factor is {factor_text(layout.factor)}, "
@@ -36,6 +52,12 @@ pub fn strength_verdict(model: Model, layout: Rating) -> Text {
 }
 
 fn tolerance_verdict(model: Model, layout: Rating) -> Text {
+  claim if layout.ties.is_empty() {
+    result == "There's no tie that could go missing."
+  } else {
+    result.starts_with(if layout.is_tolerant { "Tolerant of" } else { "Not tolerant of" })
+  }
+
   position = layout.most_needed() else return "There's no tie that could go missing."
   loss = "without the tie at {point_of(model, layout.ties[position])}"
   outcome = if layout.factors_without[position] is some(factor) {

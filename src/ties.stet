@@ -30,6 +30,7 @@ pub type Rating {
   pub readonly passes: Bool,
   pub readonly is_tolerant: Bool,
 }
+  claim @factors_without.size == @ties.size
 
 pub data MovesFreely {}
 
