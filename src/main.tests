@@ -1,5 +1,12 @@
 // These tests run the real main on a simulated machine.
+import random
+import vectors { Vec2, vec2 }
 import server/scenarios { CommandResult, read_file, run_command }
+import ./frame { Frame }
+import ./leaning
+import ./linkage
+import ./reference { Reference }
+import ./samples { heading, random_scaffold }
 
 const example: [u8] = embed "../examples/independent.txt"
 
@@ -141,5 +148,106 @@ test "no picture is saved over the input, or for a frame that's refused" with sc
     expect run_command("- --svg shape.svg", input: pole.replace("tie 0,8", "require 3")).exit_code
       == 3
     expect read_file("shape.svg") is none
+  })
+}
+
+// Returns the words of each row of the table whose heading has this title in it.
+fn rows_under(title: Str, stdout: Str) -> List<List<Text>> {
+  lines = stdout.lines()
+  start = lines.find_where(line => line.contains(title)) else return []
+  var rows = List<List<Text>>()
+  for line in lines[start + 1..] {
+    if line.is_blank() { break }
+    rows.push(line.words().map(word => "{word}"))
+  }
+
+  rows
+}
+
+fn number(word: Str) -> F64 { word.to_float() else panic("'{word}' isn't a number") }
+
+fn point(word: Str) -> Vec2<F64> {
+  (x, y) = word.cut(',')
+  vec2(number(x), number(y else panic("'{word}' isn't a point")))
+}
+
+// Forces are printed to two places, and the finite elements are a little out too.
+const printed_error = 0.007
+
+// Checks that a printed factor isn't too high for these ties, and returns it.
+fn checked_factor(word: Str, frame: Frame, layout: [Size]) -> F64 {
+  expect (word == "moves") == linkage.is_mechanism(frame, layout)
+  if word == "moves" { return 0.0 }
+  factor = if word == "unlimited" { 1000.0 } else { number(word) }
+  expect Reference(frame, layout).is_stable(0.9999 * factor)
+  factor
+}
+
+fn check_tubes_table(stdout: Str, frame: Frame, reference: Reference) {
+  var listed_length = 0.0
+  for row in rows_under("Compression kN", stdout) {
+    (from, to, shown) = (point(row[1]), point(row[2]), number(row[3]))
+    forces = reference.forces_between(from, to)
+    expect forces.any(force => force.compression.is_near(shown, printed_error))
+    expect forces.all(force => force.compression.abs() <= shown.abs() + printed_error)
+    expect forces.map(force => force.moment.abs()).max() is some(moment)
+      and moment.is_near(number(row[4]), printed_error)
+    listed_length += (to - from).length()
+  }
+
+  expect listed_length.is_near(frame.tubes.sum(tube => tube.line.run().length()), 1e-9)
+}
+
+// Reads a run as its user would, and checks it against the finite elements and the rigid bars.
+fn check_run(result: CommandResult, frame: Frame, must_be_tolerant: Bool) {
+  points = frame.tie_points.all
+  if linkage.is_mechanism(frame, ties.fitted_ties(frame)) {
+    expect result.exit_code == 3 and result.stdout == ""
+    return
+  }
+
+  rows = rows_under("Pull kN", result.stdout)
+  layout: List<Size> = rows.map(row => {
+    points.find_where(permitted => "{permitted.spot.at}" == row[0]) else panic("it's not permitted")
+  })
+
+  expect Set.of(layout).size == layout.size
+
+  lines = result.stdout.lines()
+  verdict = lines[0].words().list()
+  factor = checked_factor(verdict[8].trim_suffix(","), frame, layout)
+  expect verdict[0] == if factor >= frame.required_factor { "PASSES" } else { "FAILS" }
+  expect verdict[2] == "{layout.size}"
+
+  model = Model(frame)
+  leaning_pulls = leaning.greatest_pulls(model, statics.solve(model, layout) else panic("it stood"))
+  reference = Reference(frame, layout)
+  var least = factor
+  for position, row in rows {
+    expect (row[1] == "fitted") == points[layout[position]].is_fitted
+    expect number(row[2]).is_near(reference.pull(layout[position]), printed_error)
+    expect match leaning_pulls {
+      some(pulls) => number(row[3]).is_near(pulls[position], printed_error)
+      none => row[3] == "buckled"
+    }
+
+    least = min(least, checked_factor(row[4], frame, layout[..position] + layout[position + 1..]))
+  }
+
+  expect lines[1].starts_with("Tolerant") == (least >= frame.required_factor and rows.size > 0)
+  is_met = (if must_be_tolerant { least } else { factor }) >= frame.required_factor
+  expect result.exit_code == if is_met { 0 } else { 1 }
+  expect result.stdout.contains("No permitted point is left") == not is_met
+  expect is_met or layout.size == points.size
+  check_tubes_table(result.stdout, frame, reference)
+}
+
+test "what's printed for a scaffold is true of it" (seed: u32, must_be_tolerant: Bool)
+    with scenarios {
+  var rng = random.new(seed)
+  input = heading(F64(rng.between(1, 9))) + random_scaffold(edit rng)
+  with_tool(() => {
+    result = run_command(if must_be_tolerant { "- --tolerant" } else { "-" }, input: input)
+    check_run(result, description.parse(input), must_be_tolerant)
   })
 }

@@ -13,7 +13,16 @@ data Node { tube: Size, at: Vec2<F64> }
 // An element joins the node `first` to the next one. Node n has the freedoms 3n to 3n + 2.
 data Element { tube: Size, first: Size, length: F64, along: Vec2<F64>, tension: F64 = 0.0 }
 
-pub type Reference { frame: Frame, ties: List<Size>, nodes: List<Node>, elements: List<Element> }
+pub type Reference {
+  frame: Frame,
+  ties: List<Size>,
+  nodes: List<Node>,
+  elements: List<Element>,
+  movements: List<F64> = [],
+}
+
+// What a tube carries at one place.
+pub data Forces { compression: F64, moment: F64 }
 
 pub fn Reference.new(frame: Frame, ties: [Size]) -> Reference {
   var nodes = List<Node>(), elements = List<Element>()
@@ -40,7 +49,41 @@ pub fn Reference.new(frame: Frame, ties: [Size]) -> Reference {
     element.tension = frame.tubes[element.tube].section.axial_rigidity * strain
   }
 
+  reference.movements = movements
   reference
+}
+
+pub fn Reference.pull(self, tie: Size) -> F64 {
+  point = @frame.tie_points.all[tie]
+  point.stiffness * @movements[@freedom(point.spot)]
+}
+
+// Returns the forces at many places along the tube that runs between two of its cuts.
+pub fn Reference.forces_between(self, from: Vec2<F64>, to: Vec2<F64>) -> List<Forces> {
+  var found = List<Forces>()
+  for element in @elements {
+    is_between = @nodes[element.first..element.first + 2].all(node => {
+      (node.at - from).length() + (node.at - to).length() < (to - from).length() + 1e-9
+    })
+
+    if not is_between { continue }
+    for step in 0..=10 { found.push(@forces_in(element, F64(step) / 10.0)) }
+  }
+
+  found
+}
+
+// The moment is that of the element's cubic, plus that of its load with both ends clamped.
+fn Reference.forces_in(self, element: Element, t: F64) -> Forces {
+  (l, load) = (element.length, @load_on(element))
+  ends = @movements[3 * element.first..]
+  tilt = element.along.cross(vec2(ends[3] - ends[0], ends[4] - ends[1])) / l
+  curvature = ((6.0 * t - 4.0) * (ends[2] - tilt) + (6.0 * t - 2.0) * (ends[5] - tilt)) / l
+  clamped = element.along.cross(load) * l * l * (1.0 - 6.0 * t * (1.0 - t)) / 12.0
+  Forces {
+    compression: element.along.dot(load) * l * (t - 0.5) - element.tension,
+    moment: @frame.tubes[element.tube].section.bending_rigidity * curvature + clamped,
+  }
 }
 
 pub fn Reference.is_stable(self, factor: F64) -> Bool {
@@ -61,19 +104,24 @@ fn Reference.loads(self) -> List<F64> {
 
   for element in @elements {
     at = 3 * element.first
-    var per_metre = vec2(0.0, -@frame.tubes[element.tube].section.weight)
-    for load in @frame.line_loads {
-      from = @freedom(Spot { tube: load.tube, at: load.line.from })
-      to = @freedom(Spot { tube: load.tube, at: load.line.to })
-      if from <= at < to { per_metre += load.force_per_metre }
-    }
-
+    per_metre = @load_on(element)
     half = per_metre.scale(element.length / 2.0)
     moment = element.along.cross(per_metre) * element.length * element.length / 12.0
     for k, load in [half.x, half.y, moment, half.x, half.y, -moment] { loads[at + k] += load }
   }
 
   loads
+}
+
+fn Reference.load_on(self, element: Element) -> Vec2<F64> {
+  var per_metre = vec2(0.0, -@frame.tubes[element.tube].section.weight)
+  for load in @frame.line_loads {
+    from = @freedom(Spot { tube: load.tube, at: load.line.from })
+    to = @freedom(Spot { tube: load.tube, at: load.line.to })
+    if from <= 3 * element.first < to { per_metre += load.force_per_metre }
+  }
+
+  per_metre
 }
 
 fn Reference.matrix(self, factor: F64) -> List<List<F64>> {
