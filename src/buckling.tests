@@ -137,6 +137,23 @@ test "a base doesn't sink under a huge load, and strain a braced frame" {
   expect is_close(factor_of(braced + "load standard 0,0 down 1e9", [0]), factor_of(braced, [0]))
 }
 
+test "a strut between two bases is unlimited if its only load goes into the ground" {
+  strut_on_bases = "tube pole steel 0,0 0,2\nbase pole 0,0 repeat 2 by 0,2\n"
+  load = each("0.000001", "1", "1e9")
+  expect factor_of("{strut_on_bases}load pole 0,2 down {load}", []) == F64.infinity()
+}
+
+test "a slight compression beside a heavily loaded base isn't overrated" {
+  stub = """
+    tube pole steel 0,0 0,2.001
+    base pole 0,0 repeat 2 by 0,2.001
+    load pole 0,2 down 0.000001
+    tie-point pole 0,2 stiffness 1e9
+
+    """
+  expect is_close(factor_of(stub + "load pole 0,2.001 down -1e9", [0]), factor_of(stub, [0]))
+}
+
 test "a load on a base changes no factor" (seed: u32) {
   var rng = random.new(seed)
   scaffold = random_scaffold(edit rng)

@@ -10,7 +10,7 @@ import ./geometry { Line, Point }
 import ./skyline { Factors, Matrix }
 
 // A base is a spring so stiff, in kN/m, that it gives by less than rounding error would show.
-pub const base_stiffness = 1e30
+pub const base_stiffness = 1e60
 
 // The indexes of a spot's degrees of freedom.
 pub data Freedoms { x: Size, y: Size, turn: Size }

@@ -10,6 +10,9 @@ import ./skyline { Factors, Matrix }
 // no ties has about 1e-8. Just above the limit, allowing for rounding costs a factor 0.1%.
 const least_stiffness = 1e-12
 
+// A base's spring gives a little, which strains the tubes by less than this force, in kN.
+const least_noise = 1e-30
+
 // Only `solve` makes one, so whatever takes one can't be given a frame that moves freely.
 pub type Equilibrium {
   pub readonly ties: List<Size>,
@@ -50,7 +53,7 @@ pub fn solve(model: Model, ties: [Size]) -> Equilibrium? {
 // Estimates the largest error in a span's compression, from how much the first solution had to be
 // corrected. The size of the loads is no guide, since a load can go straight into the ground.
 fn force_noise(model: Model, movements: [F64], correction: [F64]) -> F64 {
-  var noise = 0.0
+  var noise = least_noise
   for span in model.spans {
     corrected_by = span.beam.compression(span.ends(correction), vec2(0.0, 0.0)).abs()
     noise = max(noise, corrected_by + span.beam.compression_rounding(span.ends(movements)))
