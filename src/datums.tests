@@ -92,13 +92,13 @@ test "cutting very short spans from a scaffold's tubes changes no result" (seed:
 }
 
 test "ties and loads beside a joint act as they do on it" {
-  results = ["2", "1.999"].map(height => {
+  results = [("2", "0", "2"), ("1.999", "0.001", "1.998")].map(((height, along, cut)) => {
     model = model_of(
       portal(15.0) + """
         load standard 0,{height} down 3 out 1
-        load transom 0.001,2 down 2 out 0.5
+        load transom {along},2 down 2 out 0.5
         tie-point standard 0,{height} stiffness 9
-        load standard 0,1.998 down 0
+        load standard 0,{cut} down 0
         """
     )
     state = solved(model, [0])

@@ -199,6 +199,17 @@ test "the bases and the ties balance the loads" (seed: u32) {
   expect (moment + forces.sum(((at, force)) => at.cross(force))).abs() < 1e-6
 }
 
+test "a tie balances the load even on a frame that's all but free" {
+  model = model_of("""
+    tube pole steel 0,0 3,4
+    base pole 0,0
+    load pole 3,4 out 1000
+    tie-point pole 3,4 stiffness {each("0.000001", "0.000003", "0.00001")}
+    """)
+  state = solved(model, [0])
+  expect tie_pull(model, state.movements, 0).is_near(1000.0, 1e-4)
+}
+
 fn resultant(line: Line, per_metre: Vec2<F64>) -> (Vec2<F64>, Vec2<F64>) {
   (from, to) = (line.from.metres(), line.to.metres())
   ((from + to).scale(0.5), per_metre.scale((to - from).length()))
