@@ -92,26 +92,47 @@ metres, to the millimetre. x runs out from the wall, and y runs up. Tubes may sh
 Each span has its exact stiffness under axial force (src/beam.stet), so there's no mesh to refine.
 The lowest eigenvalue is found by bisection on whether the frame's stiffness is positive definite
 (src/buckling.stet). Every free tie point is tried at each step (src/ties.stet). That finds the best
-next tie, and not always the fewest ties.
+next tie, and not always the fewest ties. Joints that are a few millimetres apart are measured from
+one another (src/datums.stet), so that rounding in a very short span doesn't spoil the rest.
 
 A scaffold 100 m tall takes about a second, and a frame of 20 bays and 25 lifts about 8 seconds. One
 of 40 bays and 40 lifts takes 3 minutes.
 
 ## What's proved
-These are proved of the tie search, for every run that finishes, taking the solver's answers as given.
+The proofs start from the frame that was read, and cover every run that finishes without a panic.
+These take the solver's answers as given.
 - Every tie is at a permitted point, no two are at one point, and the fitted ties are kept.
 - A layout passes exactly when the solver's factor for those very ties reaches the required one.
 - It's tolerant of a missing tie exactly when it also passes with each tie removed in turn.
-- If the solver finds that the frame as described can move freely, there's no plan and no report.
+- No tie is added once the goal is met, and the search gives up only when every point has a tie.
+- The report's first line starts with PASSES if that layout passes, and otherwise with FAILS. Its
+  second starts with Tolerant exactly when the layout is tolerant and has a tie.
+- After a report has been written, the exit code is 0 if that layout meets the goal that was asked
+  for, and otherwise 1. A refused frame, or a file that can't be read or written, gives 2 or more.
+- If the solver finds that the frame as described can move freely, the exit code is 3, and no report
+  or picture is made.
 
-It's also proved that the solver gives a finite factor above 0 only if its own stability test passes
-at that factor.
+These are proved of the solver. They stop at its own forces and its own stability test.
+- It gives a finite factor above 0 only if its stability test passes at that factor.
+- The factor is "unlimited" exactly when it found no span in compression, and its stability test
+  passes at a million times the required factor.
 
 ## What's only tested
-- The solver's numbers. Factors are compared with Euler's, Winter's and Greenhill's results, and on
-  random scaffolds with a separate finite element analysis. Reactions are checked to balance the
-  loads, and moments and leaning pulls are compared with textbook cases.
-- Telling that a frame can move freely, and that a sound one isn't refused.
-- That each tie is the best one to add, that none is added once the frame passes (without
-  `--tolerant`), and that the search gives up only when every point is tied.
-- Reading the file, the wording of the report, and the drawings.
+- That the solver's factor is never too high. Factors are compared with Euler's, Winter's and
+  Greenhill's results, and on random scaffolds with a separate finite element analysis. Other tests
+  add huge loads beside small ones, cut spans of 1 mm, and make a frame all but free.
+- The allowance for rounding, which is an estimate. A compression that's too slight to tell from
+  rounding can be called unlimited, if the frame would stand with it at a million times the required
+  factor.
+- The forces. Reactions are checked to balance the loads. On random scaffolds, the printed tube
+  forces, moments and pulls are compared with the finite elements. Leaning pulls are compared with
+  textbook cases.
+- Telling that a frame can move freely, and that a sound one isn't refused. Random heaps of tubes,
+  and single loose parts on a scaffold, are compared with an exact model of rigid bars.
+- That each tie is the best one to add, and with `--tolerant`, that it backs up the worst loss.
+- Reading the file, rounding factors down, the rest of the report, and the drawings, including the
+  verdict in the picture.
+
+## What's checked at run time
+Indexes, and a few facts such as that a layout which has just stood still stands, are checked as the
+program runs. If one is false, it stops with exit code 101.
