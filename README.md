@@ -108,7 +108,7 @@ These take the solver's answers as given.
 - The report's first line starts with PASSES if that layout passes, and otherwise with FAILS. Its
   second starts with Tolerant exactly when the layout is tolerant and has a tie.
 - After a report has been written, the exit code is 0 if that layout meets the goal that was asked
-  for, and otherwise 1. A refused frame, or a file that can't be read or written, gives 2 or more.
+  for, and otherwise 1. A refused frame, or a picture that can't be saved, gives 2 or more.
 - If the solver finds that the frame as described can move freely, the exit code is 3, and no report
   or picture is made.
 

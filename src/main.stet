@@ -75,6 +75,9 @@ fn run(options: Options) -> u8 {
   // Nothing is reported for a frame that was refused.
   claim before present(_, _, _, _) { ties.plan returned _ }
 
+  // A picture that couldn't be saved isn't passed over.
+  claim if succeeds { io.save never failed }
+
   // The verdicts that are printed, and the exit code, are those of the plan for the file's frame.
   claim if succeeds {
     any read_model(_) returned model {
