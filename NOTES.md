@@ -37,7 +37,8 @@
 - A tube that meets two of one name at a point, as at a splice, is coupled to the first in the file.
   A base, load or tie-point there goes on the first too.
 - A crossing is named by the nearest millimetre, but analysed where the tubes really cross. A tube's
-  crossings that have one name are one joint.
+  crossings that have one name are one joint. A frame is refused if it moves freely either with such
+  crossings as one, or with them apart.
 - Tubes may not overlap, and a point has one base.
 - Points are within 1000 m of 0,0. Other numbers are 0, or from 0.000001 to 1,000,000,000 in size.
   The required factor is at least 1.

@@ -23,19 +23,11 @@ pub type Datums { by_freedom: Map<Size, Size> }
 // A joint that's `held` by a base needs no datum, and its huge spring would swamp one.
 pub fn Datums.new(links: [Link], held: Set<Size>) -> Datums {
   var groups = group_close_joints(links, held)
-
-  // If no span leaves a group, its datum would have no stiffness at all, not even from rounding.
-  var attached = Set<Size>()
-  for link in links {
-    (from, to) = (groups.find(link.from), groups.find(link.to))
-    if from != to { attached.extend([from, to]) }
-  }
-
   var by_freedom = Map<Size, Size>()
   for link in links {
     for joint in [link.from, link.to] {
       datum = groups.find(joint)
-      if datum == joint or not attached.has(datum) { continue }
+      if datum == joint { continue }
       by_freedom[joint] = datum
       by_freedom[joint + 1] = datum + 1
     }

@@ -7,7 +7,7 @@ import ./beam { Beam, End, Ends }
 import ./datums { Datums, Link, Term }
 import ./frame { Frame, Spot }
 import ./geometry { Line, Point }
-import ./skyline { Factors, Matrix }
+import ./skyline { Factors, Matrix, make_room }
 
 // A base is a spring so stiff, in kN/m, that it gives by less than rounding error would show.
 pub const base_stiffness = 1e60
@@ -28,6 +28,8 @@ pub type Model {
   pub readonly frame: Frame,
   pub readonly spans: List<Span>,
   pub readonly datums: Datums,
+  // Whether some joint stands for crossings that are not at quite the same place.
+  pub readonly has_merged_crossings: Bool,
   shares: List<List<Share>>,  // for each span
   freedoms: Map<Spot, Freedoms>,
   springs: List<Spring>,
@@ -37,7 +39,7 @@ pub type Model {
 pub fn Model.new(take frame: Frame) -> Model {
   points = points_along_tubes(frame)
   (freedoms, size) = number_freedoms(frame, points)
-  roundings = joint_roundings(frame, freedoms)
+  (roundings, has_merged_crossings) = joint_roundings(frame, freedoms)
   var spans = List<Span>()
   for tube, along in points {
     for index in 1..along.size {
@@ -57,7 +59,7 @@ pub fn Model.new(take frame: Frame) -> Model {
   terms = spans.map(span => datums.terms(span.freedoms))
   zeros = empty_matrix(size, datums, terms, springs)
   shares = terms.map(of_span => shares_of(of_span, zeros))
-  Model { frame, spans, datums, shares, freedoms, springs, zeros }
+  Model { frame, spans, datums, has_merged_crossings, shares, freedoms, springs, zeros }
 }
 
 // Lists, in order along each tube, its ends and the points where something acts on it.
@@ -111,16 +113,18 @@ type Roundings = Map<Size, Vec2<F64>>
 
 // A joint that stayed at the nearest millimetre would kink its tubes, and three hinges in a line
 // would then stand as a shallow arch. Of several crossings at one joint, the nearest counts.
-fn joint_roundings(frame: Frame, freedoms: Map<Spot, Freedoms>) -> Roundings {
-  var roundings: Roundings = Map()
+// Also returns whether any such crossings differed.
+fn joint_roundings(frame: Frame, freedoms: Map<Spot, Freedoms>) -> (Roundings, Bool) {
+  var roundings: Roundings = Map(), has_merged = false
   for coupler in frame.couplers {
     (first, second) = (frame.tubes[coupler.tubes.0].line, frame.tubes[coupler.tubes.1].line)
     step = first.rounding_at(second, coupler.at)
     edit kept = roundings.get_or_insert(freedoms[coupler.spots().0].x, step)
+    if step != kept { has_merged = true }
     if step.length() < kept.length() { kept = step }
   }
 
-  roundings
+  (roundings, has_merged)
 }
 
 fn span_of(
@@ -184,12 +188,6 @@ fn empty_matrix(size: Size, datums: Datums, terms: [List<Term>], springs: [Sprin
   }
 
   Matrix(first_columns)
-}
-
-fn make_room(edit first_columns: [Size], linked: [Size]) {
-  for row in linked {
-    for column in linked { first_columns[row] = min(first_columns[row], column) }
-  }
 }
 
 fn shares_of(terms: [Term], zeros: Matrix) -> List<Share> {

@@ -15,6 +15,13 @@ pub fn Matrix.new(first_columns: [Size]) -> Matrix {
   Matrix { first_columns, row_starts, entries }
 }
 
+// Lowers the first columns, so that there will be an entry for each pair of the linked rows.
+pub fn make_room(edit first_columns: [Size], linked: [Size]) {
+  for row in linked {
+    for column in linked { first_columns[row] = min(first_columns[row], column) }
+  }
+}
+
 pub fn Matrix.size(self) -> Size { @first_columns.size }
 
 // Returns where an entry and its mirror image are stored, in this matrix and in any copy of it.

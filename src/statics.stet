@@ -1,6 +1,7 @@
 // How a frame carries its loads before it buckles, and whether it can carry them at all.
 import random
 import vectors { Vec2, vec2 }
+import ./bars { Bars }
 import ./frame { Base, Spot }
 import ./model { Model, base_stiffness }
 import ./skyline { Factors, Matrix }
@@ -31,9 +32,11 @@ pub fn Equilibrium.worst_compressions(self, factor: F64) -> List<F64> {
 // Solves by first-order theory, with ties at these tie points. Returns none if the frame moves
 // freely.
 pub fn solve(model: Model, ties: [Size]) -> Equilibrium? {
-  stiffness = model.stiffness(ties, no_compressions(model))
-  factors = try stiffness.factor()
-  if not (softest_movement(stiffness, factors).stiffness >= least_stiffness) { return none }
+  factors = try firm_factors(model.stiffness(ties, no_compressions(model)))
+  if model.has_merged_crossings
+      and firm_factors(Bars(model.frame).stiffness(model.frame, ties)) is none {
+    return none
+  }
 
   var movements = model.movements_under(model.loads(no_compressions(model)), factors)
   correction = model.movements_under(model.unbalanced_loads(ties, movements), factors)
@@ -64,6 +67,12 @@ fn force_noise(model: Model, movements: [F64], correction: [F64]) -> F64 {
 
 pub fn no_compressions(model: Model) -> List<F64> { List.filled(model.spans.size, 0.0) }
 
+// Returns none if the matrix leaves some movement free.
+fn firm_factors(stiffness: Matrix) -> Factors? {
+  factors = try stiffness.factor()
+  if softest_movement(stiffness, factors).stiffness >= least_stiffness { factors } else { none }
+}
+
 data SoftestMovement { movements: List<F64>, stiffness: F64 }
 
 // Finds the least eigenvalue of the matrix, scaled by its diagonal, by inverse iteration. The
@@ -86,14 +95,33 @@ fn softest_movement(stiffness: Matrix, factors: Factors) -> SoftestMovement {
 
 // For a frame that moves freely, returns the spot that moves furthest.
 pub fn freest_spot(model: Model, ties: [Size]) -> Spot {
-  var stiffness = model.stiffness(ties, no_compressions(model))
-  stiffness.scale_diagonal(1.0 + 10.0 * least_stiffness)
-  factors = stiffness.factor() else panic("the springs that were added outweigh any rounding")
-  movements = model.datums.spread(softest_movement(stiffness, factors).movements)
+  stiffness = model.stiffness(ties, no_compressions(model))
+  if firm_factors(stiffness) is not none {
+    // Only the rigid bars show this mechanism.
+    rigid = Bars(model.frame)
+    unknowns = free_movement(rigid.stiffness(model.frame, ties))
+    return model.spots().max_by(spot => rigid.distance_moved(model.frame, spot, unknowns))
+      else panic("a frame has a tube")
+  }
+
+  movements = model.datums.spread(free_movement(stiffness))
   model.spots().max_by(spot => {
     freedoms = model.freedoms_at(spot)
     vec2(movements[freedoms.x], movements[freedoms.y]).length()
   }) else panic("a frame has a tube")
+}
+
+fn free_movement(take stiffness: Matrix) -> List<F64> {
+  // Nothing at all may hold an unknown, such as the datum of a stray piece 1 mm long.
+  for row in 0..stiffness.size() {
+    if stiffness.diagonal(row) == 0.0 {
+      return List.filled_by(stiffness.size(), other => if other == row { 1.0 } else { 0.0 })
+    }
+  }
+
+  stiffness.scale_diagonal(1.0 + 10.0 * least_stiffness)
+  factors = stiffness.factor() else panic("the springs that were added outweigh any rounding")
+  softest_movement(stiffness, factors).movements
 }
 
 // Returns the force in a tie, which is negative if the frame pushes on the wall.

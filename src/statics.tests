@@ -80,6 +80,7 @@ test "a heap of tubes moves freely exactly when it's a mechanism of rigid bars" 
     model = model_of(random_heap(edit rng))
     ties = random_ties(edit rng, model)
     is_mechanism = linkage.is_mechanism(model.frame, ties)
+    expect (firm_factors(Bars(model.frame).stiffness(model.frame, ties)) is none) == is_mechanism
     expect (solve(model, ties) is none) == is_mechanism
     if is_mechanism {
       mechanisms += 1
@@ -163,6 +164,28 @@ test "three hinges in a line are found, though two are between whole millimetres
     coupler link link stiffness 0
     coupler link post stiffness 0
     """)
+}
+
+test "three hinges in a line are found, though one is merged with a transom's joint" {
+  sleeve = each(0, 2)
+  links = each(
+    "-0.321,1.999 0.856,2.001 repeat 2 by 1.177,0.002",
+    "-0.321,1.69 0.856,2.278 repeat 2 by 1.177,0.588",
+  )
+  model = model_of("""
+    tube standard steel 0.3,0 0.3,24 repeat 2 by 1.2,0
+    tube transom steel 0.3,2 1.5,2 repeat 12 by 0,2
+    coupler transom standard stiffness 0.5
+    base standard 0.3,0 repeat 2 by 1.2,0
+    tube link steel {links}
+    coupler link standard stiffness 0
+    coupler link link stiffness {sleeve}
+    """)
+  expect model.has_merged_crossings
+  expect (solve(model, []) is none) == (sleeve == 0)
+  if sleeve == 0 {
+    expect model.frame.tubes[freest_spot(model, []).tube].name == "link"
+  }
 }
 
 test "the spot that moves furthest is named" {
