@@ -1,3 +1,7 @@
+import random { Rng }
+import ./samples { model_of }
+import ./ties
+
 const two_lifts = """
   require 3
   section steel diameter 48.3 wall 4 modulus 210 mass 4.37
@@ -56,6 +60,66 @@ test "it still gets one if a line names the spliced tube first" {
     coupler standard standard stiffness 7
     """
   expect couplers_of(two_lifts + splice) == "0,2=15 1.2,2=15 0,4=2 1.2,4=15 0,4=7"
+}
+
+// Returns a coupler's line, with the names either way round.
+fn coupler_line(edit rng: Rng, rest: Str) -> Text {
+  if rng.chance(0.5) {
+    "coupler transom standard {rest}"
+  } else {
+    "coupler standard transom {rest}"
+  }
+}
+
+// Returns the lines for a tube that runs through these points. Where it's cut, a rigid sleeve
+// joins the pieces.
+fn tube_lines(edit rng: Rng, name: Str, points: [Text], chance_of_cut: F64) -> List<Text> {
+  var lines = List<Text>(), start = 0
+  for end in 1..points.size {
+    is_last = end == points.size - 1
+    if not is_last and not rng.chance(chance_of_cut) { continue }
+    lines.push("tube {name} steel {points[start]} {points[end]}")
+    if not is_last {
+      lines.push("coupler {name} {name} stiffness 1e9 at {points[end]}")
+    }
+
+    start = end
+  }
+
+  lines
+}
+
+// Returns a scaffold's lines in any order. `frame_rng` chooses the scaffold, and `wording_rng`
+// only how it's written.
+fn reworded_scaffold(take frame_rng: Rng, edit wording_rng: Rng, chance_of_cut: F64) -> Text {
+  (lifts, bays) = (frame_rng.between(2, 4), frame_rng.between(1, 3))
+  var lines: List<Text> = [coupler_line(edit wording_rng, "stiffness 15")]
+  for x in 0..=bays {
+    points = List.filled_by(lifts + 1, y => "{x},{y}")
+    lines.append(tube_lines(edit wording_rng, "standard", points, chance_of_cut))
+    lines.push("base standard {x},0")
+    lines.push("load standard {x},{lifts} down {frame_rng.between(1, 9)}")
+  }
+
+  for y in 1..=lifts {
+    points = List.filled_by(bays + 1, x => "{x},{y}")
+    lines.append(tube_lines(edit wording_rng, "transom", points, chance_of_cut))
+    worn = "stiffness {frame_rng.between(0, 20)} at {points[frame_rng.below(points.size)]}"
+    lines.push(coupler_line(edit wording_rng, worn))
+  }
+
+  wording_rng.shuffle(edit lines)
+  lines.join("\n")
+}
+
+test "rigid splices, and the order of names and lines, change no scaffold's factor" (seed: u32) {
+  var wording_rng = random.new(u64(seed) + 1)
+  factors = [0.0, 0.5].map(chance_of_cut => {
+    model = model_of(reworded_scaffold(random.new(seed), edit wording_rng, chance_of_cut))
+    ties.factor_with(model, []) else panic("this frame stands")
+  })
+
+  expect factors[1].is_near(factors[0], 1e-5 * factors[0])
 }
 
 fn mistake_in(line: Str) -> Text {
