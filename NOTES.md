@@ -34,8 +34,10 @@
 - Ties are level springs that both pull and push. Bases neither slide nor lift, and the report warns
   of one that has to be held down under the loads as given, with every tie in place.
 - If two lines give the same coupler, the looser one counts.
-- A tube that meets two of one name at a point, as at a splice, is coupled to the first in the file.
-  A base, load or tie-point there goes on the first too.
+- Tubes of one name that are coupled to each other at a point, as at a splice, share one coupler to
+  any other tube there. It goes on the first in the file, whichever name the line gives first.
+- Where they meet but aren't coupled to each other, `coupler a b` couples every `a` to the first `b`.
+- A base, load or tie-point where two tubes of one name meet goes on the first in the file.
 - A crossing is named by the nearest millimetre, but analysed where the tubes really cross. A tube's
   crossings that have one name are one joint. A frame is refused if it moves freely either with such
   crossings as one, or with them apart.

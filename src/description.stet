@@ -46,10 +46,7 @@ pub fn parse(text: Str) -> Frame {
   }
 
   if reader.frame.tubes.is_empty() { fail missing("a tube") }
-  for (at, first, second), stiffness in reader.couplers {
-    reader.frame.couplers.push(Coupler { at, tubes: (first, second), stiffness })
-  }
-
+  reader.frame.couplers = reader.distinct_couplers()
   reader.frame
 }
 
@@ -198,6 +195,29 @@ fn Reader.meetings(self, name: Str, other_name: Str) -> List<(Point, Size, Size)
   }
 
   found
+}
+
+// Tubes of one name that are coupled to each other, as at a splice, count as one tube there. So
+// another tube's couplers to them are one coupler, whichever name its lines gave first.
+fn Reader.distinct_couplers(self) -> List<Coupler> {
+  var spliced_to = Map<Spot, Size>()
+  for (at, first, second), _ in @couplers {
+    if @have_one_name(first, second) { spliced_to[Spot { tube: second, at }] = first }
+  }
+
+  var kept = Map<(Point, Size, Size), Coupler>()
+  for (at, first, second), stiffness in @couplers {
+    held = [first, second].map(tube => spliced_to.get(Spot { tube, at }) else tube).sorted()
+    place = if @have_one_name(first, second) { (at, first, second) } else { (at, held[0], held[1]) }
+    edit coupler = kept.get_or_insert(place, Coupler { at, tubes: (first, second), stiffness })
+    coupler.stiffness = min(coupler.stiffness, stiffness)
+  }
+
+  kept.values()
+}
+
+fn Reader.have_one_name(self, tube: Size, other: Size) -> Bool {
+  @frame.tubes[tube].name == @frame.tubes[other].name
 }
 
 fn Reader.tubes_named(self, name: Str) -> List<Size> {

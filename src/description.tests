@@ -62,6 +62,11 @@ test "it still gets one if a line names the spliced tube first" {
   expect couplers_of(two_lifts + splice) == "0,2=15 1.2,2=15 0,4=2 1.2,4=15 0,4=7"
 }
 
+test "transoms that end at one standard, and aren't spliced, each keep their coupler" {
+  outer_bay = "tube transom steel 1.2,2 2.4,2"
+  expect couplers_of(two_lifts + outer_bay) == "0,2=15 1.2,2=15 0,4=15 1.2,4=15 1.2,2=15"
+}
+
 // Returns a coupler's line, with the names either way round.
 fn coupler_line(edit rng: Rng, rest: Str) -> Text {
   if rng.chance(0.5) {
