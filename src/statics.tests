@@ -188,6 +188,25 @@ test "three hinges in a line are found, though one is merged with a transom's jo
   }
 }
 
+test "a tie that's level with the only base is no hold, though a brace crosses just above it" {
+  model = model_of("""
+    tube standard steel 0,0 0,2
+    tube leg steel 1.2,-0.2 1.2,2
+    tube transom steel 0,2 1.2,2
+    tube brace steel 0,0 1.2,2
+    tube brace steel 0,2 1.259,-0.098
+    coupler transom standard stiffness 15
+    coupler transom leg stiffness 15
+    coupler brace standard stiffness 0
+    coupler brace leg stiffness 0
+    coupler brace brace stiffness 0
+    base standard 0,0
+    tie-point leg 1.2,0 stiffness 800
+    """)
+  expect linkage.is_mechanism(model.frame, [0])
+  expect solve(model, [0]) is none
+}
+
 test "the spot that moves furthest is named" {
   model = model_of(portal(15.0) + "tube arm steel 0,1 1,1\ncoupler arm standard stiffness 0")
   expect "{freest_spot(model, []).at}" == "1,1"
