@@ -1,4 +1,5 @@
-import ./geometry { Line }
+import ./frame { Frame }
+import ./geometry { Line, Millimetres, Point }
 import ./linkage
 import ./samples { model_of, one_of, portal, random_heap, random_scaffold, random_ties, rigidity }
 
@@ -90,6 +91,58 @@ test "a heap of tubes moves freely exactly when it's a mechanism of rigid bars" 
 
   // Both kinds have to turn up, or this shows little.
   expect 10 <= mechanisms <= 95
+}
+
+// Returns tubes that are each coupled to just one other, so that they hold nothing. They cross it
+// about a millimetre or less from a base, a tie point or a coupler.
+fn random_stubs(edit rng: random.Rng, frame: Frame) -> Text {
+  spots = frame.bases.map(base => base.spot)
+    + frame.tie_points.all.map(point => point.spot)
+    + frame.couplers.map(coupler => coupler.spots().0)
+  var text = "", lines = frame.tubes.map(tube => tube.line)
+  for index, spot in spots {
+    if rng.chance(0.5) { continue }
+    (run, rise) = (rng.between(200, 400), rng.between(-400, 400))
+    stub = Line {
+      from: Point { x: Millimetres(spot.at.x - run), y: Millimetres(spot.at.y - rise) },
+      to: Point { x: Millimetres(spot.at.x + run), y: Millimetres(spot.at.y + rise + 1) },
+    }
+
+    tube = frame.tubes[spot.tube]
+    if tube.line.meeting(stub) is not :at(_) { continue }
+    if lines.any(line => line.meeting(stub) is :overlapping) { continue }
+    text.add("tube stub{index} steel {stub.from} {stub.to}\n")
+    text.add("coupler stub{index} {tube.name} stiffness 15\n")
+    lines.push(stub)
+  }
+
+  text
+}
+
+// Returns a stiff triangle on one pinned base, with tie points that may be level with that base.
+fn random_pivoted_triangle(edit rng: random.Rng) -> Text {
+  (apex, half_width) = (rng.between(-1000, 1000), rng.between(500, 1000))
+  var text = "tube sole steel {point_text(-2 * half_width, 0)} {point_text(2 * half_width, 0)}\n"
+  var spots = List<Text>()
+  for (name, foot) in [("left", -half_width), ("right", half_width)] {
+    text.add("tube {name} steel {point_text(2 * foot, 0)} {point_text(2 * apex, 2000)}\n")
+    text.add("coupler {name} sole stiffness 0\n")
+    spots.append(["{name} {point_text(2 * foot, 0)}", "{name} {point_text(foot + apex, 1000)}"])
+  }
+
+  text.add("coupler left right stiffness 0\nbase {spots[rng.below(spots.size)]}\n")
+  for spot in spots { text.add("tie-point {spot} stiffness 9000\n") }
+  text
+}
+
+test "a mechanism is found exactly, whatever crosses a frame just beside its joints" (seed: u32) {
+  var rng = random.new(seed)
+  for _ in 0..100 {
+    plain = if rng.chance(0.5) { random_heap(edit rng) } else { random_pivoted_triangle(edit rng) }
+    model = model_of(plain + random_stubs(edit rng, model_of(plain).frame))
+    ties = random_ties(edit rng, model)
+    expect (solve(model, ties) is none) == linkage.is_mechanism(model.frame, ties)
+  }
 }
 
 // What's added to a sound scaffold. The last three are two links that are spliced between its
