@@ -39,8 +39,8 @@
 - Where they meet but aren't coupled to each other, `coupler a b` couples every `a` to the first `b`.
 - A base, load or tie-point where two tubes of one name meet goes on the first in the file.
 - A crossing is named by the nearest millimetre, but analysed where the tubes really cross. A tube's
-  crossings that have one name are one joint. A frame is refused if it moves freely either with such
-  crossings as one, or with them apart.
+  crossings that have one name are one joint, and a base, load or tie-point of that name acts there.
+  A frame is refused if it moves freely either with such things as one, or with them apart.
 - Tubes may not overlap, and a point has one base.
 - Points are within 1000 m of 0,0. Other numbers are 0, or from 0.000001 to 1,000,000,000 in size.
   The required factor is at least 1.

@@ -1,7 +1,8 @@
 // A frame as rigid bars, held by equal springs at the very places where its tubes cross.
 //
-// The solver's own model makes one joint of crossings that are under a millimetre apart. That kinks
-// a tube, which can be enough to prop up a mechanism. This model only says whether there is one.
+// The solver's own model makes one joint of things that are under a millimetre apart. That kinks a
+// tube or moves a support, which can be enough to prop up a mechanism. This model only says whether
+// there is one.
 import vectors { Vec2, vec2 }
 import ./frame { Frame, Spot }
 import ./skyline { Matrix, make_room }

@@ -28,8 +28,9 @@ pub type Model {
   pub readonly frame: Frame,
   pub readonly spans: List<Span>,
   pub readonly datums: Datums,
-  // Whether some joint stands for crossings that are not at quite the same place.
-  pub readonly has_merged_crossings: Bool,
+  // Whether some joint stands for a crossing, and for another crossing, a base or a tie point
+  // that's not at quite the same place.
+  pub readonly has_merged_points: Bool,
   shares: List<List<Share>>,  // for each span
   freedoms: Map<Spot, Freedoms>,
   springs: List<Spring>,
@@ -39,7 +40,7 @@ pub type Model {
 pub fn Model.new(take frame: Frame) -> Model {
   points = points_along_tubes(frame)
   (freedoms, size) = number_freedoms(frame, points)
-  (roundings, has_merged_crossings) = joint_roundings(frame, freedoms)
+  (roundings, has_merged_points) = joint_roundings(frame, freedoms)
   var spans = List<Span>()
   for tube, along in points {
     for index in 1..along.size {
@@ -59,7 +60,7 @@ pub fn Model.new(take frame: Frame) -> Model {
   terms = spans.map(span => datums.terms(span.freedoms))
   zeros = empty_matrix(size, datums, terms, springs)
   shares = terms.map(of_span => shares_of(of_span, zeros))
-  Model { frame, spans, datums, has_merged_crossings, shares, freedoms, springs, zeros }
+  Model { frame, spans, datums, has_merged_points, shares, freedoms, springs, zeros }
 }
 
 // Lists, in order along each tube, its ends and the points where something acts on it.
@@ -113,7 +114,7 @@ type Roundings = Map<Size, Vec2<F64>>
 
 // A joint that stayed at the nearest millimetre would kink its tubes, and three hinges in a line
 // would then stand as a shallow arch. Of several crossings at one joint, the nearest counts.
-// Also returns whether any such crossings differed.
+// Also returns whether that moved another crossing, a base or a tie point.
 fn joint_roundings(frame: Frame, freedoms: Map<Spot, Freedoms>) -> (Roundings, Bool) {
   var roundings: Roundings = Map(), has_merged = false
   for coupler in frame.couplers {
@@ -124,7 +125,12 @@ fn joint_roundings(frame: Frame, freedoms: Map<Spot, Freedoms>) -> (Roundings, B
     if step.length() < kept.length() { kept = step }
   }
 
-  (roundings, has_merged)
+  supports = frame.bases.map(base => base.spot) + frame.tie_points.all.map(point => point.spot)
+  has_moved_support = supports.any(spot => {
+    roundings.get(freedoms[spot].x) is some(step) and step != vec2(0.0, 0.0)
+  })
+
+  (roundings, has_merged or has_moved_support)
 }
 
 fn span_of(

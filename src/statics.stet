@@ -33,7 +33,7 @@ pub fn Equilibrium.worst_compressions(self, factor: F64) -> List<F64> {
 // freely.
 pub fn solve(model: Model, ties: [Size]) -> Equilibrium? {
   factors = try firm_factors(model.stiffness(ties, no_compressions(model)))
-  if model.has_merged_crossings
+  if model.has_merged_points
       and firm_factors(Bars(model.frame).stiffness(model.frame, ties)) is none {
     return none
   }

@@ -234,7 +234,7 @@ test "three hinges in a line are found, though one is merged with a transom's jo
     coupler link standard stiffness 0
     coupler link link stiffness {sleeve}
     """)
-  expect model.has_merged_crossings
+  expect model.has_merged_points
   expect (solve(model, []) is none) == (sleeve == 0)
   if sleeve == 0 {
     expect model.frame.tubes[freest_spot(model, []).tube].name == "link"
