@@ -1,3 +1,4 @@
+import random
 import ./model { Model }
 import ./samples { model_of }
 import ./statics
@@ -20,4 +21,30 @@ test "a scaffold that's built of short pieces is no costlier as bars" {
     coupler standard standard stiffness 20
     coupler ledger standard stiffness 15
     """))
+}
+
+test "nor is any other, tall or wide, however its tubes are cut and listed" (seed: u32) {
+  var rng = random.new(seed)
+  (short, long) = (rng.between(1, 6), rng.between(6, 30))
+  (bays, lifts) = if rng.chance(0.5) { (short, long) } else { (long, short) }
+
+  // A piece of ledger crosses one bay or all of them, and a piece of standard likewise.
+  run = if rng.chance(0.7) { 1 } else { bays }
+  rise = if rng.chance(0.7) { 1 } else { lifts }
+  var lines: List<Text> = ["coupler ledger standard stiffness 15"]
+  if rise < lifts { lines.push("coupler standard standard stiffness 20") }
+  for x in 0..=bays {
+    for piece in 0..lifts / rise {
+      lines.push("tube standard steel {x},{piece * rise} {x},{(piece + 1) * rise}")
+    }
+  }
+
+  for y in 1..=lifts {
+    for piece in 0..bays / run {
+      lines.push("tube ledger steel {piece * run},{y} {(piece + 1) * run},{y}")
+    }
+  }
+
+  if rng.chance(0.5) { rng.shuffle(edit lines) }
+  check_size(model_of(lines.join("\n")))
 }
