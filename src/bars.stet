@@ -5,6 +5,7 @@
 // there is one.
 import vectors { Vec2, vec2 }
 import ./frame { Frame, Spot }
+import ./model { Model }
 import ./skyline { Matrix, make_room }
 
 // A tube has three unknowns, from its entry here: the x and y movements of its start, and its turn.
@@ -16,15 +17,17 @@ data Stretch { unknown: Size, amount: F64 }
 // A spring is the list of what stretches it.
 type Spring = List<Stretch>
 
-pub fn Bars.new(frame: Frame) -> Bars {
-  var couplers = List.filled(frame.tubes.size, 0)
-  for coupler in frame.couplers {
-    for tube in [coupler.tubes.0, coupler.tubes.1] { couplers[tube] += 1 }
+// Tubes go in the order in which the solver reaches their far ends. That keeps short ones beside
+// their neighbours, and puts long ones last, so that only their rows of the matrix are long.
+pub fn Bars.new(model: Model) -> Bars {
+  count = model.frame.tubes.size
+  var far_ends = List.filled(count, 0)
+  for spot in model.spots() {
+    far_ends[spot.tube] = max(far_ends[spot.tube], model.freedoms_at(spot).turn)
   }
 
-  // The tubes with most couplers go last, so that only their rows of the matrix are long.
-  order = List.filled_by(frame.tubes.size, tube => tube).sorted_by(tube => couplers[tube])
-  var first_unknowns = List.filled(frame.tubes.size, Size(0))
+  order = List.filled_by(count, tube => tube).sorted_by(tube => far_ends[tube])
+  var first_unknowns = List.filled(count, Size(0))
   for position, tube in order { first_unknowns[tube] = 3 * position }
   Bars { first_unknowns }
 }

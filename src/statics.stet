@@ -33,8 +33,7 @@ pub fn Equilibrium.worst_compressions(self, factor: F64) -> List<F64> {
 // freely.
 pub fn solve(model: Model, ties: [Size]) -> Equilibrium? {
   factors = try firm_factors(model.stiffness(ties, no_compressions(model)))
-  if model.has_merged_points
-      and firm_factors(Bars(model.frame).stiffness(model.frame, ties)) is none {
+  if model.has_merged_points and firm_factors(Bars(model).stiffness(model.frame, ties)) is none {
     return none
   }
 
@@ -98,7 +97,7 @@ pub fn freest_spot(model: Model, ties: [Size]) -> Spot {
   stiffness = model.stiffness(ties, no_compressions(model))
   if firm_factors(stiffness) is not none {
     // Only the rigid bars show this mechanism.
-    rigid = Bars(model.frame)
+    rigid = Bars(model)
     unknowns = free_movement(rigid.stiffness(model.frame, ties))
     return model.spots().max_by(spot => rigid.distance_moved(model.frame, spot, unknowns))
       else panic("a frame has a tube")

@@ -81,7 +81,7 @@ test "a heap of tubes moves freely exactly when it's a mechanism of rigid bars" 
     model = model_of(random_heap(edit rng))
     ties = random_ties(edit rng, model)
     is_mechanism = linkage.is_mechanism(model.frame, ties)
-    expect (firm_factors(Bars(model.frame).stiffness(model.frame, ties)) is none) == is_mechanism
+    expect (firm_factors(Bars(model).stiffness(model.frame, ties)) is none) == is_mechanism
     expect (solve(model, ties) is none) == is_mechanism
     if is_mechanism {
       mechanisms += 1
