@@ -38,6 +38,9 @@ expect_text out 'PASSES with 2 ties: the buckling factor is 8.917'
 expect_exit 0 "$PROGRAM" pole --svg shape.svg
 expect_text shape.svg '</svg>'
 
+expect_exit 2 "$PROGRAM" - --svg pole < pole
+expect_text pole 'tube pole'
+
 expect_exit 1 "$PROGRAM" - --tolerant < pole
 expect_text out 'Not tolerant'
 
