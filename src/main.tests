@@ -1,7 +1,7 @@
 // These tests run the real main on a simulated machine.
 import random
 import vectors { Vec2, vec2 }
-import server/scenarios { CommandResult, read_file, run_command }
+import server/scenarios { CommandResult, read_file, run_command, write_file }
 import ./frame { Frame }
 import ./leaning
 import ./linkage
@@ -148,6 +148,22 @@ test "no picture is saved over the input, or for a frame that's refused" with sc
     expect run_command("- --svg shape.svg", input: pole.replace("tie 0,8", "require 3")).exit_code
       == 3
     expect read_file("shape.svg") is none
+  })
+}
+
+test "a picture replaces an older picture, but never the frame, however that was given"
+    with scenarios {
+  source = each("example", "./example", "-")
+  with_tool(() => {
+    write_file("old.svg", "x".repeat(example.size))
+    expect run_command("{source} --svg old.svg", input: example).exit_code == 0
+    expect read_file("old.svg") is some(picture) and picture.starts_with("<svg")
+
+    for name in ["example", "./example"] {
+      expect run_command("{source} --svg {name}", input: example)
+        == refusal(2, "the picture would replace the frame's file")
+      expect read_file("example") == example.utf8_lossy()
+    }
   })
 }
 
