@@ -44,4 +44,5 @@
 - Tubes may not overlap, and a point has one base.
 - Points are within 1000 m of 0,0. Other numbers are 0, or from 0.000001 to 1,000,000,000 in size.
   The required factor is at least 1.
-- The picture is never saved over the frame's own file.
+- The picture is never saved over the frame's own file, or any other that holds the very text that
+  was read, even if that came through standard input.

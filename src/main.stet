@@ -26,8 +26,15 @@ Options is cli.Cli { file as "FILE", svg as "--svg PICTURE" }
 
 data Refusal { exit_code: u8, message: Text } where 2 <= exit_code <= 3
 
-fn read_model(file: cli.FileOrDash) -> Model {
-  bytes = io.reader_or_stdin(file.path()).read_all()
+// A frame on standard input has no path to compare, so its file is known by what's in it.
+fn holds_exactly(path: Path, bytes: [u8]) -> Bool {
+  io.stat(path) is some(stat)
+    and stat.kind is :file
+    and stat.size == bytes.size
+    and io.read(path) == bytes
+}
+
+fn read_model(bytes: [u8]) -> Model {
   text = bytes.utf8() else fail Refusal { exit_code: 2, message: "the file isn't UTF-8 text" }
   frame = description.parse(text) catch invalid {
     place = if invalid.line_number is some(number) { "line {number}: " } else { "" }
@@ -91,13 +98,12 @@ fn run(options: Options) -> u8 {
     }
   }
 
-  if options.svg is some(picture) and options.file.path() is some(input) {
-    if io.is_same_file(picture.path(), input) {
-      fail Refusal { exit_code: 2, message: "the picture would replace the frame's file" }
-    }
+  bytes = io.reader_or_stdin(options.file.path()).read_all()
+  model = read_model(bytes)
+  if options.svg is some(picture) and holds_exactly(picture.path(), bytes) {
+    fail Refusal { exit_code: 2, message: "the picture would replace the frame's file" }
   }
 
-  model = read_model(options.file)
   goal: Goal = if options.tolerant { :tolerate_a_missing_tie } else { :pass }
   plan = ties.plan(model, goal) catch _ { fail free_movement(model) }
   present(model, plan, goal, options.svg?.path())
