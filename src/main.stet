@@ -35,6 +35,10 @@ fn holds_exactly(path: Path, bytes: [u8]) -> Bool {
 }
 
 fn read_model(bytes: [u8]) -> Model {
+  claim if succeeds {
+    any description.parse(_) returned parsed { identical(result.frame, parsed) }
+  }
+
   text = bytes.utf8() else fail Refusal { exit_code: 2, message: "the file isn't UTF-8 text" }
   frame = description.parse(text) catch invalid {
     place = if invalid.line_number is some(number) { "line {number}: " } else { "" }

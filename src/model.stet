@@ -38,6 +38,9 @@ pub type Model {
 }
 
 pub fn Model.new(take frame: Frame) -> Model {
+  // The other claims are about `model.frame`, so it has to be the frame that was read.
+  claim identical(result.frame, old frame)
+
   points = points_along_tubes(frame)
   (freedoms, size) = number_freedoms(frame, points)
   (roundings, has_merged_points) = joint_roundings(frame, freedoms)

@@ -101,6 +101,11 @@ pub fn plan(model: Model, goal: Goal) -> Plan {
   // A frame that can move freely is refused.
   claim if factor_with(model, fitted_ties(model.frame)) is none { fails }
 
+  // No other is. The solver has to find that it moves, either as described or with ties added.
+  claim if fails {
+    any factor_with(solved, _) returned none { identical(solved, model) }
+  }
+
   // The ties that were fitted stay, and the others are the additions.
   claim if succeeds {
     result.layout.ties == fitted_ties(model.frame) + result.additions.map(added => added.tie)
