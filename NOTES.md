@@ -7,6 +7,21 @@
   layout. Some codes allow a lower one.
 - **May ties be added to a frame that can move freely without them?** No. It's refused as described,
   with the ties that the file says are already fitted. The engineer can fit one and run it again.
+- **Should a frame pass if a base has to be held down?** It does, with a warning and exit code 0. With
+  a tie missing there's no warning, so a 4 m tower in a 0.2 kN/m wind is called tolerant, though it
+  would tip over without its one tie. It could fail instead.
+- **May the search take a tie out again?** No. But a tie can lower the factor, by drawing wind into a
+  brace, so a frame can fail with every point tied (20.0) where three of its four ties would give 25.4.
+- **Should crossings under a millimetre apart be refused?** They're one joint, and rule 1 is about the
+  frame with that joint. Against the exact crossings, a scaffold whose braces were coupled to both a
+  standard and a transom there was rated 8% high. Heaps of tubes that rely on such gaps were rated
+  several times too high, or unlimited.
+- **Should the order of a coupler's names matter?** It does where two tubes of one name meet without
+  a splice. `coupler ledger standard` holds both ledgers that end at a standard, and
+  `coupler standard ledger` only the first. Holding both would also hold two standards whose splice
+  was forgotten, with twice the stiffness.
+- **Is the greatest push on a tie wanted too?** The spec asks for the pull, so "Leaning" is the greatest
+  pull. For a tie that's pushed, that's the least push.
 
 ## Rules that must always hold
 1. The safety factor that I'm given is never higher than the frame's elastic buckling factor.
@@ -30,7 +45,8 @@
   A force too small to tell from rounding counts as none only if the frame would stand with it at a
   million times the required factor. Otherwise the factor is a number that allows for it.
 - Where a tube's weight makes its force vary between two joints, the greatest compression is used for
-  the whole span. So a long span that's loaded mainly by its own weight is rated low.
+  the whole span. So a long span that's loaded mainly by its own weight is rated low, a bare pole
+  at a third of its real factor.
 - Ties are level springs that both pull and push. Bases neither slide nor lift, and the report warns
   of one that has to be held down under the loads as given, with every tie in place.
 - If two lines give the same coupler, the looser one counts.

@@ -62,7 +62,8 @@ file that can't be read or written, and 3 if the frame can move freely. The firs
 - The **factor** multiplies every load, the tubes' weight and the wind included.
 - **Pull** and the tubes' forces are first-order, under the loads as given. A negative pull is a
   push, and a negative compression is tension.
-- **Leaning** is the second-order pull with the frame out of plumb, whichever way is worse for that tie.
+- **Leaning** is the second-order pull with the frame out of plumb, whichever way pulls that tie
+  harder. So for a tie that's pushed, it's the least push and not the greatest.
 
 This is elastic buckling in one plane, under one set of loads. It doesn't check tubes for crushing,
 couplers for slip or anchors for strength, and it isn't a design to any code. Run each wind direction
@@ -77,7 +78,7 @@ metres, to the millimetre. x runs out from the wall, and y runs up. Tubes may sh
 | `require 3` | The safety factor to reach |
 | `section steel diameter 48.3 wall 4 modulus 210 mass 4.37` | A kind of tube, in mm, mm, GPa and kg/m |
 | `tube inner steel 0.3,0 0.3,16` | A straight, continuous tube named `inner` |
-| `coupler transom inner stiffness 15` | A coupler wherever a `transom` meets or crosses an `inner`, in kNm/rad. 0 is a hinge. Add `at 0.3,6` for just one. Tubes with no coupler aren't joined |
+| `coupler transom inner stiffness 15` | A coupler wherever a `transom` meets or crosses an `inner`, in kNm/rad. 0 is a hinge. Add `at 0.3,6` for just one. Tubes with no coupler aren't joined. If two tubes of one name end at a third, and each has its own coupler, give their name first |
 | `base inner 0.3,0` | A pinned foot. Add `stiffness 20`, in kNm/rad, if it resists turning |
 | `deck transom 0.3,16 1.5,16 down 5` | An even load along a tube, in kN/m |
 | `wind outer 1.5,0 1.5,16 out 0.2` | The same, away from the wall, or toward it if negative |
@@ -92,8 +93,9 @@ metres, to the millimetre. x runs out from the wall, and y runs up. Tubes may sh
 Each span has its exact stiffness under axial force (src/beam.stet), so there's no mesh to refine.
 The lowest eigenvalue is found by bisection on whether the frame's stiffness is positive definite
 (src/buckling.stet). Every free tie point is tried at each step (src/ties.stet). That finds the best
-next tie, and not always the fewest ties. Joints that are a few millimetres apart are measured from
-one another (src/datums.stet), so that rounding in a very short span doesn't spoil the rest.
+next tie, and not always the fewest ties. A tie can also lower the factor, so a frame that fails with
+every point tied may pass with fewer. Joints that are a few millimetres apart are measured from one
+another (src/datums.stet), so that rounding in a very short span doesn't spoil the rest.
 
 A scaffold 100 m tall takes about a second, and a frame of 20 bays and 25 lifts about 8 seconds. One
 of 40 bays and 40 lifts takes 3 minutes.
@@ -110,7 +112,8 @@ These take the solver's answers as given.
 - After a report has been written, the exit code is 0 if that layout meets the goal that was asked
   for, and otherwise 1. A refused frame, or a picture that can't be saved, gives 2 or more.
 - If the solver finds that the frame as described can move freely, the exit code is 3, and no report
-  or picture is made.
+  or picture is made. The search refuses a frame only if the solver finds that it moves freely, as
+  described or with ties added.
 
 These are proved of the solver. They stop at its own forces and its own stability test.
 - It gives a finite factor above 0 only if its stability test passes at that factor.
@@ -120,7 +123,9 @@ These are proved of the solver. They stop at its own forces and its own stabilit
 ## What's only tested
 - That the solver's factor is never too high. Factors are compared with Euler's, Winter's and
   Greenhill's results, and on random scaffolds with a separate finite element analysis. Other tests
-  add huge loads beside small ones, cut spans of 1 mm, and make a frame all but free.
+  add huge loads beside small ones, cut spans of 1 mm, and make a frame all but free. Crossings that
+  round to the same millimetre are analysed as one joint, which can give a higher factor than the
+  exact crossings would.
 - The allowance for rounding, which is an estimate. A compression that's too slight to tell from
   rounding can be called unlimited, if the frame would stand with it at a million times the required
   factor.
@@ -128,10 +133,12 @@ These are proved of the solver. They stop at its own forces and its own stabilit
   forces, moments and pulls are compared with the finite elements. Leaning pulls are compared with
   textbook cases.
 - Telling that a frame can move freely, and that a sound one isn't refused. Random heaps of tubes,
-  and single loose parts on a scaffold, are compared with an exact model of rigid bars.
+  single loose parts on a scaffold, and crossings just beside a base or a tie are compared with an
+  exact model of rigid bars.
 - That each tie is the best one to add, and with `--tolerant`, that it backs up the worst loss.
-- Reading the file, rounding factors down, the rest of the report, and the drawings, including the
-  verdict in the picture.
+- Reading the file. Random scaffolds get the same factor with rigid splices, and in any order.
+- Rounding factors down, the rest of the report, the drawings, including the verdict in the picture,
+  and that the picture never replaces the frame's file.
 
 ## What's checked at run time
 Indexes, and a few facts such as that a layout which has just stood still stands, are checked as the
