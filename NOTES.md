@@ -1,21 +1,11 @@
 # Notes
 
 ## Open questions
-- **Does "loose-jointed" include free play?** The spec gives couplers only a stiffness, so each is a
-  rotational spring, and 0 is a hinge. A coupler with play has to be given a lower stiffness.
-- **What must a layout pass with a tie missing?** It's held to the same required factor as the whole
-  layout. Some codes allow a lower one.
-- **May ties be added to a frame that can move freely without them?** No. It's refused as described,
-  with the ties that the file says are already fitted. The engineer can fit one and run it again.
 - **Should a frame pass if a base has to be held down?** It does, with a warning and exit code 0. With
   a tie missing there's no warning, so a 4 m tower in a 0.2 kN/m wind is called tolerant, though it
   would tip over without its one tie. It could fail instead.
 - **May the search take a tie out again?** No. But a tie can lower the factor, by drawing wind into a
   brace, so a frame can fail with every point tied (20.0) where three of its four ties would give 25.4.
-- **Should crossings under a millimetre apart be refused?** They're one joint, and rule 1 is about the
-  frame with that joint. Against the exact crossings, a scaffold whose braces were coupled to both a
-  standard and a transom there was rated 8% high. Heaps of tubes that rely on such gaps were rated
-  several times too high, or unlimited.
 - **Should the order of a coupler's names matter?** It does where two tubes of one name meet without
   a splice. `coupler ledger standard` holds both ledgers that end at a standard, and
   `coupler standard ledger` only the first. Holding both would also hold two standards whose splice
@@ -33,6 +23,9 @@
 7. The forces that I'm shown balance the loads that I gave.
 
 ## Other rules
+- Couplers have no free play. One that has some has to be given a lower stiffness.
+- With a tie missing, the full factor is required.
+- A frame that's free as described, with just its fitted ties, is refused, even if a tie would hold it.
 - A frame that's so nearly free that rounding could spoil its factor is refused like a free one. A
   few very short spans don't make it so, but a run of them that's over 50 mm long can.
 - A layout that would move freely without some tie isn't tolerant, and gets no factor for that case.
@@ -55,7 +48,8 @@
 - Where they meet but aren't coupled to each other, `coupler a b` couples every `a` to the first `b`.
 - A base, load or tie-point where two tubes of one name meet goes on the first in the file.
 - A crossing is named by the nearest millimetre, but analysed where the tubes really cross. A tube's
-  crossings that have one name are one joint, and a base, load or tie-point of that name acts there.
+  crossings at the same millimetre are one joint, and a base, load or tie-point there acts on it.
+  Rule 1 is about the frame with that joint.
   A frame is refused if it moves freely either with such things as one, or with them apart.
 - Tubes may not overlap, and a point has one base.
 - Points are within 1000 m of 0,0. Other numbers are 0, or from 0.000001 to 1,000,000,000 in size.
