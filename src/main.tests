@@ -10,6 +10,9 @@ import ./samples { heading, random_scaffold }
 
 const example: [u8] = embed "../examples/independent.txt"
 
+// Frames that the owner gave, as NAME.txt, and the reports that they have to get, as NAME.report.
+const golden = embed "../golden/"
+
 // A pole that's pinned at both ends. Euler's load is 4.459 kN, or 17.834 kN with a tie halfway up.
 const pole = """
   section steel diameter 48.3 wall 4 modulus 210 mass 0
@@ -27,6 +30,16 @@ fn with_tool(scene: fn()) {
 
 fn refusal(exit_code: u8, message: Str) -> CommandResult {
   CommandResult { exit_code, stderr: "scaffold-ties: {message}\n" }
+}
+
+fn golden_text(name: Str) -> Text {
+  (_, bytes) = golden.first_where(file => file.0 == name) else panic("there's no {name}")
+  bytes.utf8_lossy()
+}
+
+fn check_golden(name: Str, exit_code: u8, command: Str = "-") {
+  expect run_command(command, input: golden_text("{name}.txt"))
+    == CommandResult { exit_code, stdout: golden_text("{name}.report") }
 }
 
 test "a pole's whole report" with scenarios {
@@ -115,6 +128,14 @@ test "a base that would lift is pointed out" with scenarios {
     expect result.stdout.starts_with("PASSES with 1 tie: the buckling factor is unlimited")
     expect result.stdout.contains("need the base at 0,0 to be held down against 2.00 kN.")
   })
+}
+
+test "a pushed tie is shown with the greatest push that leaning gives it" with scenarios {
+  with_tool(() => check_golden("pushed_ties", exit_code: 0))
+}
+
+test "a frame that buckles under its loads has no leaning forces" with scenarios {
+  with_tool(() => check_golden("overloaded", exit_code: 1))
 }
 
 test "bad input exits with 2" with scenarios {
