@@ -201,6 +201,14 @@ fn rows_under(title: Str, stdout: Str) -> List<List<Text>> {
   rows
 }
 
+// Returns the ties in the order of the table of pulls.
+fn listed_ties(stdout: Str, frame: Frame) -> List<Size> {
+  rows_under("Pull kN", stdout).map(row => {
+    frame.tie_points.all.find_where(permitted => "{permitted.spot.at}" == row[0])
+      else panic("it's not permitted")
+  })
+}
+
 fn number(word: Str) -> F64 { word.to_float() else panic("'{word}' isn't a number") }
 
 fn point(word: Str) -> Vec2<F64> {
@@ -244,10 +252,7 @@ fn check_run(result: CommandResult, frame: Frame, must_be_tolerant: Bool) {
   }
 
   rows = rows_under("Pull kN", result.stdout)
-  layout: List<Size> = rows.map(row => {
-    points.find_where(permitted => "{permitted.spot.at}" == row[0]) else panic("it's not permitted")
-  })
-
+  layout = listed_ties(result.stdout, frame)
   expect Set.of(layout).size == layout.size
 
   lines = result.stdout.lines()
@@ -286,5 +291,30 @@ test "what's printed for a scaffold is true of it" (seed: u32, must_be_tolerant:
   with_tool(() => {
     result = run_command(if must_be_tolerant { "- --tolerant" } else { "-" }, input: input)
     check_run(result, description.parse(input), must_be_tolerant)
+  })
+}
+
+// The tubes are weightless, since the finite elements spread a weight along a span, where the
+// program takes the span's greatest compression.
+test "the leaning forces are the greatest of either way of leaning" (seed: u32) with scenarios {
+  var rng = random.new(seed)
+  input = heading(F64(rng.between(2, 6)))
+    + random_scaffold(edit rng).replace("heavy 0,0", "steel 0,0")
+    + "lean {rng.between(0, 4)} in 200"
+  frame = description.parse(input)
+  with_tool(() => {
+    result = run_command("-", input: input)
+    if result.exit_code == 3 { return }
+    reference = Reference(frame, listed_ties(result.stdout, frame))
+    both_ways = (reference.leaning_pulls(frame.lean), reference.leaning_pulls(-frame.lean))
+    for position, row in rows_under("Pull kN", result.stdout) {
+      if both_ways is (some(outward), some(inward)) {
+        (first, second) = (outward[position], inward[position])
+        expect number(row[3]).is_near(max(0.0, max(first, second)), printed_error)
+        expect number(row[4]).is_near(max(0.0, max(-first, -second)), printed_error)
+      } else {
+        expect row[3..5] == ["buckled", "buckled"]
+      }
+    }
   })
 }

@@ -58,6 +58,15 @@ pub fn Reference.pull(self, tie: Size) -> F64 {
   point.stiffness * @movements[@freedom(point.spot)]
 }
 
+// Returns each tie's second-order pull with the frame leaning out by this share of its height, or
+// none if it buckles. Leaning turns that share of every weight sideways.
+pub fn Reference.leaning_pulls(self, lean: F64) -> List<F64>? {
+  var loads = @loads()
+  for node in 0..@nodes.size { loads[3 * node] -= lean * loads[3 * node + 1] }
+  leaning = Reference { ..self, movements: try eliminate(@matrix(1.0), loads) }
+  @ties.map(tie => leaning.pull(tie))
+}
+
 // Returns the forces at many places along the tube that runs between two of its cuts.
 pub fn Reference.forces_between(self, from: Vec2<F64>, to: Vec2<F64>) -> List<Forces> {
   var found = List<Forces>()
