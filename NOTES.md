@@ -10,8 +10,6 @@
   a splice. `coupler ledger standard` holds both ledgers that end at a standard, and
   `coupler standard ledger` only the first. Holding both would also hold two standards whose splice
   was forgotten, with twice the stiffness.
-- **Is the greatest push on a tie wanted too?** The spec asks for the pull, so "Leaning" is the greatest
-  pull. For a tie that's pushed, that's the least push.
 
 ## Rules that must always hold
 1. The safety factor that I'm given is never higher than the frame's elastic buckling factor.

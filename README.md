@@ -48,11 +48,11 @@ file that can't be read or written, and 3 if the frame can move freely. The firs
     0.3,10           2.587
     0.3,6            3.762
 
-    Tie at          Pull kN  Leaning kN  Factor without it
-    0.3,16  fitted     0.54        0.60              1.683
-    0.3,10  added      1.16        1.20              2.343
-    0.3,6   added      0.43        0.36              2.587
-    0.3,4   added      0.74        0.82              2.089
+    Tie at          Pull kN  Leaning pull kN  Leaning push kN  Factor without it
+    0.3,16  fitted     0.54             0.60             0.00              1.683
+    0.3,10  added      1.16             1.20             0.00              2.343
+    0.3,6   added      0.43             0.36             0.00              2.587
+    0.3,4   added      0.74             0.82             0.00              2.089
 
     Tube     From    To      Compression kN  Moment kNm
     inner    0.3,0   0.3,2             7.06        0.17
@@ -62,8 +62,9 @@ file that can't be read or written, and 3 if the frame can move freely. The firs
 - The **factor** multiplies every load, the tubes' weight and the wind included.
 - **Pull** and the tubes' forces are first-order, under the loads as given. A negative pull is a
   push, and a negative compression is tension.
-- **Leaning** is the second-order pull with the frame out of plumb, whichever way pulls that tie
-  harder. So for a tie that's pushed, it's the least push and not the greatest.
+- **Leaning pull** and **Leaning push** are the greatest second-order pull and push on a tie, with the
+  frame out of plumb either way. Each is 0.00 if the tie never gets that kind of force, and both say
+  `buckled` if the frame buckles under the loads as given.
 
 This is elastic buckling in one plane, under one set of loads. It doesn't check tubes for crushing,
 couplers for slip or anchors for strength, and it isn't a design to any code. Run each wind direction
@@ -130,8 +131,8 @@ These are proved of the solver. They stop at its own forces and its own stabilit
   rounding can be called unlimited, if the frame would stand with it at a million times the required
   factor.
 - The forces. Reactions are checked to balance the loads. On random scaffolds, the printed tube
-  forces, moments and pulls are compared with the finite elements. Leaning pulls are compared with
-  textbook cases.
+  forces, moments and pulls are compared with the finite elements. Leaning pulls and pushes are
+  compared with textbook cases, and on weightless scaffolds with the finite elements.
 - Telling that a frame can move freely, and that a sound one isn't refused. Random heaps of tubes,
   single loose parts on a scaffold, and crossings just beside a base or a tie are compared with an
   exact model of rigid bars.

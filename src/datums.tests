@@ -104,8 +104,8 @@ test "ties and loads beside a joint act as they do on it" {
     state = solved(model, [0])
     shape = buckling.buckled_shape(model, state, buckling.critical_factor(model, state))
     corners = model.frame.couplers.map(coupler => model.freedoms_at(coupler.spots().0).x)
-    leaning_pulls = leaning.greatest_pulls(model, state) else panic("it stands")
-    [tie_pull(model, state.movements, 0), leaning_pulls[0], shape[corners[0]] / shape[corners[1]]]
+    forces = leaning.greatest_forces(model, state) else panic("it stands")
+    [tie_pull(model, state.movements, 0), forces[0].pull, shape[corners[0]] / shape[corners[1]]]
   })
 
   for index, result in results[1] { expect result.is_near(results[0][index], 2e-3) }

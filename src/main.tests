@@ -68,9 +68,9 @@ test "a pole's whole report" with scenarios {
         (as described)   2.229
         0,4              8.917
 
-        Tie at          Pull kN  Leaning kN  Factor without it
-        0,8     fitted     0.25        0.26              1.226
-        0,4     added      0.00        0.00              2.229
+        Tie at          Pull kN  Leaning pull kN  Leaning push kN  Factor without it
+        0,8     fitted     0.25             0.26             0.00              1.226
+        0,4     added      0.00             0.00             0.00              2.229
 
         Tube  From  To   Compression kN  Moment kNm
         pole  0,0   0,4            2.00        0.00
@@ -262,18 +262,21 @@ fn check_run(result: CommandResult, frame: Frame, must_be_tolerant: Bool) {
   expect verdict[2] == "{layout.size}"
 
   model = Model(frame)
-  leaning_pulls = leaning.greatest_pulls(model, statics.solve(model, layout) else panic("it stood"))
+  state = statics.solve(model, layout) else panic("it stood")
+  leaning_forces = leaning.greatest_forces(model, state)
   reference = Reference(frame, layout)
   var least = factor
   for position, row in rows {
     expect (row[1] == "fitted") == points[layout[position]].is_fitted
     expect number(row[2]).is_near(reference.pull(layout[position]), printed_error)
-    expect match leaning_pulls {
-      some(pulls) => number(row[3]).is_near(pulls[position], printed_error)
-      none => row[3] == "buckled"
+    if leaning_forces is some(forces) {
+      expect number(row[3]).is_near(forces[position].pull, printed_error)
+      expect number(row[4]).is_near(forces[position].push, printed_error)
+    } else {
+      expect row[3..5] == ["buckled", "buckled"]
     }
 
-    least = min(least, checked_factor(row[4], frame, layout[..position] + layout[position + 1..]))
+    least = min(least, checked_factor(row[5], frame, layout[..position] + layout[position + 1..]))
   }
 
   expect lines[1].starts_with("Tolerant") == (least >= frame.required_factor and rows.size > 0)

@@ -111,8 +111,10 @@ pub fn additions_table(model: Model, plan: Plan) -> Text {
 
 pub fn ties_table(model: Model, layout: Rating, state: Equilibrium) -> Text {
   if layout.ties.is_empty() { return "" }
-  var rows: List<List<Text>> = [["Tie at", "", "Pull kN", "Leaning kN", "Factor without it"]]
-  leaning_pulls = leaning.greatest_pulls(model, state)
+  var rows: List<List<Text>> = [
+    ["Tie at", "", "Pull kN", "Leaning pull kN", "Leaning push kN", "Factor without it"],
+  ]
+  leaning_forces = leaning.greatest_forces(model, state)
   positions = List.filled_by(layout.ties.size, position => position)
   for position in positions.sorted_by(each_one => -point_of(model, layout.ties[each_one]).y) {
     tie = layout.ties[position]
@@ -120,12 +122,13 @@ pub fn ties_table(model: Model, layout: Rating, state: Equilibrium) -> Text {
       "{point_of(model, tie)}",
       origin(model.frame.tie_points.all[tie]),
       force_text(statics.tie_pull(model, state.movements, tie)),
-      if leaning_pulls is some(pulls) { force_text(pulls[position]) } else { "buckled" },
+      if leaning_forces is some(forces) { force_text(forces[position].pull) } else { "buckled" },
+      if leaning_forces is some(forces) { force_text(forces[position].push) } else { "buckled" },
       layout.factors_without[position].map(factor => factor_text(factor)) else "moves freely",
     ])
   }
 
-  unicode.format_table(rows, [:left, :left, :right, :right, :right])
+  unicode.format_table(rows, [:left, :left, :right, :right, :right, :right])
 }
 
 pub fn tubes_table(model: Model, state: Equilibrium) -> Text {
