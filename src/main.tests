@@ -130,6 +130,12 @@ test "a base that would lift is pointed out" with scenarios {
   })
 }
 
+test "a base that would lift without a tie is pointed out, and the verdict stands" with scenarios {
+  name = each("tipping_tower", "lifted_tower")
+  command = each("-", "- --tolerant")
+  with_tool(() => check_golden(name, exit_code: 0, command: command))
+}
+
 test "a pushed tie is shown with the greatest push that leaning gives it" with scenarios {
   with_tool(() => check_golden("pushed_ties", exit_code: 0))
 }
