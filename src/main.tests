@@ -249,6 +249,48 @@ fn check_tubes_table(stdout: Str, frame: Frame, reference: Reference) {
   expect listed_length.is_near(frame.tubes.sum(tube => tube.line.run().length()), 1e-9)
 }
 
+// Returns the force that holds each base down, to two places, or none if the frame is free. The
+// finite elements are too rough to settle a last digit, so they only check the solver's forces.
+fn checked_lifts(model: Model, layout: [Size]) -> List<F64>? {
+  if linkage.is_mechanism(model.frame, layout) { return none }
+  state = statics.solve(model, layout) else panic("it's no mechanism")
+  reference = Reference(model.frame, layout)
+  model.frame.bases.map(base => {
+    lift = -statics.base_reaction(model, state.movements, base).y.round_to(2)
+    expect lift.is_near(reference.lift(base), printed_error)
+    lift
+  })
+}
+
+fn expected_warnings(model: Model, layout: [Size]) -> List<Text> {
+  in_place = checked_lifts(model, layout) else panic("it stood")
+  losses = layout.filter_map(missing => {
+    lifts = try checked_lifts(model, layout.filter(tie => tie != missing))
+    (model.frame.tie_points.all[missing].spot.at, lifts)
+  })
+
+  var first = List<Text>(), later = List<Text>()
+  for index, base in model.frame.bases {
+    if in_place[index] > 0.0 {
+      first.push(
+        "Warning: these results need the base at {base.spot.at} "
+          + "to be held down against {in_place[index].to_fixed(2)} kN."
+      )
+    }
+
+    (tie, lifts) =
+      losses.first_where(loss => losses.all(other => other.1[index] <= loss.1[index])) else continue
+    if lifts[index] > 0.0 and lifts[index] > in_place[index] {
+      later.push(
+        "Warning: without the tie at {tie}, the base at {base.spot.at} "
+          + "has to be held down against {lifts[index].to_fixed(2)} kN."
+      )
+    }
+  }
+
+  first + later
+}
+
 // Reads a run as its user would, and checks it against the finite elements and the rigid bars.
 fn check_run(result: CommandResult, frame: Frame, must_be_tolerant: Bool) {
   points = frame.tie_points.all
@@ -290,6 +332,8 @@ fn check_run(result: CommandResult, frame: Frame, must_be_tolerant: Bool) {
   expect result.exit_code == if is_met { 0 } else { 1 }
   expect result.stdout.contains("No permitted point is left") == not is_met
   expect is_met or layout.size == points.size
+  expect lines.filter(line => line.starts_with("Warning")).join("\n")
+    == expected_warnings(model, layout).join("\n")
   check_tubes_table(result.stdout, frame, reference)
 }
 
@@ -297,6 +341,22 @@ test "what's printed for a scaffold is true of it" (seed: u32, must_be_tolerant:
     with scenarios {
   var rng = random.new(seed)
   input = heading(F64(rng.between(1, 9))) + random_scaffold(edit rng)
+  with_tool(() => {
+    result = run_command(if must_be_tolerant { "- --tolerant" } else { "-" }, input: input)
+    check_run(result, description.parse(input), must_be_tolerant)
+  })
+}
+
+// A loaded deck holds most scaffolds down, so these have wind in its place.
+test "every base that would lift is warned of" (seed: u32, must_be_tolerant: Bool) with scenarios {
+  var rng = random.new(seed)
+  scaffold = heading(F64(rng.between(1, 40))) + random_scaffold(edit rng)
+  var input = scaffold.lines().filter(line => not line.starts_with("deck")).join("\n")
+  for point in description.parse(scaffold).tie_points.all {
+    input.add("\nload standard {point.spot.at} out {rng.between(-2, 2)}")
+    if not point.is_fitted and rng.chance(0.3) { input.add("\ntie {point.spot.at}") }
+  }
+
   with_tool(() => {
     result = run_command(if must_be_tolerant { "- --tolerant" } else { "-" }, input: input)
     check_run(result, description.parse(input), must_be_tolerant)

@@ -4,7 +4,7 @@
 // Whatever acts on a tube has to be at one of its cuts, which are 250 mm apart on a level or
 // upright tube, and at eighths of a brace.
 import vectors { Vec2, vec2 }
-import ./frame { Frame, Spot }
+import ./frame { Base, Frame, Spot }
 
 const rigid = 1e9
 
@@ -57,6 +57,9 @@ pub fn Reference.pull(self, tie: Size) -> F64 {
   point = @frame.tie_points.all[tie]
   point.stiffness * @movements[@freedom(point.spot)]
 }
+
+// Returns the force that holds a base down, which is negative if it bears on the ground.
+pub fn Reference.lift(self, base: Base) -> F64 { rigid * @movements[@freedom(base.spot) + 1] }
 
 // Returns each tie's second-order pull with the frame leaning out by this share of its height, or
 // none if it buckles. Leaning turns that share of every weight sideways.
