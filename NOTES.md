@@ -1,9 +1,6 @@
 # Notes
 
 ## Open questions
-- **Should a frame pass if a base has to be held down?** It does, with a warning and exit code 0. With
-  a tie missing there's no warning, so a 4 m tower in a 0.2 kN/m wind is called tolerant, though it
-  would tip over without its one tie. It could fail instead.
 - **May the search take a tie out again?** No. But a tie can lower the factor, by drawing wind into a
   brace, so a frame can fail with every point tied (20.0) where three of its four ties would give 25.4.
 - **Should the order of a coupler's names matter?** It does where two tubes of one name meet without
@@ -19,6 +16,8 @@
 5. A layout is called tolerant of a missing tie only after it passes with each tie removed in turn.
 6. A frame that can move freely is refused, and gets no safety factor.
 7. The forces that I'm shown balance the loads that I gave.
+8. If a base must be held down, with every tie in place or any one missing, and the frame isn't then
+   free, I'm warned of the greatest such force.
 
 ## Other rules
 - Couplers have no free play. One that has some has to be given a lower stiffness.
@@ -38,8 +37,10 @@
 - Where a tube's weight makes its force vary between two joints, the greatest compression is used for
   the whole span. So a long span that's loaded mainly by its own weight is rated low, a bare pole
   at a third of its real factor.
-- Ties are level springs that both pull and push. Bases neither slide nor lift, and the report warns
-  of one that has to be held down under the loads as given, with every tie in place.
+- Ties are level springs that both pull and push. Bases neither slide nor lift.
+- Forces that hold a base down are compared as they're printed, so one of 0.00 gets no warning. The
+  warnings with every tie in place come first, and each kind is in the file's order of bases. Where
+  losses print the same force, the tie that's named is the first in the table of pulls.
 - If two lines give the same coupler, the looser one counts.
 - Tubes of one name that are coupled to each other at a point, as at a splice, share one coupler to
   any other tube there. It goes on the first in the file, whichever name the line gives first.

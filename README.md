@@ -65,6 +65,9 @@ file that can't be read or written, and 3 if the frame can move freely. The firs
 - **Leaning pull** and **Leaning push** are the greatest second-order pull and push on a tie, with the
   frame out of plumb either way. Each is 0.00 if the tie never gets that kind of force, and both say
   `buckled` if the frame buckles under the loads as given.
+- A **warning** names each base that has to be held down, with the first-order force under the loads
+  as given. If a missing tie would make that force greater, another names the worst such tie. A loss
+  that leaves the frame free is skipped. Warnings change no verdict or exit code.
 
 This is elastic buckling in one plane, under one set of loads. It doesn't check tubes for crushing,
 couplers for slip or anchors for strength, and it isn't a design to any code. Run each wind direction
@@ -133,6 +136,8 @@ These are proved of the solver. They stop at its own forces and its own stabilit
 - The forces. Reactions are checked to balance the loads. On random scaffolds, the printed tube
   forces, moments and pulls are compared with the finite elements. Leaning pulls and pushes are
   compared with textbook cases, and on weightless scaffolds with the finite elements.
+- The warnings. On random scaffolds they're worked out again with each tie missing, from forces that
+  are compared with the finite elements.
 - Telling that a frame can move freely, and that a sound one isn't refused. Random heaps of tubes,
   single loose parts on a scaffold, and crossings just beside a base or a tie are compared with an
   exact model of rigid bars.

@@ -136,6 +136,20 @@ test "a base that would lift without a tie is pointed out, and the verdict stand
   with_tool(() => check_golden(name, exit_code: 0, command: command))
 }
 
+test "of losses that print the same force, the first in the table is named" with scenarios {
+  // The other tie is a little stiffer, so its loss is a little worse.
+  tower = golden_text("tipping_tower.txt").replace("stiffness 800", "stiffness 5")
+  level = tower + "tie-point std 1.5,4 stiffness 5.01\ntie 1.5,4"
+  lower = "tie-point std 0.3,3.999 stiffness 5.01\ntie 0.3,3.999\n" + tower
+  with_tool(() => {
+    check_run(run_command("-", input: level), description.parse(level), must_be_tolerant: false)
+    for input in [level, lower] {
+      expect run_command("-", input: input).stdout.lines()[2]
+        == "Warning: without the tie at 0.3,4, the base at 0.3,0 has to be held down against 0.15 kN."
+    }
+  })
+}
+
 test "a pushed tie is shown with the greatest push that leaning gives it" with scenarios {
   with_tool(() => check_golden("pushed_ties", exit_code: 0))
 }

@@ -7,6 +7,7 @@ import ./leaning
 import ./model { Model }
 import ./statics { Equilibrium }
 import ./ties { Goal, Plan, Rating }
+import ./uplift
 
 // Factors are rounded down, so that one which falls short never looks as if it passes.
 pub fn factor_text(factor: F64) -> Text {
@@ -21,6 +22,12 @@ pub fn origin(tied: TiePoint) -> Text {
 }
 
 fn point_of(model: Model, tie: Size) -> Point { model.frame.tie_points.all[tie].spot.at }
+
+// Returns the positions in a layout, in the order that the table of pulls lists its ties.
+fn table_order(model: Model, layout: [Size]) -> List<Int> {
+  positions = List.filled_by(layout.size, position => position)
+  positions.sorted_by(position => -point_of(model, layout[position]).y)
+}
 
 // Returns the first two lines of the report.
 pub fn verdict_lines(model: Model, layout: Rating) -> Text {
@@ -81,14 +88,23 @@ pub fn caption(layout: Rating) -> Str {
   }
 }
 
-// The analysis holds every base still, but a real base plate can't hold a standard down.
 pub fn uplift_warnings(model: Model, state: Equilibrium) -> Text {
   var text = ""
   for base in model.frame.bases {
-    lift = -statics.base_reaction(model, state.movements, base).y
-    if lift.round_to(2) > 0.0 {
+    lift = uplift.lift(model, state, base)
+    if lift > 0.0 {
       text.add("Warning: these results need the base at {base.spot.at} ")
       text.add("to be held down against {force_text(lift)} kN.\n")
+    }
+  }
+
+  listed = table_order(model, state.ties).map(position => state.ties[position])
+  for index, worst in uplift.worst_losses(model, listed) {
+    base = model.frame.bases[index]
+    if worst is some(loss) and loss.lift > max(0.0, uplift.lift(model, state, base)) {
+      text.add("Warning: without the tie at {point_of(model, loss.tie)}, ")
+      text.add("the base at {base.spot.at} has to be held down ")
+      text.add("against {force_text(loss.lift)} kN.\n")
     }
   }
 
@@ -115,8 +131,7 @@ pub fn ties_table(model: Model, layout: Rating, state: Equilibrium) -> Text {
     ["Tie at", "", "Pull kN", "Leaning pull kN", "Leaning push kN", "Factor without it"],
   ]
   leaning_forces = leaning.greatest_forces(model, state)
-  positions = List.filled_by(layout.ties.size, position => position)
-  for position in positions.sorted_by(each_one => -point_of(model, layout.ties[each_one]).y) {
+  for position in table_order(model, layout.ties) {
     tie = layout.ties[position]
     rows.push([
       "{point_of(model, tie)}",

@@ -63,7 +63,7 @@ pub fn fitted_ties(frame: Frame) -> List<Size> {
 
 fn reaches(factor: F64?, required: F64) -> Bool { factor is some(found) and found >= required }
 
-fn without(ties: [Size], missing: Size) -> List<Size> {
+pub fn without(ties: [Size], missing: Size) -> List<Size> {
   claim every tie: Size { result.has(tie) == (ties.has(tie) and tie != missing) }
 
   ties.filter(tie => tie != missing)
