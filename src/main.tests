@@ -111,6 +111,16 @@ test "--tolerant adds more ties, and fails if there are too few points" with sce
   })
 }
 
+test "a tie that makes the frame fail is left out, and the goal still isn't met" with scenarios {
+  with_tool(() => {
+    check_golden("harmful_tie_short", exit_code: 1)
+    check_golden("harmful_tie", exit_code: 1, command: "- --tolerant --svg tolerant.svg")
+
+    expect run_command("- --svg plain.svg", input: golden_text("harmful_tie.txt")).exit_code == 0
+    expect read_file("tolerant.svg") is some(picture) and read_file("plain.svg") == picture
+  })
+}
+
 test "a frame that can move freely gets no factor" with scenarios {
   with_tool(() => {
     expect run_command("-", input: pole.replace("tie 0,8", "require 3")) == refusal(
