@@ -129,6 +129,13 @@ pub fn plan(model: Model, goal: Goal) -> Plan {
       })
   }
 
+  // A layout that fails is never given in place of one on the way that passed.
+  claim if succeeds and not result.layout.passes {
+    every count in fitted_ties(model.frame).size..=result.layout.ties.size {
+      falls_short(model, result.layout.ties[..count], :pass)
+    }
+  }
+
   // The search gives up only when every permitted point has a tie.
   claim if succeeds and not result.layout.meets(goal) {
     every tie in 0..model.frame.tie_points.all.size { result.layout.ties.has(tie) }

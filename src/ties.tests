@@ -1,6 +1,6 @@
-import random
+import random { Rng }
 import ./reference { Reference }
-import ./samples { model_of, portal, random_heap, random_scaffold }
+import ./samples { model_of, one_of, portal, random_heap, random_scaffold }
 
 // A pinned pole 8 m tall that's tied at the top. It buckles at 4.46 kN, and carries 1 kN.
 const pole = """
@@ -170,6 +170,51 @@ test "the same holds for a heap of tubes, where a tie may have no possible backu
     model = model_of(heap, F64(rng.between(1, 12)))
     _ = check_tolerant_plan(model, plan(model, :tolerate_a_missing_tie) catch _ { continue })
   }
+}
+
+// Returns a tower in a wind, with one lift braced. A stiff tie beside soft ones can draw the wind
+// into that brace, and so lower the factor.
+fn part_braced_tower(edit rng: Rng) -> Text {
+  braced = 3 * rng.below(4)
+  var text = """
+    tube standard steel 0,0 0,12 repeat 2 by 0.75,0
+    tube transom steel 0,3 0.75,3 repeat 4 by 0,3
+    tube brace steel 0,{braced} 0.75,{braced + 3}
+    coupler transom standard stiffness 15
+    coupler brace standard stiffness 0
+    base standard 0,0 repeat 2 by 0.75,0
+    deck transom 0,9 0.75,9 down {rng.between(1, 4)}
+    wind standard 0.75,0 0.75,12 out {one_of(edit rng, [0.6, -0.6])}
+
+    """
+  for lift in 1..=4 {
+    if rng.chance(0.2) { continue }
+    text.add("tie-point standard 0,{3 * lift} stiffness {one_of(edit rng, [20.0, 20.0, 5000.0])}\n")
+    if rng.chance(0.2) { text.add("tie 0,{3 * lift}\n") }
+  }
+
+  text
+}
+
+test "a layout that fails is the best that the search saw, whatever the goal" (seed: u32) {
+  var rng = random.new(seed), harmed = 0
+
+  // Most towers are best with every point tied, so this goes on until it has seen some that aren't.
+  for _ in 0..200 {
+    model = model_of(part_braced_tower(edit rng), F64(rng.between(1, 20)))
+    plans = Goal.all.map(goal => plan(model, goal))
+    expect plans[1].layout.passes == plans[0].layout.passes
+    for found in plans.filter(each_plan => not each_plan.layout.passes) {
+      seen = [found.starting_factor] + found.additions.map(added => added.factor)
+      expect seen.all(factor => factor <= found.layout.factor * 1.000_002)
+    }
+
+    fully_tied = strength(model, List.filled_by(model.frame.tie_points.all.size, tie => Size(tie)))
+    if fully_tied < min(model.frame.required_factor, 0.999 * plans[0].layout.factor) { harmed += 1 }
+    if harmed >= 2 { break }
+  }
+
+  expect harmed >= 2
 }
 
 test "finite elements agree with the verdicts" (seed: u32, goal: Goal) {
