@@ -1,8 +1,6 @@
 # Notes
 
 ## Open questions
-- **May the search take a tie out again?** No. But a tie can lower the factor, by drawing wind into a
-  brace, so a frame can fail with every point tied (20.0) where three of its four ties would give 25.4.
 - **Should the order of a coupler's names matter?** It does where two tubes of one name meet without
   a splice. `coupler ledger standard` holds both ledgers that end at a standard, and
   `coupler standard ledger` only the first. Holding both would also hold two standards whose splice
@@ -18,6 +16,7 @@
 7. The forces that I'm shown balance the loads that I gave.
 8. If a base must be held down, with every tie in place or any one missing, and the frame isn't then
    free, I'm warned of the greatest such force.
+9. A frame that passes without `--tolerant` never FAILS with it.
 
 ## Other rules
 - Couplers have no free play. One that has some has to be given a lower stiffness.
@@ -30,7 +29,8 @@
 - With `--tolerant`, each extra tie goes where it most raises the factor of the worst missing-tie case.
   If that case would move freely wherever the tie went, it goes where it most helps the whole layout.
 - Of equally good tie points, the one that moves furthest in the buckled shape is chosen.
-- If the goal is out of reach, every permitted point gets a tie, and the report is of that layout.
+- Factors within a millionth of each other are equally good, but a layout that fails is never as good
+  as one that passes.
 - Factors are printed rounded down. With nothing in compression the factor is "unlimited", and passes.
   A force too small to tell from rounding counts as none only if the frame would stand with it at a
   million times the required factor. Otherwise the factor is a number that allows for it.

@@ -69,6 +69,15 @@ file that can't be read or written, and 3 if the frame can move freely. The firs
   as given. If a missing tie would make that force greater, another names the worst such tie. A loss
   that leaves the frame free is skipped. Warnings change no verdict or exit code.
 
+If the goal is out of reach, the search goes on until every permitted point has a tie. A tie can lower
+the factor, by drawing wind into a brace. So if the fully tied layout fails, the report and the picture
+are of the layout with the highest factor that the search went through, or the last of equally good
+ones. If that's an earlier one, the report also gives the fully tied factor. The exit code is 1 either
+way, even if the earlier layout passes.
+
+The search tries no other removals or swaps. A layout that it never went through may meet the goal
+when the reported one doesn't, or meet it with fewer ties.
+
 This is elastic buckling in one plane, under one set of loads. It doesn't check tubes for crushing,
 couplers for slip or anchors for strength, and it isn't a design to any code. Run each wind direction
 and each deck loading as a file of its own.
@@ -97,9 +106,8 @@ metres, to the millimetre. x runs out from the wall, and y runs up. Tubes may sh
 Each span has its exact stiffness under axial force (src/beam.stet), so there's no mesh to refine.
 The lowest eigenvalue is found by bisection on whether the frame's stiffness is positive definite
 (src/buckling.stet). Every free tie point is tried at each step (src/ties.stet). That finds the best
-next tie, and not always the fewest ties. A tie can also lower the factor, so a frame that fails with
-every point tied may pass with fewer. Joints that are a few millimetres apart are measured from one
-another (src/datums.stet), so that rounding in a very short span doesn't spoil the rest.
+next tie, and not always the fewest ties. Joints that are a few millimetres apart are measured from
+one another (src/datums.stet), so that rounding in a very short span doesn't spoil the rest.
 
 A scaffold 100 m tall takes about a second, and a frame of 20 bays and 25 lifts about 8 seconds. One
 of 40 bays and 40 lifts takes 3 minutes.
@@ -110,7 +118,9 @@ These take the solver's answers as given.
 - Every tie is at a permitted point, no two are at one point, and the fitted ties are kept.
 - A layout passes exactly when the solver's factor for those very ties reaches the required one.
 - It's tolerant of a missing tie exactly when it also passes with each tie removed in turn.
-- No tie is added once the goal is met, and the search gives up only when every point has a tie.
+- No tie is added once the goal is met, and the search gives up only after tying every point.
+- Ties are taken back only if the fully tied layout fails, and the goal then isn't met. A layout that
+  fails is never chosen if the search went through one that passed.
 - The report's first line starts with PASSES if that layout passes, and otherwise with FAILS. Its
   second starts with Tolerant exactly when the layout is tolerant and has a tie.
 - After a report has been written, the exit code is 0 if that layout meets the goal that was asked
@@ -142,6 +152,7 @@ These are proved of the solver. They stop at its own forces and its own stabilit
   single loose parts on a scaffold, and crossings just beside a base or a tie are compared with an
   exact model of rigid bars.
 - That each tie is the best one to add, and with `--tolerant`, that it backs up the worst loss.
+  If the fully tied layout fails, that the one reported has the highest factor on the way.
 - Reading the file. Random scaffolds get the same factor with rigid splices, and in any order.
 - Rounding factors down, the rest of the report, the drawings, including the verdict in the picture,
   and that the picture never replaces the frame's file.

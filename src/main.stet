@@ -68,7 +68,7 @@ fn present(model: Model, plan: Plan, goal: Goal, picture: Path?) {
   if picture is some(path) { io.save(path, svg.draw(model, figure, plan.layout, state)) }
 
   sections = [
-    report.verdicts(model, plan.layout, goal) + report.uplift_warnings(model, state),
+    report.verdicts(model, plan, goal) + report.uplift_warnings(model, state),
     "{report.caption(plan.layout)}\n{sketch.draw(model, figure, plan.layout.ties)}",
     report.additions_table(model, plan),
     report.ties_table(model, plan.layout, state),

@@ -354,8 +354,15 @@ fn check_run(result: CommandResult, frame: Frame, must_be_tolerant: Bool) {
   expect lines[1].starts_with("Tolerant") == (least >= frame.required_factor and rows.size > 0)
   is_met = (if must_be_tolerant { least } else { factor }) >= frame.required_factor
   expect result.exit_code == if is_met { 0 } else { 1 }
-  expect result.stdout.contains("No permitted point is left") == not is_met
-  expect is_met or layout.size == points.size
+  is_fully_tied = layout.size == points.size
+  expect result.stdout.contains("No permitted point is left") == (not is_met and is_fully_tied)
+  expect result.stdout.contains("With every permitted point") == (not is_met and not is_fully_tied)
+  if lines[2].strip_prefix("With every permitted point tied, the factor would be ") is some(word) {
+    every_point = List.filled_by(points.size, tie => Size(tie))
+    fully_tied = checked_factor(word.trim_suffix("."), frame, every_point)
+    expect fully_tied <= factor and fully_tied < frame.required_factor
+  }
+
   expect lines.filter(line => line.starts_with("Warning")).join("\n")
     == expected_warnings(model, layout).join("\n")
   check_tubes_table(result.stdout, frame, reference)

@@ -40,11 +40,16 @@ pub fn verdict_lines(model: Model, layout: Rating) -> Text {
   "{strength_verdict(model, layout)}\n{tolerance_verdict(model, layout)}\n"
 }
 
-pub fn verdicts(model: Model, layout: Rating, goal: Goal) -> Text {
-  claim result.starts_with(verdict_lines(model, layout))
+pub fn verdicts(model: Model, plan: Plan, goal: Goal) -> Text {
+  claim result.starts_with(verdict_lines(model, plan.layout))
 
-  var text = verdict_lines(model, layout)
-  if not layout.meets(goal) { text.add("No permitted point is left for another tie.\n") }
+  var text = verdict_lines(model, plan.layout)
+  if plan.withdrawn.last() is some(last) {
+    text.add("With every permitted point tied, the factor would be {factor_text(last.factor)}.\n")
+  } else if not plan.layout.meets(goal) {
+    text.add("No permitted point is left for another tie.\n")
+  }
+
   text
 }
 

@@ -15,10 +15,15 @@ pub type Goal = pass | tolerate_a_missing_tie
 // another one names it in `backs_up`.
 pub data Addition { tie: Size, factor: F64, backs_up: Size? }
 
+// `factors` are the frame's as described, and after each addition.
+data Search { ties: List<Size>, additions: List<Addition>, factors: List<F64> }
+
 pub data Plan {
   starting_factor: F64,  // with only the ties that were already fitted
   additions: List<Addition>,
   layout: Rating,
+  // The additions that the search went on to make, and took back because the frame then failed.
+  withdrawn: List<Addition>,
 }
 
 // Only `rate` makes one, so its verdicts are always those of its own ties.
@@ -97,6 +102,9 @@ spec fn falls_short(model: Model, ties: [Size], goal: Goal) -> Bool {
     })
 }
 
+// Every tie that the search placed, in order, whether or not it was kept.
+spec fn Plan.placed(self) -> [Size] { @layout.ties + @withdrawn.map(added => added.tie) }
+
 pub fn plan(model: Model, goal: Goal) -> Plan {
   // A frame that can move freely is refused.
   claim if factor_with(model, fitted_ties(model.frame)) is none { fails }
@@ -131,31 +139,95 @@ pub fn plan(model: Model, goal: Goal) -> Plan {
 
   // A layout that fails is never given in place of one on the way that passed.
   claim if succeeds and not result.layout.passes {
-    every count in fitted_ties(model.frame).size..=result.layout.ties.size {
-      falls_short(model, result.layout.ties[..count], :pass)
+    every count in fitted_ties(model.frame).size..=result.placed().size {
+      falls_short(model, result.placed()[..count], :pass)
     }
   }
 
   // The search gives up only when every permitted point has a tie.
   claim if succeeds and not result.layout.meets(goal) {
-    every tie in 0..model.frame.tie_points.all.size { result.layout.ties.has(tie) }
+    every tie in 0..model.frame.tie_points.all.size { result.placed().has(tie) }
+  }
+
+  // Ties are taken back only if the frame fails with them all, and the goal then isn't met.
+  claim if succeeds and result.withdrawn.last() is some(last) {
+    factor_with(model, result.placed()) is some(factor)
+      and identical(last.factor, factor)
+      and not reaches(factor, model.frame.required_factor)
+      and not result.layout.meets(goal)
   }
 
   // No tie is added once the goal is met, so the layout before each one fell short of it.
   claim if succeeds {
-    every count in fitted_ties(model.frame).size..result.layout.ties.size {
-      falls_short(model, result.layout.ties[..count], goal)
+    every count in fitted_ties(model.frame).size..result.placed().size {
+      falls_short(model, result.placed()[..count], goal)
+    }
+  }
+
+  Search { ties, additions, factors } = search(model, goal)
+  kept = additions_to_keep(factors, model.frame.required_factor)
+  tie_count = ties.size - additions.size + kept
+  chosen = Plan {
+    starting_factor: factors[0],
+    additions: additions[..kept],
+    layout: rate(model, ties[..tie_count]) else panic("it has already stood"),
+    withdrawn: additions[kept..],
+  }
+
+  prove chosen.layout.ties == ties[..tie_count]
+  prove chosen.placed() == ties
+  prove ties[..ties.size] == ties
+  chosen
+}
+
+// Says whether these are the factors of the frame as described, and after each tie that was added.
+spec fn are_factors_of(model: Model, ties: [Size], factors: [F64]) -> Bool {
+  fitted = fitted_ties(model.frame).size
+  factors.size == ties.size - fitted + 1 and every count in fitted..=ties.size {
+    factor_with(model, ties[..count]) is some(factor) and identical(factor, factors[count - fitted])
+  }
+}
+
+// Adds ties until the goal is met, or every permitted point has one.
+fn search(model: Model, goal: Goal) -> Search {
+  claim if factor_with(model, fitted_ties(model.frame)) is none { fails }
+  claim if fails {
+    any factor_with(solved, _) returned none { identical(solved, model) }
+  }
+
+  claim if succeeds {
+    result.ties == fitted_ties(model.frame) + result.additions.map(added => added.tie)
+      and is_layout(model.frame, result.ties)
+  }
+
+  claim if succeeds {
+    are_factors_of(model, result.ties, result.factors) and every index, added in result.additions {
+      identical(added.factor, result.factors[index + 1])
+    }
+  }
+
+  claim if succeeds and falls_short(model, result.ties, goal) {
+    every tie in 0..model.frame.tie_points.all.size { result.ties.has(tie) }
+  }
+
+  claim if succeeds {
+    every count in fitted_ties(model.frame).size..result.ties.size {
+      falls_short(model, result.ties[..count], goal)
     }
   }
 
   var ties = fitted_ties(model.frame), additions = List<Addition>()
-  starting_factor = factor_with(model, ties) else fail MovesFreely {}
-  var factor = starting_factor
+  var factor = factor_with(model, ties) else fail MovesFreely {}
+  var factors: List<F64> = [factor]
   loop {
     invariant factor_with(model, ties) is some(found) and identical(found, factor)
     invariant every count in fitted_ties(model.frame).size..ties.size {
       falls_short(model, ties[..count], goal)
     }
+
+    invariant ties == fitted_ties(model.frame) + additions.map(added => added.tie)
+    invariant are_factors_of(model, ties, factors)
+    invariant every index, added in additions { identical(added.factor, factors[index + 1]) }
 
     var backs_up: Size? = none
     if factor >= model.frame.required_factor {
@@ -180,9 +252,31 @@ pub fn plan(model: Model, goal: Goal) -> Plan {
     // A tie can't loosen a frame, but one that's all but free may be found out only now.
     factor = factor_with(model, ties) else fail MovesFreely {}
     additions.push(Addition { tie, factor, backs_up })
+    factors.push(factor)
+    prove ties[..ties.size] == ties
   }
 
-  Plan { starting_factor, additions, layout: rate(model, ties) else panic("it has just stood") }
+  Search { ties, additions, factors }
+}
+
+// If the last of a search's factors passes, every addition is kept. Otherwise they stop at the last
+// layout that's as good as the best.
+fn additions_to_keep(factors: [F64], required: F64) -> Size {
+  claim result < factors.size
+  claim if reaches(factors.last(), required) { result == factors.size - 1 }
+  claim every factor in factors {
+    if factor >= required { factors[result] >= required }
+  }
+
+  if reaches(factors.last(), required) { return factors.size - 1 }
+  highest = factors.max() else panic("the frame as described has a factor")
+  factors.find_last_where(factor => is_as_good(factor, highest, required))
+    else panic("the highest is among them")
+}
+
+// However close they are, a factor that fails isn't as good as one that passes.
+fn is_as_good(factor: F64, other: F64, required: F64) -> Bool {
+  factor * (1.0 + same_factor) >= other and (factor >= required or other < required)
 }
 
 // Returns the tie whose loss would be worst, or none if the layout is tolerant.

@@ -44,13 +44,31 @@ test "a frame that moves freely is refused, even if a tie would hold it" {
   expect plan(model_of(portal(0.0)), :pass) fails MovesFreely {}
 }
 
+// Checks which layout was chosen, given all the ties that the search had placed when it ended.
+fn check_choice(model: Model, found: Plan, placed: [Size]) {
+  required = model.frame.required_factor
+  fitted = fitted_ties(model.frame).size
+  var chosen = placed.size
+  if strength(model, placed) < required {
+    factors = List.filled_by(placed.size + 1, count => strength(model, placed[..count]))
+    while factors[fitted..].any(other => {
+      other > factors[chosen] * 1.000_001 or factors[chosen] < required <= other
+    }) {
+      chosen -= 1
+    }
+  }
+
+  expect found.layout.ties == placed[..chosen] and found.additions.size == chosen - fitted
+  expect found.layout.factor == strength(model, placed[..chosen])
+}
+
 test "each tie was needed, and no other point would have been better" (seed: u32) {
   var rng = random.new(seed)
   model = model_of(random_scaffold(edit rng), F64(rng.between(1, 12)))
   found = plan(model, :pass) catch _ { return }
 
   var ties = fitted_ties(model.frame), factor = found.starting_factor
-  for added in found.additions {
+  for added in found.additions + found.withdrawn {
     expect factor < model.frame.required_factor
     for other in 0..model.frame.tie_points.all.size {
       if ties.has(other) { continue }
@@ -62,7 +80,7 @@ test "each tie was needed, and no other point would have been better" (seed: u32
     expect factor_with(model, ties) == factor
   }
 
-  expect found.layout.ties == ties and found.layout.factor == factor
+  check_choice(model, found, ties)
   expect found.layout.passes or ties.size == model.frame.tie_points.all.size
 }
 
@@ -112,7 +130,7 @@ fn check_tolerant_plan(model: Model, found: Plan) -> Int {
   required = model.frame.required_factor
   every_point = List.filled_by(model.frame.tie_points.all.size, tie => Size(tie))
   var ties = fitted_ties(model.frame), backups = 0
-  for added in found.additions {
+  for added in found.additions + found.withdrawn {
     free = every_point.filter(tie => not ties.has(tie))
     expect free.has(added.tie)
 
@@ -136,9 +154,10 @@ fn check_tolerant_plan(model: Model, found: Plan) -> Int {
     expect added.factor == strength(model, ties)
   }
 
-  expect found.layout.ties == ties
-  var least = strength(model, ties)
-  for position in 0..ties.size { least = min(least, strength(model, all_but(ties, position))) }
+  check_choice(model, found, ties)
+  kept = found.layout.ties
+  var least = strength(model, kept)
+  for position in 0..kept.size { least = min(least, strength(model, all_but(kept, position))) }
   expect found.layout.is_tolerant == (least >= required)
   expect least >= required or ties.size == every_point.size
   backups
@@ -170,6 +189,19 @@ test "the same holds for a heap of tubes, where a tie may have no possible backu
     model = model_of(heap, F64(rng.between(1, 12)))
     _ = check_tolerant_plan(model, plan(model, :tolerate_a_missing_tie) catch _ { continue })
   }
+}
+
+test additions_to_keep {
+  [1.0], 3.0                                      => 0
+  [1.0, 9.0, 3.0], 3.0                            => 2
+  [1.0, 4.0, 9.0, 5.0, 2.0], 3.0                  => 2
+  [2.0, 1.0, 1.5], 3.0                            => 0
+  [2.0, 1.0, 2.0, 1.0], 3.0                       => 2
+  [2.0, 1.999_999_9], 3.0                         => 1
+  [2.0, 1.999_998_5, 1.999_997], 3.0              => 1
+  [3.0, 2.999_999_9], 3.0                         => 0
+  [0.0, 0.0], 3.0                                 => 1
+  [F64.infinity(), F64.infinity(), 9.0, 1.0], 3.0 => 1
 }
 
 // Returns a tower in a wind, with one lift braced. A stiff tie beside soft ones can draw the wind
@@ -209,6 +241,7 @@ test "a layout that fails is the best that the search saw, whatever the goal" (s
       expect seen.all(factor => factor <= found.layout.factor * 1.000_002)
     }
 
+    _ = check_tolerant_plan(model, plans[1])
     fully_tied = strength(model, List.filled_by(model.frame.tie_points.all.size, tie => Size(tie)))
     if fully_tied < min(model.frame.required_factor, 0.999 * plans[0].layout.factor) { harmed += 1 }
     if harmed >= 2 { break }
