@@ -168,6 +168,21 @@ test "a frame that buckles under its loads has no leaning forces" with scenarios
   with_tool(() => check_golden("overloaded", exit_code: 1))
 }
 
+test "a coupler that could hold either of two transoms is refused, unless they're spliced"
+    with scenarios {
+  unspliced = golden_text("spliced_transoms.txt").replace("coupler tr tr stiffness 5\n", "")
+  with_tool(() => {
+    check_golden("spliced_transoms", exit_code: 0)
+    expect run_command("-", input: unspliced.replace("coupler std tr", "coupler tr std")).stdout
+      .starts_with("PASSES with 1 tie: the buckling factor is 8.254")
+    expect run_command("-", input: unspliced) == refusal(
+      2,
+      "line 5: a 'std' meets two tubes named 'tr' at 1.5,2 that aren't spliced there. "
+        + "Splice them with a 'coupler tr tr' line, give their name first, or name them differently",
+    )
+  })
+}
+
 test "bad input exits with 2" with scenarios {
   with_tool(() => {
     expect run_command("nowhere") == refusal(2, "\"nowhere\": no such file or folder")
