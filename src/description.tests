@@ -1,5 +1,6 @@
 import random { Rng }
-import ./samples { model_of }
+import ./model { Model }
+import ./samples { heading, model_of }
 import ./ties
 
 const two_lifts = """
@@ -125,6 +126,80 @@ test "rigid splices, and the order of names and lines, change no scaffold's fact
   })
 
   expect factors[1].is_near(factors[0], 1e-5 * factors[0])
+}
+
+// A coupler's line. With no `hub`, it applies at both.
+data Wanted { names: (Text, Text), hub: Size? }
+
+const hubs = [Point { x: 0, y: 0 }, Point { x: 9000, y: 0 }]
+
+fn Wanted.line(self) -> Text {
+  "coupler {@names.0} {@names.1} stiffness 0" + (@hub.map(hub => " at {hubs[hub]}") else "")
+}
+
+fn Wanted.applies_at(self, hub: Int) -> Bool { @hub is none or @hub == Size(hub) }
+
+fn random_name(edit rng: Rng) -> Text {
+  if rng.chance(0.5) { "a" } else { "b" }
+}
+
+test "a coupler holds every tube that it names, or else its line is refused" (seed: u32) {
+  var rng = random.new(seed), lines = List<Text>(), wanted = List<Wanted>()
+
+  // The names of the tubes that end at each hub.
+  spokes = hubs.map(_ => {
+    names: List<Text> = ["a", "b"]
+    names + List.filled_by(rng.below(4), _ => random_name(edit rng))
+  })
+
+  for hub, names in spokes {
+    for index, name in names {
+      lines.push("tube {name} steel {hubs[hub]} {hubs[hub].x / 1000 + index},1")
+    }
+  }
+
+  for _ in 0..rng.between(1, 4) {
+    hub = Size(rng.below(2))
+    names = (random_name(edit rng), random_name(edit rng))
+    if names.0 == names.1 and spokes[hub].count(name => name == names.0) < 2 { continue }
+    wanted.push(Wanted { names, hub: if rng.chance(0.5) { hub } else { none } })
+  }
+
+  var ambiguous = List<(Text, Point)>()
+  for coupler in wanted.filter(each_one => each_one.names.0 != each_one.names.1) {
+    second = coupler.names.1
+    for hub, names in spokes {
+      is_spliced = wanted.any(other => other.names == (second, second) and other.applies_at(hub))
+      if coupler.applies_at(hub) and names.count(name => name == second) > 1 and not is_spliced {
+        ambiguous.push((coupler.line(), hubs[hub]))
+      }
+    }
+  }
+
+  lines.append(wanted.map(coupler => coupler.line()))
+  rng.shuffle(edit lines)
+  model = Model(parse(lines.join("\n") + "\n" + heading(1.0))) catch invalid {
+    expect invalid.line_number is some(number) and ambiguous.any(((line, at)) => {
+      line == lines[number - 1] and invalid.message.contains(" at {at} ")
+    })
+
+    return
+  }
+
+  for coupler in wanted {
+    for hub, at in hubs {
+      var joints = Set<Size>()
+      for index, tube in model.frame.tubes {
+        if tube.line.from == at and (tube.name == coupler.names.0 or tube.name == coupler.names.1) {
+          _ = joints.add(model.freedoms_at(Spot { tube: index, at }).x)
+        }
+      }
+
+      expect joints.size == 1 or not coupler.applies_at(hub)
+    }
+  }
+
+  expect ambiguous.is_empty()
 }
 
 fn mistake_in(line: Str) -> Text {
