@@ -1,10 +1,7 @@
 # Notes
 
 ## Open questions
-- **Should the order of a coupler's names matter?** It does where two tubes of one name meet without
-  a splice. `coupler ledger standard` holds both ledgers that end at a standard, and
-  `coupler standard ledger` only the first. Holding both would also hold two standards whose splice
-  was forgotten, with twice the stiffness.
+None.
 
 ## Rules that must always hold
 1. The safety factor that I'm given is never higher than the frame's elastic buckling factor.
@@ -44,7 +41,8 @@
 - If two lines give the same coupler, the looser one counts.
 - Tubes of one name that are coupled to each other at a point, as at a splice, share one coupler to
   any other tube there. It goes on the first in the file, whichever name the line gives first.
-- Where they meet but aren't coupled to each other, `coupler a b` couples every `a` to the first `b`.
+- Any coupler between tubes of one name is a splice, even a hinge. `coupler a a` couples each `a` at a
+  point to the first in the file that it meets there.
 - A base, load or tie-point where two tubes of one name meet goes on the first in the file.
 - A crossing is named by the nearest millimetre, but analysed where the tubes really cross. A tube's
   crossings at the same millimetre are one joint, and a base, load or tie-point there acts on it.

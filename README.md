@@ -91,7 +91,7 @@ metres, to the millimetre. x runs out from the wall, and y runs up. Tubes may sh
 | `require 3` | The safety factor to reach |
 | `section steel diameter 48.3 wall 4 modulus 210 mass 4.37` | A kind of tube, in mm, mm, GPa and kg/m |
 | `tube inner steel 0.3,0 0.3,16` | A straight, continuous tube named `inner` |
-| `coupler transom inner stiffness 15` | A coupler wherever a `transom` meets or crosses an `inner`, in kNm/rad. 0 is a hinge. Add `at 0.3,6` for just one. Tubes with no coupler aren't joined. If two tubes of one name end at a third, and each has its own coupler, give their name first |
+| `coupler transom inner stiffness 15` | A coupler wherever a `transom` meets or crosses an `inner`, in kNm/rad. 0 is a hinge. Add `at 0.3,6` for just one. Tubes with no coupler aren't joined. |
 | `base inner 0.3,0` | A pinned foot. Add `stiffness 20`, in kNm/rad, if it resists turning |
 | `deck transom 0.3,16 1.5,16 down 5` | An even load along a tube, in kN/m |
 | `wind outer 1.5,0 1.5,16 out 0.2` | The same, away from the wall, or toward it if negative |
@@ -101,6 +101,11 @@ metres, to the millimetre. x runs out from the wall, and y runs up. Tubes may sh
 | `lean 1 in 200` | How far out of plumb the frame may be. This is the default |
 
 `repeat 8 by 0,2` at the end of a line makes 8 of it, each 2 m higher. Repeats can be chained.
+
+`coupler a b`, with different names, is refused if at a point that it applies to, an `a` meets two
+tubes named `b` that aren't spliced there. Splice them with a `coupler b b` line, anywhere in the
+file, and they share one coupler to the `a`. Or write `coupler b a`, and each gets its own. Or name
+them differently.
 
 ## How it works
 Each span has its exact stiffness under axial force (src/beam.stet), so there's no mesh to refine.
@@ -153,7 +158,8 @@ These are proved of the solver. They stop at its own forces and its own stabilit
   exact model of rigid bars.
 - That each tie is the best one to add, and with `--tolerant`, that it backs up the worst loss.
   If the fully tied layout fails, that the one reported has the highest factor on the way.
-- Reading the file. Random scaffolds get the same factor with rigid splices, and in any order.
+- Reading the file. Random scaffolds get the same factor with rigid splices, and in any order. Random
+  coupler lines either hold every tube that they name, or are refused as ambiguous.
 - Rounding factors down, the rest of the report, the drawings, including the verdict in the picture,
   and that the picture never replaces the frame's file.
 

@@ -27,12 +27,19 @@ table Keyword | word: Str {
 
 data Entry { line_number: Int, keyword: Keyword, statement: Statement }
 
+// A point on a tube, and the tubes of one name that it meets there, in the file's order.
+data Junction { at: Point, tube: Size, others: List<Size> }
+
+// A coupler's line that holds only the first of a junction's others, and so needs them spliced.
+data NeededSplice { line_number: Int, junction: Junction }
+
 type Reader {
   frame: Frame = Frame { required_factor: 0.0 },
   has_factor: Bool = false,
   has_lean: Bool = false,
   sections: Map<Text, Section> = Map(),
   couplers: Map<(Point, Size, Size), F64> = Map(),
+  needed_splices: List<NeededSplice> = [],
 }
 
 pub fn parse(text: Str) -> Frame {
@@ -46,6 +53,7 @@ pub fn parse(text: Str) -> Frame {
   }
 
   if reader.frame.tubes.is_empty() { fail missing("a tube") }
+  reader.check_splices()
   reader.frame.couplers = reader.distinct_couplers()
   reader.frame
 }
@@ -84,7 +92,7 @@ fn Reader.read_entry(edit self, entry: Entry) {
       :lean => @read_lean(edit words)
       :section => @read_section(edit words)
       :tube => @read_tube(edit words)
-      :coupler => @read_coupler(edit words)
+      :coupler => @read_coupler(edit words, entry.line_number)
       :base => @read_base(edit words)
       :deck => @read_deck(edit words)
       :wind => @read_wind(edit words)
@@ -159,52 +167,89 @@ fn Reader.read_tube(edit self, edit words: Statement) {
   @frame.tubes.push(Tube { name, section, line })
 }
 
-fn Reader.read_coupler(edit self, edit words: Statement) {
+fn Reader.read_coupler(edit self, edit words: Statement, line_number: Int) {
   name = words.word("a tube's name")
   other_name = words.word("a second tube's name")
   words.label("stiffness")
   stiffness = words.zero_or_more("a stiffness in kNm/rad")
   only_at: Point? = if words.skip("at") { words.point() } else { none }
 
-  places = @meetings(name, other_name).filter(((at, _, _)) => only_at is none or only_at == at)
+  places = @junctions(name, other_name).filter(place => only_at is none or only_at == place.at)
   if places.is_empty() {
     place = if only_at is some(at) { " at {at}" } else { "" }
     fail Mistake { message: "no '{name}' meets a '{other_name}'{place}" }
   }
 
-  for place in places {
-    edit kept = @couplers.get_or_insert(place, stiffness)
+  for junction in places {
+    // Of several others, as at a splice, only the first is held. A second coupler would double the
+    // stiffness.
+    (tube, other) = (junction.tube, junction.others[0])
+    edit kept =
+      @couplers.get_or_insert((junction.at, min(tube, other), max(tube, other)), stiffness)
     kept = min(kept, stiffness)
+    if name != other_name and junction.others.size > 1 {
+      @needed_splices.push(NeededSplice { line_number, junction })
+    }
   }
 }
 
-// Lists where a tube with the first name meets one with the second. Where it meets two at one
-// point, as at a splice, only the first counts, since a second coupler would double its stiffness.
-fn Reader.meetings(self, name: Str, other_name: Str) -> List<(Point, Size, Size)> {
+// Lists where a tube with the first name meets any with the second.
+fn Reader.junctions(self, name: Str, other_name: Str) -> List<Junction> {
   others = @tubes_named(other_name)
-  var found = List<(Point, Size, Size)>()
+  var found = List<Junction>()
   for tube in @tubes_named(name) {
-    var coupled_at = Set<Point>()
+    var met_at = Map<Point, List<Size>>()
     for other in others {
       if name == other_name and other >= tube { break }
       meeting = @frame.tubes[tube].line.meeting(@frame.tubes[other].line)
-      if meeting is :at(point) and coupled_at.add(point) {
-        found.push((point, min(tube, other), max(tube, other)))
-      }
+      if meeting is :at(point) { met_at.get_or_insert(point, []).push(other) }
     }
+
+    for at, met in met_at { found.push(Junction { at, tube, others: met }) }
   }
 
   found
 }
 
-// Tubes of one name that are coupled to each other, as at a splice, count as one tube there. So
-// another tube's couplers to them are one coupler, whichever name its lines gave first.
-fn Reader.distinct_couplers(self) -> List<Coupler> {
+// Returns the earlier tube of its own name that each spot is coupled to, if any.
+fn Reader.splices(self) -> Map<Spot, Size> {
   var spliced_to = Map<Spot, Size>()
   for (at, first, second), _ in @couplers {
     if @have_one_name(first, second) { spliced_to[Spot { tube: second, at }] = first }
   }
 
+  spliced_to
+}
+
+// A splice may come anywhere in the file, so this has to wait until every coupler has been read.
+fn Reader.check_splices(self) {
+  spliced_to = @splices()
+  for needed in @needed_splices {
+    Junction { at, tube, others } = needed.junction
+    firsts = others.map(other => first_spliced(spliced_to, Spot { tube: other, at }))
+    if firsts.all(first => first == firsts[0]) { continue }
+    (name, other_name) = (@frame.tubes[tube].name, @frame.tubes[others[0]].name)
+    fail Invalid {
+      line_number: needed.line_number,
+      message: "a '{name}' meets two tubes named '{other_name}' at {at} that aren't spliced there. "
+        + "Splice them with a 'coupler {other_name} {other_name}' line, give their name first, "
+        + "or name them differently",
+    }
+  }
+}
+
+// Returns the first of the tubes that are spliced together at a spot. A tube may be joined to that
+// one only by way of another, if their own crossing rounds to a different millimetre.
+fn first_spliced(spliced_to: Map<Spot, Size>, spot: Spot) -> Size {
+  var tube = spot.tube
+  while spliced_to.get(Spot { tube, at: spot.at }) is some(earlier) { tube = earlier }
+  tube
+}
+
+// Tubes of one name that are coupled to each other, as at a splice, count as one tube there. So
+// another tube's couplers to them are one coupler, whichever name its lines gave first.
+fn Reader.distinct_couplers(self) -> List<Coupler> {
+  spliced_to = @splices()
   var kept = Map<(Point, Size, Size), Coupler>()
   for (at, first, second), stiffness in @couplers {
     held = [first, second].map(tube => spliced_to.get(Spot { tube, at }) else tube).sorted()

@@ -210,6 +210,26 @@ fn mistake_in(line: Str) -> Text {
   "accepted"
 }
 
+test "a forgotten splice is refused at the line that needs it" {
+  expect parse(two_lifts + "tube standard steel 0,4 0,6") fails Invalid { line_number: some(5), .. }
+}
+
+// At 0,0 the last brace meets the second, and the second meets the first. The last meets the first
+// 3 mm away.
+const chained_braces = """
+  tube brace steel -1,0 1,0
+  tube brace steel 0,-1 0,1
+  tube brace steel -1.003,-0.1 0.997,0.1
+  tube pole steel -1,1 1,-1
+  coupler brace brace stiffness 7 at 0,0
+
+  """
+
+test "tubes count as spliced if a third joins them" {
+  expect couplers_of(heading(1.0) + chained_braces + "coupler pole brace stiffness 15")
+    == "0,0=7 0,0=7 0,0=15"
+}
+
 test "a tie is refused off the permitted points, or on top of another" {
   expect parse(two_lifts + "tie 0,4").tie_points.all.map(point => point.is_fitted) == [false, true]
   expect mistake_in("tie 0,3") == "a tie has to be at a tie-point, and there's none at 0,3"
