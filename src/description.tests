@@ -225,8 +225,9 @@ const chained_braces = """
 
   """
 
-test "tubes count as spliced if a third joins them" {
-  expect couplers_of(heading(1.0) + chained_braces + "coupler pole brace stiffness 15")
+test "tubes that a third joins count as spliced, and share one coupler" {
+  names = each("pole brace", "brace pole")
+  expect couplers_of(heading(1.0) + chained_braces + "coupler {names} stiffness 15")
     == "0,0=7 0,0=7 0,0=15"
 }
 
