@@ -231,6 +231,26 @@ test "tubes that a third joins count as spliced, and share one coupler" {
     == "0,0=7 0,0=7 0,0=15"
 }
 
+test "however tubes are spliced at a point, a pole gets one coupler to each group" (seed: u32) {
+  var rng = random.new(seed)
+  var lines: List<Text> = ["tube pole steel -1,1 1,-1", "tube brace steel 0,-1 0,1"]
+
+  // These pass within 0.4 mm of 0,0, but so nearly level that they may cross each other elsewhere.
+  for rise in 1..=4 {
+    lines.push("tube brace steel -1.00{rng.below(10)},-0.0{rise} 1,0.0{rise}")
+  }
+
+  lines.push("coupler brace brace stiffness 7 at 0,0")
+  lines.push("coupler brace pole stiffness 15 at 0,0")
+  rng.shuffle(edit lines)
+
+  // Six tubes make one joint with five couplers, and any more would stiffen it.
+  model = model_of(lines.join("\n"))
+  joints = List.filled_by(6, tube => model.freedoms_at(Spot { tube, at: hubs[0] }).x)
+  expect Set.of(joints).size == 1
+  expect model.frame.couplers.size == 5
+}
+
 test "a tie is refused off the permitted points, or on top of another" {
   expect parse(two_lifts + "tie 0,4").tie_points.all.map(point => point.is_fitted) == [false, true]
   expect mistake_in("tie 0,3") == "a tie has to be at a tie-point, and there's none at 0,3"
