@@ -252,7 +252,7 @@ fn Reader.distinct_couplers(self) -> List<Coupler> {
   spliced_to = @splices()
   var kept = Map<(Point, Size, Size), Coupler>()
   for (at, first, second), stiffness in @couplers {
-    held = [first, second].map(tube => spliced_to.get(Spot { tube, at }) else tube).sorted()
+    held = [first, second].map(tube => first_spliced(spliced_to, Spot { tube, at })).sorted()
     place = if @have_one_name(first, second) { (at, first, second) } else { (at, held[0], held[1]) }
     edit coupler = kept.get_or_insert(place, Coupler { at, tubes: (first, second), stiffness })
     coupler.stiffness = min(coupler.stiffness, stiffness)
