@@ -204,6 +204,13 @@ test additions_to_keep {
   [F64.infinity(), F64.infinity(), 9.0, 1.0], 3.0 => 1
 }
 
+test "a tie is taken back even if it does less harm than the printed factor shows" {
+  var rng = random.new(833_302_091)
+  required = F64(rng.between(1, 6))
+  found = plan(model_of(random_scaffold(edit rng), required), :pass)
+  expect found.withdrawn is [last] and 1.750 < last.factor < found.layout.factor < 1.751
+}
+
 // Returns a tower in a wind, with one lift braced. A stiff tie beside soft ones can draw the wind
 // into that brace, and so lower the factor.
 fn part_braced_tower(edit rng: Rng) -> Text {
@@ -254,8 +261,10 @@ test "finite elements agree with the verdicts" (seed: u32, goal: Goal) {
   var rng = random.new(seed)
   required = F64(rng.between(1, 6))
   model = model_of(random_scaffold(edit rng), required)
-  layout = (plan(model, goal) catch _ { return }).layout
-  expect layout.meets(goal) or layout.ties.size == model.frame.tie_points.all.size
+  found = plan(model, goal) catch _ { return }
+  layout = found.layout
+  expect layout.meets(goal)
+    or layout.ties.size + found.withdrawn.size == model.frame.tie_points.all.size
 
   if layout.passes {
     expect Reference(model.frame, layout.ties).is_stable(0.9999 * required)
