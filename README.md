@@ -126,6 +126,9 @@ These take the solver's answers as given.
 - No tie is added once the goal is met, and the search gives up only after tying every point.
 - Ties are taken back only if the fully tied layout fails, and the goal then isn't met. A layout that
   fails is never chosen if the search went through one that passed.
+- A frame that passes without `--tolerant` never gets a failing layout with it.
+- For each base, no missing tie lifts it by more than the one that's picked as worst, unless it leaves
+  the frame free. Turning that into a warning is only tested.
 - The report's first line starts with PASSES if that layout passes, and otherwise with FAILS. Its
   second starts with Tolerant exactly when the layout is tolerant and has a tie.
 - After a report has been written, the exit code is 0 if that layout meets the goal that was asked

@@ -74,7 +74,9 @@ fn present(model: Model, plan: Plan, goal: Goal, picture: Path?) {
     report.ties_table(model, plan.layout, state),
     report.tubes_table(model, state),
   ]
-  io.with_stdout(add => add(sections.filter(section => not section.is_empty()).join("\n")))
+  text = sections.filter(section => not section.is_empty()).join("\n")
+  prove text.starts_with(sections[0])
+  io.with_stdout(add => add(text))
 }
 
 spec fn exit_code_for(layout: Rating, must_be_tolerant: Bool) -> Int {

@@ -102,6 +102,13 @@ spec fn falls_short(model: Model, ties: [Size], goal: Goal) -> Bool {
     })
 }
 
+// Says whether each layout on the way that failed got `next_tie`, which doesn't depend on the goal.
+spec fn strengthens_first(model: Model, ties: [Size]) -> Bool {
+  every count in fitted_ties(model.frame).size..ties.size {
+    if falls_short(model, ties[..count], :pass) { next_tie(model, ties[..count]) == ties[count] }
+  }
+}
+
 // Every tie that the search placed, in order, whether or not it was kept.
 spec fn Plan.placed(self) -> [Size] { @layout.ties + @withdrawn.map(added => added.tie) }
 
@@ -164,6 +171,8 @@ pub fn plan(model: Model, goal: Goal) -> Plan {
     }
   }
 
+  claim if succeeds { strengthens_first(model, result.placed()) }
+
   Search { ties, additions, factors } = search(model, goal)
   kept = additions_to_keep(factors, model.frame.required_factor)
   tie_count = ties.size - additions.size + kept
@@ -178,6 +187,38 @@ pub fn plan(model: Model, goal: Goal) -> Plan {
   prove chosen.placed() == ties
   prove ties[..ties.size] == ties
   chosen
+}
+
+// A frame that passes without --tolerant never fails with it.
+pub proof fn tolerance_costs_no_pass(model: Model, plain: Plan, tolerant: Plan) {
+  require identical(plain, plan(model, :pass))
+  require identical(tolerant, plan(model, :tolerate_a_missing_tie))
+  claim if plain.layout.passes { tolerant.layout.passes }
+
+  if plain.layout.passes and not tolerant.layout.passes {
+    (first, second) = (plain.placed(), tolerant.placed())
+    prove first == plain.layout.ties
+    searches_agree(model, first, second, min(first.size, second.size))
+
+    // The second search tied every point, so it went through the first one's layout.
+    prove if second.size < first.size { second.has(first[second.size]) }
+    prove first.size <= second.size
+    prove second[..first.size] == first
+    prove falls_short(model, first, :pass)
+  }
+}
+
+// Two searches place the same ties for as long as the frame fails.
+proof fn searches_agree(model: Model, first: [Size], second: [Size], count: Int) {
+  spec fitted = fitted_ties(model.frame).size
+
+  require fitted <= count <= min(first.size, second.size), first[..fitted] == second[..fitted]
+  require strengthens_first(model, first), strengthens_first(model, second)
+  require every earlier in fitted..count { falls_short(model, second[..earlier], :pass) }
+
+  claim first[..count] == second[..count]
+
+  if count > fitted { searches_agree(model, first, second, count - 1) }
 }
 
 // Says whether these are the factors of the frame as described, and after each tie that was added.
@@ -216,6 +257,8 @@ fn search(model: Model, goal: Goal) -> Search {
     }
   }
 
+  claim if succeeds { strengthens_first(model, result.ties) }
+
   var ties = fitted_ties(model.frame), additions = List<Addition>()
   var factor = factor_with(model, ties) else fail MovesFreely {}
   var factors: List<F64> = [factor]
@@ -226,6 +269,7 @@ fn search(model: Model, goal: Goal) -> Search {
     }
 
     invariant ties == fitted_ties(model.frame) + additions.map(added => added.tie)
+    invariant strengthens_first(model, ties)
     invariant are_factors_of(model, ties, factors)
     invariant every index, added in additions { identical(added.factor, factors[index + 1]) }
 
@@ -243,7 +287,7 @@ fn search(model: Model, goal: Goal) -> Search {
     // If no point could make up for the loss, the goal is out of reach, and the rest get ties
     // anyway.
     if backup is none { backs_up = none }
-    tie = backup else best_tie(model, ties, taken: ties) else first_untied(model, ties) else break
+    tie = backup else next_tie(model, ties) else break
     prove falls_short(model, ties, goal)
     spec earlier = ties
     ties.push(tie)
@@ -288,6 +332,11 @@ fn tie_to_back_up(model: Model, ties: [Size]) -> Size? {
 
   layout = rate(model, ties) else panic("it has just stood")
   if layout.is_tolerant { none } else { ties[try layout.most_needed()] }
+}
+
+// Returns the tie that most helps the whole layout, or none if every point has one.
+fn next_tie(model: Model, ties: [Size]) -> Size? {
+  best_tie(model, ties, taken: ties) else first_untied(model, ties)
 }
 
 fn first_untied(model: Model, ties: [Size]) -> Size? {

@@ -18,13 +18,33 @@ pub fn lift(model: Model, state: Equilibrium, base: Base) -> F64 {
 // Returns the loss that lifts each base most, or the first in `layout` of several that are as bad.
 // A loss that leaves the frame free doesn't count.
 pub fn worst_losses(model: Model, layout: [Size]) -> List<Loss?> {
+  claim result.size == model.frame.bases.size
+
+  // No loss lifts a base by more than the one that's given.
+  claim every tie in layout {
+    if statics.solve(model, without(layout, tie)) is some(state) {
+      every index, base in model.frame.bases {
+        result[index] is some(loss) and not (lift(model, state, base) > loss.lift)
+      }
+    }
+  }
+
+  // The force that's given is that base's, without the tie that's named.
+  claim every index, base in model.frame.bases {
+    if result[index] is some(loss) {
+      layout.has(loss.tie)
+        and statics.solve(model, without(layout, loss.tie)) is some(state)
+        and identical(loss.lift, lift(model, state, base))
+    }
+  }
+
   var worst: List<Loss?> = List.filled(model.frame.bases.size, none)
   for tie in layout {
     state = statics.solve(model, without(layout, tie)) else continue
     for index, base in model.frame.bases {
       loss = Loss { tie, lift: lift(model, state, base) }
-      if worst[index] is some(earlier) and earlier.lift >= loss.lift { continue }
-      worst[index] = loss
+      is_worse = if worst[index] is some(earlier) { loss.lift > earlier.lift } else { true }
+      if is_worse { worst[index] = loss }
     }
   }
 
