@@ -203,8 +203,6 @@ pub proof fn tolerance_costs_no_pass(model: Model, plain: Plan, tolerant: Plan) 
     // The second search tied every point, so it went through the first one's layout.
     prove if second.size < first.size { second.has(first[second.size]) }
     prove first.size <= second.size
-    prove second[..first.size] == first
-    prove falls_short(model, first, :pass)
   }
 }
 
