@@ -26,6 +26,8 @@ None.
 - With `--tolerant`, each extra tie goes where it most raises the factor of the worst missing-tie case.
   If that case would move freely wherever the tie went, it goes where it most helps the whole layout.
 - Of equally good tie points, the one that moves furthest in the buckled shape is chosen.
+- The search takes back only its last additions, and only if the fully tied layout fails. It tries no
+  other removals or swaps.
 - Factors within a millionth of each other are equally good, but a layout that fails is never as good
   as one that passes.
 - Factors are printed rounded down. With nothing in compression the factor is "unlimited", and passes.
@@ -46,8 +48,8 @@ None.
 - A base, load or tie-point where two tubes of one name meet goes on the first in the file.
 - A crossing is named by the nearest millimetre, but analysed where the tubes really cross. A tube's
   crossings at the same millimetre are one joint, and a base, load or tie-point there acts on it.
-  Rule 1 is about the frame with that joint.
-  A frame is refused if it moves freely either with such things as one, or with them apart.
+  Rule 1 is about the frame with that joint. A frame is refused if it moves freely either with such
+  things as one, or with them apart.
 - Tubes may not overlap, and a point has one base.
 - Points are within 1000 m of 0,0. Other numbers are 0, or from 0.000001 to 1,000,000,000 in size.
   The required factor is at least 1.

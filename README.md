@@ -128,7 +128,7 @@ These take the solver's answers as given.
   fails is never chosen if the search went through one that passed.
 - A frame that passes without `--tolerant` never gets a failing layout with it.
 - For each base, no missing tie lifts it by more than the one that's picked as worst, unless it leaves
-  the frame free. Turning that into a warning is only tested.
+  the frame free. The force at a base, and turning it into a warning, are only tested.
 - The report's first line starts with PASSES if that layout passes, and otherwise with FAILS. Its
   second starts with Tolerant exactly when the layout is tolerant and has a tie.
 - After a report has been written, the exit code is 0 if that layout meets the goal that was asked

@@ -171,6 +171,7 @@ pub fn plan(model: Model, goal: Goal) -> Plan {
     }
   }
 
+  // While the frame fails, the goal makes no difference to where a tie goes.
   claim if succeeds { strengthens_first(model, result.placed()) }
 
   Search { ties, additions, factors } = search(model, goal)
