@@ -415,7 +415,8 @@ test "the leaning forces are the greatest of either way of leaning" (seed: u32) 
   var rng = random.new(seed)
   input = heading(F64(rng.between(2, 6)))
     + random_scaffold(edit rng).replace("heavy 0,0", "steel 0,0")
-    + "lean {rng.between(0, 4)} in 200"
+    + "lean {rng.between(0, 4)} in 200\n"
+    + (if rng.chance(0.1) { "load standard 0,2 down 5000" } else { "" })
   frame = description.parse(input)
   with_tool(() => {
     result = run_command("-", input: input)
