@@ -6,14 +6,19 @@ None.
 ## Rules that must always hold
 1. The safety factor that I'm given is never higher than the frame's elastic buckling factor.
 2. A tie goes only at a permitted point, and there are never two at one point.
-3. Each new tie goes where it raises the factor most, and none is added once the goal is met.
-4. I'm told that a layout passes only if that very layout reaches the required factor.
-5. A layout is called tolerant of a missing tie only after it passes with each tie removed in turn.
+3. Each new tie goes where it raises the margin most, and none is added once the goal is met. The
+   margin is the least, over the cases, of the factor divided by the required one.
+4. I'm told that a layout passes only if that very layout reaches every case's required factor.
+5. A layout is called tolerant of a missing tie only after it passes, in every case, with each tie
+   removed in turn.
 6. A frame that can move freely is refused, and gets no safety factor.
 7. The forces that I'm shown balance the loads that I gave.
 8. If a base must be held down, with every tie in place or any one missing, and the frame isn't then
-   free, I'm warned of the greatest such force.
+   free, I'm warned of the greatest such force in any case.
 9. A frame that passes without `--tolerant` never FAILS with it.
+10. Each greatest force in the tables is what `--case` shows for the case beside it, and no case shows
+    a greater one.
+11. A file without cases or groups gets the answers that it got before there were cases, as quickly.
 
 ## Other rules
 - Couplers have no free play. One that has some has to be given a lower stiffness.
@@ -21,25 +26,29 @@ None.
 - A frame that's free as described, with just its fitted ties, is refused, even if a tie would hold it.
 - A frame that's so nearly free that rounding could spoil its factor is refused like a free one. A
   few very short spans don't make it so, but a run of them that's over 50 mm long can.
-- A layout that would move freely without some tie isn't tolerant, and gets no factor for that case.
+- A layout that would move freely without some tie isn't tolerant, and gets no factor for that loss.
 - A frame that passes with no ties has none to lose. It meets `--tolerant`, but isn't called tolerant.
-- With `--tolerant`, each extra tie goes where it most raises the factor of the worst missing-tie case.
-  If that case would move freely wherever the tie went, it goes where it most helps the whole layout.
-- Of equally good tie points, the one that moves furthest in the buckled shape is chosen.
+- With `--tolerant`, each extra tie goes where it most raises the margin with the worst loss. If
+  the frame would then move freely wherever the tie went, it goes where it most helps the whole layout.
+- Of equally good tie points, the one that moves furthest in the governing case's buckled shape is
+  chosen. For a backup, that's the case which governs with the tie missing.
 - The search takes back only its last additions, and only if the fully tied layout fails. It tries no
   other removals or swaps.
-- Factors within a millionth of each other are equally good, but a layout that fails is never as good
-  as one that passes.
+- Margins within a millionth of each other are equally good, but a layout or a case that fails is
+  never as good as one that passes. Of equally bad cases, the first in the file governs. The worst
+  loss is the one with the very least margin.
 - Factors are printed rounded down. With nothing in compression the factor is "unlimited", and passes.
   A force too small to tell from rounding counts as none only if the frame would stand with it at a
-  million times the required factor. Otherwise the factor is a number that allows for it.
+  million times the case's required factor. Otherwise the factor is a number that allows for it.
 - Where a tube's weight makes its force vary between two joints, the greatest compression is used for
   the whole span. So a long span that's loaded mainly by its own weight is rated low, a bare pole
   at a third of its real factor.
 - Ties are level springs that both pull and push. Bases neither slide nor lift.
 - Forces that hold a base down are compared as they're printed, so one of 0.00 gets no warning. The
   warnings with every tie in place come first, and each kind is in the file's order of bases. Where
-  losses print the same force, the tie that's named is the first in the table of pulls.
+  losses print the same force, the tie that's named is the first in the table of ties, and then the
+  case is the first in the file. A loss is warned of only if it needs more than every case does with
+  all ties in place.
 - If two lines give the same coupler, the looser one counts.
 - Tubes of one name that are coupled to each other at a point, as at a splice, share one coupler to
   any other tube there. It goes on the first in the file, whichever name the line gives first.
@@ -52,6 +61,12 @@ None.
   things as one, or with them apart.
 - Tubes may not overlap, and a point has one base.
 - Points are within 1000 m of 0,0. Other numbers are 0, or from 0.000001 to 1,000,000,000 in size.
-  The required factor is at least 1.
+  A required factor is at least 1. Those limits hold for a multiplier, and for each part of a load
+  once it's multiplied.
+- A multiplied load that's refused is a mistake on the case's line, and the message gives the load's
+  line too. A group that no case lists is a mistake on its first line. One that's listed at 0 is listed.
+- Like a tube, a group or a case can't be named `repeat`. A case may have a group's name.
+- The picture's first line is the layout's verdict over all cases, even with `--case`.
+- `--case` exits with 2 for a file that has no cases, and for an unknown name even if the frame is free.
 - The picture is never saved over the frame's own file, or any other that holds the very text that
   was read, even if that came through standard input.
