@@ -1,7 +1,7 @@
 // Turns the text of a frame's file into a Frame. README.md describes the statements.
 import math { pi }
-import vectors { vec2 }
-import ./frame { Base, Coupler, Frame, LineLoad, PointLoad, Section, Spot, TieRefusal, Tube }
+import vectors { Vec2, vec2 }
+import ./frame { Base, Case, Coupler, Frame, LineLoad, PointLoad, Section, Spot, TieRefusal, Tube }
 import ./geometry { Point }
 import ./statement { Mistake, Statement }
 
@@ -23,6 +23,7 @@ table Keyword | word: Str {
   load        | "load"
   tie_point   | "tie-point"
   tie         | "tie"
+  case        | "case"
 }
 
 data Entry { line_number: Int, keyword: Keyword, statement: Statement }
@@ -33,6 +34,9 @@ data Junction { at: Point, tube: Size, others: List<Size> }
 // A coupler's line that holds only the first of a junction's others, and so needs them spliced.
 data NeededSplice { line_number: Int, junction: Junction }
 
+// What a line in a group gives, for checking the cases that multiply it.
+data GroupedLoad { line_number: Int, group: Text, amount: Vec2<F64>, is_deck: Bool }
+
 type Reader {
   frame: Frame = Frame { required_factor: 0.0 },
   has_factor: Bool = false,
@@ -40,6 +44,7 @@ type Reader {
   sections: Map<Text, Section> = Map(),
   couplers: Map<(Point, Size, Size), F64> = Map(),
   needed_splices: List<NeededSplice> = [],
+  grouped_loads: List<GroupedLoad> = [],
 }
 
 pub fn parse(text: Str) -> Frame {
@@ -54,6 +59,7 @@ pub fn parse(text: Str) -> Frame {
 
   if reader.frame.tubes.is_empty() { fail missing("a tube") }
   reader.check_splices()
+  reader.check_groups_are_listed()
   reader.frame.couplers = reader.distinct_couplers()
   reader.frame
 }
@@ -94,11 +100,12 @@ fn Reader.read_entry(edit self, entry: Entry) {
       :tube => @read_tube(edit words)
       :coupler => @read_coupler(edit words, entry.line_number)
       :base => @read_base(edit words)
-      :deck => @read_deck(edit words)
-      :wind => @read_wind(edit words)
-      :load => @read_load(edit words)
+      :deck => @read_deck(edit words, entry.line_number)
+      :wind => @read_wind(edit words, entry.line_number)
+      :load => @read_load(edit words, entry.line_number)
       :tie_point => @read_tie_point(edit words)
       :tie => @read_tie(edit words)
+      :case => @read_case(edit words)
     }
 
     words.end()
@@ -110,13 +117,17 @@ fn Reader.read_factor(edit self, edit words: Statement) {
     fail Mistake { message: "the required factor is given twice" }
   }
 
+  @frame.required_factor = read_safety_factor(edit words)
+  @has_factor = true
+}
+
+fn read_safety_factor(edit words: Statement) -> F64 {
   factor = words.signed("a safety factor")
   if factor < 1.0 {
     fail Mistake { message: "a safety factor has to be at least 1" }
   }
 
-  @frame.required_factor = factor
-  @has_factor = true
+  factor
 }
 
 fn Reader.read_lean(edit self, edit words: Statement) {
@@ -308,25 +319,29 @@ fn Reader.read_stretch(self, edit words: Statement) -> LineLoad {
   LineLoad { tube, line, force_per_metre: vec2(0.0, 0.0) }
 }
 
-fn Reader.read_deck(edit self, edit words: Statement) {
+fn Reader.read_deck(edit self, edit words: Statement, line_number: Int) {
   var load = @read_stretch(edit words)
   words.label("down")
   load.force_per_metre.y = -words.positive("a load in kN/m")
+  load.group = @read_group(edit words, line_number, load.force_per_metre, is_deck: true)
   @frame.line_loads.push(load)
 }
 
-fn Reader.read_wind(edit self, edit words: Statement) {
+fn Reader.read_wind(edit self, edit words: Statement, line_number: Int) {
   var load = @read_stretch(edit words)
   words.label("out")
   load.force_per_metre.x = words.signed("a load in kN/m")
+  load.group = @read_group(edit words, line_number, load.force_per_metre)
   @frame.line_loads.push(load)
 }
 
-fn Reader.read_load(edit self, edit words: Statement) {
+fn Reader.read_load(edit self, edit words: Statement, line_number: Int) {
   spot = @read_spot(edit words)
   if words.is_at_end() {
     fail Mistake { message: "expected 'down' or 'out', but the line ends" }
   }
+
+  if words.is_next("group") { fail statement.expected("'down' or 'out'", "group") }
 
   var force = vec2(0.0, 0.0)
   loop {
@@ -339,7 +354,84 @@ fn Reader.read_load(edit self, edit words: Statement) {
     }
   }
 
-  @frame.point_loads.push(PointLoad { spot, force })
+  group = @read_group(edit words, line_number, force)
+  @frame.point_loads.push(PointLoad { spot, force, group })
+}
+
+// Reads the `group NAME` that may end a load's line.
+fn Reader.read_group(
+  edit self,
+  edit words: Statement,
+  line_number: Int,
+  amount: Vec2<F64>,
+  is_deck: Bool = false,
+) -> Text? {
+  if not words.skip("group") { return none }
+  group = words.word("the group's name")
+  if group == "require" { fail Mistake { message: "a group can't be named 'require'" } }
+  @grouped_loads.push(GroupedLoad { line_number, group, amount, is_deck })
+  group
+}
+
+fn Reader.read_case(edit self, edit words: Statement) {
+  name = words.word("the case's name")
+  if @frame.cases.any(other => other.name == name) {
+    fail Mistake { message: "there are two cases named '{name}'" }
+  }
+
+  var case = Case { name, required_factor: @frame.required_factor, multipliers: Map() }
+  @read_case_terms(edit words, edit case) catch mistake {
+    fail Mistake { message: "in case '{name}', {mistake.message}" }
+  }
+
+  @frame.cases.push(case)
+}
+
+fn Reader.read_case_terms(self, edit words: Statement, edit case: Case) {
+  while not words.is_at_end() {
+    if words.skip("require") {
+      case.required_factor = read_safety_factor(edit words)
+      return
+    }
+
+    group = words.word("a group's name")
+    loads = @grouped_loads.filter(load => load.group == group)
+    if loads.is_empty() { fail Mistake { message: "no group is named '{group}'" } }
+    if case.multipliers.has(group) {
+      fail Mistake { message: "the group '{group}' is listed twice" }
+    }
+
+    multiplier = words.signed("a multiplier for '{group}'")
+    for load in loads { load.check_multiplier(multiplier) }
+    case.multipliers[group] = multiplier
+  }
+}
+
+// A multiplied load has to be 0, or one that a line could give.
+fn GroupedLoad.check_multiplier(self, multiplier: F64) {
+  subject = "the multiplier for '{@group}'"
+  if @is_deck and multiplier < 0.0 {
+    fail Mistake { message: "{subject} turns the deck on line {@line_number} upward" }
+  }
+
+  if not [@amount.x, @amount.y].all(part => statement.is_in_range(part * multiplier)) {
+    fail Mistake {
+      message: "{subject} makes the load on line {@line_number} too large or too small",
+    }
+  }
+}
+
+fn Reader.check_groups_are_listed(self) {
+  unlisted = @grouped_loads.filter(load => {
+    not @frame.cases.any(case => case.multipliers.has(load.group))
+  })
+
+  if unlisted.min_by(load => load.line_number) is some(first) {
+    fail Invalid {
+      line_number: first.line_number,
+      message: "no case lists the group '{first.group}'",
+    }
+  }
 }
 
 fn Reader.read_tie_point(edit self, edit words: Statement) {

@@ -285,8 +285,84 @@ test "a frame needs a factor of at least 1, and a tube" {
   expect parse("require 0.9") fails Invalid { line_number: some(1), .. }
 }
 
+// With `two_lifts`, these are lines 9 to 12.
+const grouped = """
+  load standard 0,4 down 2 out -1 group bricks
+  wind standard 0,0 0,4 out 0.5 group gale repeat 2 by 1.2,0
+  deck transom 0,2 1.2,2 down 4 group work
+  case all work 1 gale 1 bricks 0
+
+  """
+
+test "a case multiplies the groups that it lists, and leaves the others at 0" {
+  read = parse("case storm gale -2 bricks 0.5 require 2\ncase bare\n" + two_lifts + grouped)
+  expect read.cases.map(case => "{case.name}={case.required_factor}").join(" ")
+    == "storm=2 bare=3 all=3"
+
+  (storm, bare) = (read.under(read.cases[0]), read.under(read.cases[1]))
+  expect storm.required_factor == 2.0 and storm.point_loads[0].force == vec2(-0.5, -1.0)
+  expect storm.line_loads.map(load => load.force_per_metre)
+    == [vec2(0.0, -5.0), vec2(0.0, 0.0), vec2(-1.0, 0.0), vec2(-1.0, 0.0)]
+  expect bare.required_factor == 3.0 and bare.point_loads[0].force == vec2(0.0, 0.0)
+  expect bare.line_loads.map(load => load.force_per_metre.length()) == [5.0, 0.0, 0.0, 0.0]
+}
+
+fn mistake_after_groups(lines: Str) -> Text {
+  _ = parse(two_lifts + grouped + lines) catch invalid {
+    return "{invalid.line_number else 0}: {invalid.message}"
+  }
+
+  "accepted"
+}
+
+test "a mistake in a case or a group is explained, with its line and the name" {
+  expect mistake_after_groups("case all") == "13: there are two cases named 'all'"
+  expect mistake_after_groups("case a gust 1") == "13: in case 'a', no group is named 'gust'"
+  expect mistake_after_groups("case a gale 0 work 1 gale 0")
+    == "13: in case 'a', the group 'gale' is listed twice"
+  expect mistake_after_groups("case a gale")
+    == "13: in case 'a', expected a multiplier for 'gale', but the line ends"
+  expect mistake_after_groups("case a require 0.9")
+    == "13: in case 'a', a safety factor has to be at least 1"
+  expect mistake_after_groups("case a require 2e9")
+    == "13: in case 'a', 2e9 is too large or too small to be a safety factor"
+  expect mistake_after_groups("case a require 2 gale 1") == "13: didn't expect 'gale'"
+  expect mistake_after_groups("load standard 0,2 out 1 group require")
+    == "13: a group can't be named 'require'"
+  expect mistake_after_groups("load standard 0,2 group gale")
+    == "13: expected 'down' or 'out', but found 'group'"
+  expect mistake_after_groups("base standard 0,2 group gale") == "13: didn't expect 'group'"
+}
+
+test "a group that no case lists is refused at its first line, even if there are no cases" {
+  spare = "load standard 0,2 out 1 group spare\ndeck transom 0,2 1.2,2 down 1 group spare"
+  expect mistake_after_groups(spare) == "13: no case lists the group 'spare'"
+  expect mistake_in(spare) == "no case lists the group 'spare'"
+}
+
+test "a multiplied load has to be 0, or one that a line could give" {
+  expect mistake_after_groups("case a work -0.25")
+    == "13: in case 'a', the multiplier for 'work' turns the deck on line 11 upward"
+  for (term, line) in [("work 3e8", 11), ("gale -1e-6", 10), ("bricks 6e8", 9)] {
+    expect mistake_after_groups("case a {term}")
+      == "13: in case 'a', the multiplier for '{term.cut(' ').0}' "
+        + "makes the load on line {line} too large or too small"
+  }
+
+  for term in ["work -0", "work 2.5e8", "gale -2e-6", "bricks -1"] {
+    expect mistake_after_groups("case a {term}") == "accepted"
+  }
+}
+
+test "cases don't stand in for the file's required factor" {
+  expect parse(two_lifts.replace("require 3", "case bare require 3")) fails Invalid {
+    line_number: none,
+    ..,
+  }
+}
+
 test "a damaged file is read or refused, without a panic" (position: u16, new_byte: u8?) {
-  var bytes = copy two_lifts.bytes
+  var bytes = (two_lifts + each("", grouped)).into_bytes()
   index = Int(position) % bytes.size
   if new_byte is some(byte) { bytes[index] = byte } else { bytes.truncate(index) }
   _ = parse(bytes.utf8_lossy()) catch _ { return }

@@ -13,6 +13,33 @@ pub data Frame {
   point_loads: List<PointLoad> = [],
   line_loads: List<LineLoad> = [],
   tie_points: TiePoints = TiePoints.new(),
+  cases: List<Case> = [],  // in the file's order
+}
+
+// One way of loading a frame. `multipliers` has one for each group of loads that the case lists.
+pub data Case { name: Text, required_factor: F64, multipliers: Map<Text, F64> }
+
+fn Case.multiplier(self, group: Text?) -> F64 {
+  if group is some(name) { @multipliers.get(name) else 0.0 } else { 1.0 }
+}
+
+// Returns the frame as it would be written for this case alone. A load of 0 stays, so that every
+// case has the same spans.
+pub fn Frame.under(self, case: Case) -> Frame {
+  Frame {
+    ..self,
+    required_factor: case.required_factor,
+    point_loads: @point_loads.map(load => PointLoad {
+      spot: load.spot,
+      force: load.force.scale(case.multiplier(load.group)),
+    }),
+    line_loads: @line_loads.map(load => LineLoad {
+      tube: load.tube,
+      line: load.line,
+      force_per_metre: load.force_per_metre.scale(case.multiplier(load.group)),
+    }),
+    cases: [],
+  }
 }
 
 pub data Section {
@@ -37,9 +64,9 @@ pub fn Coupler.spots(self) -> (Spot, Spot) {
 // Holds a spot still, and resists its turning, in kN m/rad.
 pub data Base { spot: Spot, stiffness: F64 }
 
-pub data PointLoad { spot: Spot, force: Vec2<F64> }
+pub data PointLoad { spot: Spot, force: Vec2<F64>, group: Text? = none }
 
-pub data LineLoad { tube: Size, line: Line, force_per_metre: Vec2<F64> }
+pub data LineLoad { tube: Size, line: Line, force_per_metre: Vec2<F64>, group: Text? = none }
 
 // A place where the wall can take a tie. The tie is a level spring, in kN/m, that pulls and pushes.
 pub data TiePoint { spot: Spot, stiffness: F64, is_fitted: Bool = false }

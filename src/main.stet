@@ -45,6 +45,10 @@ fn read_model(bytes: [u8]) -> Model {
     fail Refusal { exit_code: 2, message: place + invalid.message }
   }
 
+  if not frame.cases.is_empty() {
+    fail Refusal { exit_code: 2, message: "load cases can't be reported on yet" }
+  }
+
   Model(frame)
 }
 

@@ -31,9 +31,13 @@ pub fn Statement.word(edit self, what: Str) -> Text {
   word
 }
 
+pub fn Statement.is_next(self, label: Str) -> Bool {
+  @words.get(@next) is some(word) and word == label
+}
+
 // Takes the next word if it's this one.
 pub fn Statement.skip(edit self, label: Str) -> Bool {
-  is_next = @words.get(@next) is some(word) and word == label
+  is_next = @is_next(label)
   if is_next { @next += 1 }
   is_next
 }
@@ -43,10 +47,12 @@ pub fn Statement.label(edit self, label: Str) {
   if word != label { fail expected("'{label}'", word) }
 }
 
+pub fn is_in_range(number: F64) -> Bool { number == 0.0 or smallest <= number.abs() <= largest }
+
 pub fn Statement.signed(edit self, what: Str) -> F64 {
   word = @word(what)
   number = word.to_float() else fail expected(what, word)
-  if number != 0.0 and not (smallest <= number.abs() <= largest) {
+  if not is_in_range(number) {
     fail Mistake { message: "{word} is too large or too small to be {what}" }
   }
 
