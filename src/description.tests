@@ -1,7 +1,7 @@
 import random { Rng }
 import ./model { Model }
 import ./samples { heading, model_of }
-import ./ties
+import ./scaffold
 
 const two_lifts = """
   require 3
@@ -122,7 +122,7 @@ test "rigid splices, and the order of names and lines, change no scaffold's fact
   var wording_rng = random.new(u64(seed) + 1)
   factors = [0.0, 0.5].map(chance_of_cut => {
     model = model_of(reworded_scaffold(random.new(seed), edit wording_rng, chance_of_cut))
-    ties.factor_with(model, []) else panic("this frame stands")
+    scaffold.factor_with(model, []) else panic("this frame stands")
   })
 
   expect factors[1].is_near(factors[0], 1e-5 * factors[0])

@@ -4,6 +4,7 @@ import random { Rng }
 import ./description
 import ./geometry { Line, Millimetres, Point }
 import ./model { Model }
+import ./scaffold { Scaffold }
 
 // EI of the section named `steel`, in kN m².
 pub const rigidity = 210e6 * pi * (0.0483.powi(4) - 0.0403.powi(4)) / 64.0
@@ -15,6 +16,10 @@ pub fn heading(required_factor: F64) -> Text {
 
 pub fn model_of(statements: Str, required_factor: F64 = 1.0) -> Model {
   Model(description.parse(heading(required_factor) + statements))
+}
+
+pub fn scaffold_of(statements: Str, required_factor: F64 = 1.0) -> Scaffold {
+  Scaffold(description.parse(heading(required_factor) + statements))
 }
 
 // Two pinned standards 2 m tall and 1.2 m apart, with a transom across the top.
@@ -58,6 +63,62 @@ pub fn random_scaffold(edit rng: Rng) -> Text {
   }
 
   text
+}
+
+// A file whose cases are named c0, c1 and so on, and a file for each of them, multiplied by hand.
+pub data CaseFiles { together: Text, alone: List<Text> }
+
+pub fn random_cases(edit rng: Rng) -> CaseFiles {
+  statements = random_scaffold(edit rng)
+  with_cases(edit rng, statements, F64(rng.between(1, 9)))
+}
+
+// Puts most of a frame's loads in groups, which are named by their keywords, and adds up to 3
+// cases.
+pub fn with_cases(edit rng: Rng, statements: Str, required_factor: F64) -> CaseFiles {
+  keywords: List<Text> = ["deck", "wind", "load"]
+  groups = keywords.filter(keyword => statements.contains("\n{keyword} ") and rng.chance(0.8))
+  var files = CaseFiles { together: heading(required_factor), alone: [] }
+  for line in statements.lines() {
+    keyword = line.cut(' ').0
+    files.together.add(if groups.has(keyword) { "{line} group {keyword}\n" } else { "{line}\n" })
+  }
+
+  for case in 0..rng.between(1, 3) {
+    var multipliers = Map<Text, F64>(), required = required_factor
+    files.together.add("case c{case}")
+    for group in groups {
+      size = one_of(edit rng, [0.0, 0.25, 1.0, 1.0, 2.0])
+      multipliers[group] = if group != "deck" and rng.chance(0.4) { -size } else { size }
+      if size > 0.0 or case == 0 { files.together.add(" {group} {multipliers[group]}") }
+    }
+
+    if rng.chance(0.5) {
+      required = F64(rng.between(1, 12))
+      files.together.add(" require {required}")
+    }
+
+    files.together.add("\n")
+    lines = statements.lines().map(line => multiplied(line, multipliers))
+    files.alone.push(heading(required) + lines.join("\n"))
+  }
+
+  files
+}
+
+fn multiplied(line: Str, multipliers: Map<Text, F64>) -> Text {
+  multiplier = multipliers.get(line.cut(' ').0) else return line
+  var words = line.words().map(word => "{word}")
+
+  // A deck of 0 can't be written, but a wind of 0 is the same.
+  if multiplier == 0.0 and words[0] == "deck" { return "wind {words[1..4].join(" ")} out 0" }
+  for index in 1..words.size {
+    if words[index - 1] is "down" | "out" and words[index].to_float() is some(size) {
+      words[index] = "{size * multiplier}"
+    }
+  }
+
+  words.join(" ")
 }
 
 // Returns up to 7 tubes at any angle, between points a metre apart, with couplers at some of the

@@ -4,6 +4,7 @@
 import ./buckling
 import ./frame { Frame }
 import ./model { Model }
+import ./scaffold { factor_with }
 import ./statics
 
 // Two factors that differ by less than this share are as good as each other.
@@ -38,11 +39,6 @@ pub type Rating {
   claim @factors_without.size == @ties.size
 
 pub data MovesFreely {}
-
-// Returns none if the frame moves freely with just these ties.
-pub fn factor_with(model: Model, ties: [Size]) -> F64? {
-  buckling.critical_factor(model, try statics.solve(model, ties))
-}
 
 // Every tie is at a permitted point, and no two are at the same one.
 spec fn is_layout(frame: Frame, ties: [Size]) -> Bool {

@@ -1,0 +1,94 @@
+// A frame under each of its load cases, and how well a layout of ties stands up to them all.
+import ./buckling
+import ./frame { Frame }
+import ./model { Model }
+import ./statics
+
+// Two margins that differ by less than this share are as good as each other.
+pub const same_margin = 1e-6
+
+// There's a model for each case, in the file's order. A file with no cases has one, with no name.
+// The models differ only in their loads and required factors.
+pub type Scaffold { pub readonly frame: Frame, pub readonly models: List<Model> }
+
+pub fn Scaffold.new(frame: Frame) -> Scaffold {
+  claim identical(result.frame, frame)
+  claim if frame.cases.is_empty() {
+    result.models.size == 1 and identical(result.models[0].frame, frame)
+  } else {
+    result.models.size == frame.cases.size and every index, case in frame.cases {
+      identical(result.models[index].frame, frame.under(case))
+    }
+  }
+
+  if frame.cases.is_empty() { return Scaffold { frame, models: [Model(frame)] } }
+  Scaffold { frame, models: frame.cases.map(case => Model(frame.under(case))) }
+}
+
+// A margin is a factor divided by the required one. `scaled` is that times the file's required
+// factor, which changes no comparison. It leaves a file with no cases comparing its very factors,
+// where a division could round two of them together.
+pub data Margin { passes: Bool, scaled: F64 }
+
+// However close they are, a margin that fails is less than one that passes.
+Margin is Ordered
+
+pub fn Margin.is_as_good_as(self, other: Margin) -> Bool {
+  @scaled * (1.0 + same_margin) >= other.scaled and (@passes or not other.passes)
+}
+
+// Returns what a case's factor is multiplied by, to give its scaled margin.
+pub fn Scaffold.scale(self, case: Size) -> F64 {
+  @frame.required_factor / @models[case].frame.required_factor
+}
+
+pub fn Scaffold.margin(self, case: Size, factor: F64) -> Margin {
+  Margin { passes: factor >= @models[case].frame.required_factor, scaled: factor * @scale(case) }
+}
+
+// How one layout stands up to the cases. Only `strength_with` makes one.
+pub type Strength {
+  pub readonly factors: List<F64>,  // for each case
+  pub readonly margin: Margin,      // the least of theirs
+  pub readonly governing: Size,     // the first case that's as bad as that
+}
+
+pub fn Strength.factor(self) -> F64 { @factors[@governing] }
+
+// Returns none if the frame moves freely with just these ties.
+pub fn factor_with(model: Model, ties: [Size]) -> F64? {
+  buckling.critical_factor(model, try statics.solve(model, ties))
+}
+
+pub spec fn passes_every_case(scaffold: Scaffold, ties: [Size]) -> Bool {
+  every model in scaffold.models {
+    factor_with(model, ties) is some(factor) and factor >= model.frame.required_factor
+  }
+}
+
+// Returns none if the frame moves freely with just these ties.
+pub fn strength_with(scaffold: Scaffold, ties: [Size]) -> Strength? {
+  claim (result is none) == any model in scaffold.models { factor_with(model, ties) is none }
+  claim if result is some(found) {
+    found.factors.size == scaffold.models.size and every case, model in scaffold.models {
+      factor_with(model, ties) is some(factor) and identical(factor, found.factors[case])
+    }
+  }
+
+  claim if result is some(found) { found.margin.passes == passes_every_case(scaffold, ties) }
+
+  // A layout that fails is never shown with the factor of a case that passes.
+  claim if result is some(found) {
+    found.governing < scaffold.models.size
+      and found.margin.passes
+        == (found.factor() >= scaffold.models[found.governing].frame.required_factor)
+  }
+
+  var factors = List<F64>()
+  for model in scaffold.models { factors.push(try factor_with(model, ties)) }
+  margins = List.filled_by(factors.size, case => scaffold.margin(case, factors[case]))
+  least = margins.min() else panic("a scaffold has a case")
+  governing =
+    margins.find_where(margin => least.is_as_good_as(margin)) else panic("the least is among them")
+  Strength { factors, margin: least, governing }
+}
