@@ -6,8 +6,8 @@ import io
 import system
 import ./description
 import ./figure { Figure }
-import ./model { Model }
 import ./report
+import ./scaffold { Scaffold }
 import ./sketch
 import ./statics
 import ./svg
@@ -34,7 +34,7 @@ fn holds_exactly(path: Path, bytes: [u8]) -> Bool {
     and io.read(path) == bytes
 }
 
-fn read_model(bytes: [u8]) -> Model {
+fn read_scaffold(bytes: [u8]) -> Scaffold {
   claim if succeeds {
     any description.parse(_) returned parsed { identical(result.frame, parsed) }
   }
@@ -49,10 +49,12 @@ fn read_model(bytes: [u8]) -> Model {
     fail Refusal { exit_code: 2, message: "load cases can't be reported on yet" }
   }
 
-  Model(frame)
+  Scaffold(frame)
 }
 
-fn free_movement(model: Model) -> Refusal {
+// Loads play no part in it, so any case will do.
+fn free_movement(scaffold: Scaffold) -> Refusal {
+  model = scaffold.models[0]
   spot = statics.freest_spot(model, ties.fitted_ties(model.frame))
   Refusal {
     exit_code: 3,
@@ -62,11 +64,13 @@ fn free_movement(model: Model) -> Refusal {
   }
 }
 
-fn present(model: Model, plan: Plan, goal: Goal, picture: Path?) {
+fn present(scaffold: Scaffold, plan: Plan, goal: Goal, picture: Path?) {
   claim if succeeds {
-    io.printed() is some(out) and out.starts_with(report.verdict_lines(model, plan.layout).bytes)
+    io.printed() is some(out)
+      and out.starts_with(report.verdict_lines(scaffold.models[0], plan.layout).bytes)
   }
 
+  model = scaffold.models[0]
   state = statics.solve(model, plan.layout.ties) else panic("a rated layout stands")
   figure = Figure(model, state)
   if picture is some(path) { io.save(path, svg.draw(model, figure, plan.layout, state)) }
@@ -97,26 +101,26 @@ fn run(options: Options) -> u8 {
 
   // The verdicts that are printed, and the exit code, are those of the plan for the file's frame.
   claim if succeeds {
-    any read_model(_) returned model {
+    any read_scaffold(_) returned scaffold {
       any ties.plan(planned, goal) returned plan {
-        identical(planned, model)
+        identical(planned, scaffold)
           and (goal is :tolerate_a_missing_tie) == options.tolerant
           and io.printed() is some(out)
-          and out.starts_with(report.verdict_lines(model, plan.layout).bytes)
+          and out.starts_with(report.verdict_lines(scaffold.models[0], plan.layout).bytes)
           and result == exit_code_for(plan.layout, options.tolerant)
       }
     }
   }
 
   bytes = io.reader_or_stdin(options.file.path()).read_all()
-  model = read_model(bytes)
+  scaffold = read_scaffold(bytes)
   if options.svg is some(picture) and holds_exactly(picture.path(), bytes) {
     fail Refusal { exit_code: 2, message: "the picture would replace the frame's file" }
   }
 
   goal: Goal = if options.tolerant { :tolerate_a_missing_tie } else { :pass }
-  plan = ties.plan(model, goal) catch _ { fail free_movement(model) }
-  present(model, plan, goal, options.svg?.path())
+  plan = ties.plan(scaffold, goal) catch _ { fail free_movement(scaffold) }
+  present(scaffold, plan, goal, options.svg?.path())
   if plan.layout.meets(goal) { 0 } else { 1 }
 }
 

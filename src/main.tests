@@ -5,6 +5,7 @@ import server/scenarios { CommandResult, read_file, run_command, write_file }
 import ./frame { Frame }
 import ./leaning
 import ./linkage
+import ./model { Model }
 import ./reference { Reference }
 import ./samples { heading, random_scaffold }
 

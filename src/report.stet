@@ -45,7 +45,9 @@ pub fn verdicts(model: Model, plan: Plan, goal: Goal) -> Text {
 
   var text = verdict_lines(model, plan.layout)
   if plan.withdrawn.last() is some(last) {
-    text.add("With every permitted point tied, the factor would be {factor_text(last.factor)}.\n")
+    text.add(
+      "With every permitted point tied, the factor would be {factor_text(last.strength.factor())}.\n"
+    )
   } else if not plan.layout.meets(goal) {
     text.add("No permitted point is left for another tie.\n")
   }
@@ -55,11 +57,11 @@ pub fn verdicts(model: Model, plan: Plan, goal: Goal) -> Text {
 
 pub fn strength_verdict(model: Model, layout: Rating) -> Text {
   claim result.starts_with(if layout.passes { "PASSES with " } else { "FAILS with " })
-  claim result.contains("the buckling factor is {factor_text(layout.factor)}, ")
+  claim result.contains("the buckling factor is {factor_text(layout.strength.factor())}, ")
 
   verdict = if layout.passes { "PASSES" } else { "FAILS" }
   "{verdict} with {layout.ties.size.with_noun("tie", "ties")}: "
-    + "the buckling factor is {factor_text(layout.factor)}, "
+    + "the buckling factor is {factor_text(layout.strength.factor())}, "
     + "and {model.frame.required_factor} is required."
 }
 
@@ -72,8 +74,8 @@ fn tolerance_verdict(model: Model, layout: Rating) -> Text {
 
   position = layout.most_needed() else return "There's no tie that could go missing."
   loss = "without the tie at {point_of(model, layout.ties[position])}"
-  outcome = if layout.factors_without[position] is some(factor) {
-    "the factor is {factor_text(factor)}"
+  outcome = if layout.strengths_without[position] is some(left) {
+    "the factor is {factor_text(left.factor())}"
   } else {
     "the frame can move freely"
   }
@@ -86,7 +88,7 @@ fn tolerance_verdict(model: Model, layout: Rating) -> Text {
 }
 
 pub fn caption(layout: Rating) -> Str {
-  if layout.factor.is_finite() {
+  if layout.strength.factor().is_finite() {
     "The buckled shape, exaggerated, with the wall on the left:"
   } else {
     "Nothing is in compression, so the frame doesn't buckle:"
@@ -120,11 +122,11 @@ pub fn additions_table(model: Model, plan: Plan) -> Text {
   if plan.additions.is_empty() { return "" }
   var rows: List<List<Text>> = [
     ["Tie added at", "Factor", ""],
-    ["(as described)", factor_text(plan.starting_factor), ""],
+    ["(as described)", factor_text(plan.starting_strength.factor()), ""],
   ]
   for added in plan.additions {
     reason = if added.backs_up is some(tie) { "backs up {point_of(model, tie)}" } else { "" }
-    rows.push(["{point_of(model, added.tie)}", factor_text(added.factor), reason])
+    rows.push(["{point_of(model, added.tie)}", factor_text(added.strength.factor()), reason])
   }
 
   unicode.format_table(rows, [:left, :right, :left])
@@ -144,7 +146,8 @@ pub fn ties_table(model: Model, layout: Rating, state: Equilibrium) -> Text {
       force_text(statics.tie_pull(model, state.movements, tie)),
       if leaning_forces is some(forces) { force_text(forces[position].pull) } else { "buckled" },
       if leaning_forces is some(forces) { force_text(forces[position].push) } else { "buckled" },
-      layout.factors_without[position].map(factor => factor_text(factor)) else "moves freely",
+      layout.strengths_without[position].map(left => factor_text(left.factor()))
+        else "moves freely",
     ])
   }
 

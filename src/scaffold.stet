@@ -2,10 +2,10 @@
 import ./buckling
 import ./frame { Frame }
 import ./model { Model }
-import ./statics
+import ./statics { Equilibrium }
 
 // Two margins that differ by less than this share are as good as each other.
-pub const same_margin = 1e-6
+const same_margin = 1e-6
 
 // There's a model for each case, in the file's order. A file with no cases has one, with no name.
 // The models differ only in their loads and required factors.
@@ -38,11 +38,11 @@ pub fn Margin.is_as_good_as(self, other: Margin) -> Bool {
 }
 
 // Returns what a case's factor is multiplied by, to give its scaled margin.
-pub fn Scaffold.scale(self, case: Size) -> F64 {
+fn Scaffold.scale(self, case: Size) -> F64 {
   @frame.required_factor / @models[case].frame.required_factor
 }
 
-pub fn Scaffold.margin(self, case: Size, factor: F64) -> Margin {
+fn Scaffold.margin(self, case: Size, factor: F64) -> Margin {
   Margin { passes: factor >= @models[case].frame.required_factor, scaled: factor * @scale(case) }
 }
 
@@ -91,4 +91,22 @@ pub fn strength_with(scaffold: Scaffold, ties: [Size]) -> Strength? {
   governing =
     margins.find_where(margin => least.is_as_good_as(margin)) else panic("the least is among them")
   Strength { factors, margin: least, governing }
+}
+
+// Returns the scaled margin with these ties, if it's better than the rival one. Ruling a layout out
+// is far quicker than finding its factors.
+pub fn better_margin(scaffold: Scaffold, ties: [Size], rival: F64) -> F64? {
+  to_beat = rival * (1.0 + same_margin)
+  var states = List<Equilibrium>()
+  for case, model in scaffold.models {
+    state = try statics.solve(model, ties)
+    if not buckling.stands(model, state, to_beat / scaffold.scale(case)) { return none }
+    states.push(state)
+  }
+
+  List
+    .filled_by(states.size, case => {
+      buckling.critical_factor(scaffold.models[case], states[case]) * scaffold.scale(case)
+    })
+    .min()
 }

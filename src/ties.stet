@@ -1,26 +1,23 @@
-// Adds wall ties to a frame, one at a time, each where it raises the buckling factor most.
+// Adds wall ties to a frame, one at a time, each where it most raises the least of the cases'
+// margins against buckling.
 //
 // A layout is a list of indexes into the frame's tie points.
 import ./buckling
 import ./frame { Frame }
-import ./model { Model }
-import ./scaffold { factor_with }
+import ./scaffold { Margin, Scaffold, Strength, better_margin, passes_every_case, strength_with }
 import ./statics
-
-// Two factors that differ by less than this share are as good as each other.
-const same_factor = 1e-6
 
 pub type Goal = pass | tolerate_a_missing_tie
 
-// `factor` is the frame's once it has this tie. A tie that was added to make up for the loss of
+// `strength` is the frame's once it has this tie. A tie that was added to make up for the loss of
 // another one names it in `backs_up`.
-pub data Addition { tie: Size, factor: F64, backs_up: Size? }
+pub data Addition { tie: Size, strength: Strength, backs_up: Size? }
 
-// `factors` are the frame's as described, and after each addition.
-data Search { ties: List<Size>, additions: List<Addition>, factors: List<F64> }
+// `strengths` are the frame's as described, and after each addition.
+data Search { ties: List<Size>, additions: List<Addition>, strengths: List<Strength> }
 
 pub data Plan {
-  starting_factor: F64,  // with only the ties that were already fitted
+  starting_strength: Strength,  // with only the ties that were already fitted
   additions: List<Addition>,
   layout: Rating,
   // The additions that the search went on to make, and took back because the frame then failed.
@@ -30,13 +27,13 @@ pub data Plan {
 // Only `rate` makes one, so its verdicts are always those of its own ties.
 pub type Rating {
   pub readonly ties: List<Size>,
-  pub readonly factor: F64,
-  // The factor with each of `ties` removed in turn, or none if the frame then moves freely.
-  pub readonly factors_without: List<F64?>,
+  pub readonly strength: Strength,
+  // The strength with each of `ties` removed in turn, or none if the frame then moves freely.
+  pub readonly strengths_without: List<Strength?>,
   pub readonly passes: Bool,
   pub readonly is_tolerant: Bool,
 }
-  claim @factors_without.size == @ties.size
+  claim @strengths_without.size == @ties.size
 
 pub data MovesFreely {}
 
@@ -62,7 +59,7 @@ pub fn fitted_ties(frame: Frame) -> List<Size> {
   ties
 }
 
-fn reaches(factor: F64?, required: F64) -> Bool { factor is some(found) and found >= required }
+fn is_enough(strength: Strength?) -> Bool { strength is some(found) and found.margin.passes }
 
 pub fn without(ties: [Size], missing: Size) -> List<Size> {
   claim every tie: Size { result.has(tie) == (ties.has(tie) and tie != missing) }
@@ -71,17 +68,18 @@ pub fn without(ties: [Size], missing: Size) -> List<Size> {
 }
 
 // Returns none if the frame moves freely with these ties.
-fn rate(model: Model, ties: [Size]) -> Rating? {
-  required = model.frame.required_factor
-  factor = try factor_with(model, ties)
-  factors_without = ties.map(missing => factor_with(model, without(ties, missing)))
-  passes = reaches(factor, required)
-  is_tolerant = passes and factors_without.all(left => reaches(left, required))
-  Rating { ties, factor, factors_without, passes, is_tolerant }
+fn rate(scaffold: Scaffold, ties: [Size]) -> Rating? {
+  strength = try strength_with(scaffold, ties)
+  strengths_without = ties.map(missing => strength_with(scaffold, without(ties, missing)))
+  passes = strength.margin.passes
+  is_tolerant = passes and strengths_without.all(left => is_enough(left))
+  Rating { ties, strength, strengths_without, passes, is_tolerant }
 }
 
 // Returns the position in `ties` of the one whose loss would leave the frame weakest.
-pub fn Rating.most_needed(self) -> Size? { @factors_without.find_min_by(factor => factor else 0.0) }
+pub fn Rating.most_needed(self) -> Size? {
+  @strengths_without.find_min_by(left => left?.margin else Margin { passes: false, scaled: 0.0 })
+}
 
 pub fn Rating.meets(self, goal: Goal) -> Bool {
   match goal {
@@ -90,93 +88,92 @@ pub fn Rating.meets(self, goal: Goal) -> Bool {
   }
 }
 
-spec fn falls_short(model: Model, ties: [Size], goal: Goal) -> Bool {
-  required = model.frame.required_factor
-  not reaches(factor_with(model, ties), required)
-    or (goal is :tolerate_a_missing_tie and any missing in ties {
-      not reaches(factor_with(model, without(ties, missing)), required)
-    })
+spec fn falls_short(scaffold: Scaffold, ties: [Size], goal: Goal) -> Bool {
+  not passes_every_case(scaffold, ties)
+    or (goal is :tolerate_a_missing_tie
+      and any missing in ties { not passes_every_case(scaffold, without(ties, missing)) })
 }
 
 // Says whether each layout on the way that failed got `next_tie`, which doesn't depend on the goal.
-spec fn strengthens_first(model: Model, ties: [Size]) -> Bool {
-  every count in fitted_ties(model.frame).size..ties.size {
-    if falls_short(model, ties[..count], :pass) { next_tie(model, ties[..count]) == ties[count] }
+spec fn strengthens_first(scaffold: Scaffold, ties: [Size]) -> Bool {
+  every count in fitted_ties(scaffold.frame).size..ties.size {
+    if falls_short(scaffold, ties[..count], :pass) {
+      next_tie(scaffold, ties[..count]) == ties[count]
+    }
   }
 }
 
 // Every tie that the search placed, in order, whether or not it was kept.
 spec fn Plan.placed(self) -> [Size] { @layout.ties + @withdrawn.map(added => added.tie) }
 
-pub fn plan(model: Model, goal: Goal) -> Plan {
+pub fn plan(scaffold: Scaffold, goal: Goal) -> Plan {
   // A frame that can move freely is refused.
-  claim if factor_with(model, fitted_ties(model.frame)) is none { fails }
+  claim if strength_with(scaffold, fitted_ties(scaffold.frame)) is none { fails }
 
   // No other is. The solver has to find that it moves, either as described or with ties added.
   claim if fails {
-    any factor_with(solved, _) returned none { identical(solved, model) }
+    any strength_with(solved, _) returned none { identical(solved, scaffold) }
   }
 
   // The ties that were fitted stay, and the others are the additions.
   claim if succeeds {
-    result.layout.ties == fitted_ties(model.frame) + result.additions.map(added => added.tie)
+    result.layout.ties == fitted_ties(scaffold.frame) + result.additions.map(added => added.tie)
   }
 
-  claim if succeeds { is_layout(model.frame, result.layout.ties) }
+  claim if succeeds { is_layout(scaffold.frame, result.layout.ties) }
 
-  // A layout passes exactly when the factor with its own ties is enough.
+  // A layout passes exactly when, in every case, the factor with its own ties is enough.
   claim if succeeds {
-    factor_with(model, result.layout.ties) is some(factor)
-      and identical(result.layout.factor, factor)
-      and result.layout.passes == (factor >= model.frame.required_factor)
+    strength_with(scaffold, result.layout.ties) is some(strength)
+      and identical(result.layout.strength, strength)
+      and result.layout.passes == passes_every_case(scaffold, result.layout.ties)
   }
 
   // It's tolerant exactly when it also passes with each tie removed in turn.
   claim if succeeds {
     result.layout.is_tolerant
       == (result.layout.passes and every missing in result.layout.ties {
-        factor_with(model, without(result.layout.ties, missing)) is some(factor)
-          and factor >= model.frame.required_factor
+        passes_every_case(scaffold, without(result.layout.ties, missing))
       })
   }
 
   // A layout that fails is never given in place of one on the way that passed.
   claim if succeeds and not result.layout.passes {
-    every count in fitted_ties(model.frame).size..=result.placed().size {
-      falls_short(model, result.placed()[..count], :pass)
+    every count in fitted_ties(scaffold.frame).size..=result.placed().size {
+      falls_short(scaffold, result.placed()[..count], :pass)
     }
   }
 
   // The search gives up only when every permitted point has a tie.
   claim if succeeds and not result.layout.meets(goal) {
-    every tie in 0..model.frame.tie_points.all.size { result.placed().has(tie) }
+    every tie in 0..scaffold.frame.tie_points.all.size { result.placed().has(tie) }
   }
 
   // Ties are taken back only if the frame fails with them all, and the goal then isn't met.
   claim if succeeds and result.withdrawn.last() is some(last) {
-    factor_with(model, result.placed()) is some(factor)
-      and identical(last.factor, factor)
-      and not reaches(factor, model.frame.required_factor)
+    strength_with(scaffold, result.placed()) is some(strength)
+      and identical(last.strength, strength)
+      and not passes_every_case(scaffold, result.placed())
       and not result.layout.meets(goal)
   }
 
   // No tie is added once the goal is met, so the layout before each one fell short of it.
   claim if succeeds {
-    every count in fitted_ties(model.frame).size..result.placed().size {
-      falls_short(model, result.placed()[..count], goal)
+    every count in fitted_ties(scaffold.frame).size..result.placed().size {
+      falls_short(scaffold, result.placed()[..count], goal)
     }
   }
 
   // While the frame fails, the goal makes no difference to where a tie goes.
-  claim if succeeds { strengthens_first(model, result.placed()) }
+  claim if succeeds { strengthens_first(scaffold, result.placed()) }
 
-  Search { ties, additions, factors } = search(model, goal)
-  kept = additions_to_keep(factors, model.frame.required_factor)
+  Search { ties, additions, strengths } = search(scaffold, goal)
+  kept = additions_to_keep(strengths.map(strength => strength.margin))
   tie_count = ties.size - additions.size + kept
   chosen = Plan {
-    starting_factor: factors[0],
+    starting_strength: strengths[0],
     additions: additions[..kept],
-    layout: rate(model, ties[..tie_count]) else panic("it has already stood"),
+    layout: rate(scaffold, ties[..tie_count]) else panic("it has already stood"),
     withdrawn: additions[kept..],
   }
 
@@ -187,15 +184,15 @@ pub fn plan(model: Model, goal: Goal) -> Plan {
 }
 
 // A frame that passes without --tolerant never fails with it.
-pub proof fn tolerance_costs_no_pass(model: Model, plain: Plan, tolerant: Plan) {
-  require identical(plain, plan(model, :pass))
-  require identical(tolerant, plan(model, :tolerate_a_missing_tie))
+pub proof fn tolerance_costs_no_pass(scaffold: Scaffold, plain: Plan, tolerant: Plan) {
+  require identical(plain, plan(scaffold, :pass))
+  require identical(tolerant, plan(scaffold, :tolerate_a_missing_tie))
   claim if plain.layout.passes { tolerant.layout.passes }
 
   if plain.layout.passes and not tolerant.layout.passes {
     (first, second) = (plain.placed(), tolerant.placed())
     prove first == plain.layout.ties
-    searches_agree(model, first, second, min(first.size, second.size))
+    searches_agree(scaffold, first, second, min(first.size, second.size))
 
     // The second search tied every point, so it went through the first one's layout.
     prove if second.size < first.size { second.has(first[second.size]) }
@@ -204,177 +201,176 @@ pub proof fn tolerance_costs_no_pass(model: Model, plain: Plan, tolerant: Plan) 
 }
 
 // Two searches place the same ties for as long as the frame fails.
-proof fn searches_agree(model: Model, first: [Size], second: [Size], count: Int) {
-  spec fitted = fitted_ties(model.frame).size
+proof fn searches_agree(scaffold: Scaffold, first: [Size], second: [Size], count: Int) {
+  spec fitted = fitted_ties(scaffold.frame).size
 
   require fitted <= count <= min(first.size, second.size), first[..fitted] == second[..fitted]
-  require strengthens_first(model, first), strengthens_first(model, second)
-  require every earlier in fitted..count { falls_short(model, second[..earlier], :pass) }
+  require strengthens_first(scaffold, first), strengthens_first(scaffold, second)
+  require every earlier in fitted..count { falls_short(scaffold, second[..earlier], :pass) }
 
   claim first[..count] == second[..count]
 
-  if count > fitted { searches_agree(model, first, second, count - 1) }
+  if count > fitted { searches_agree(scaffold, first, second, count - 1) }
 }
 
-// Says whether these are the factors of the frame as described, and after each tie that was added.
-spec fn are_factors_of(model: Model, ties: [Size], factors: [F64]) -> Bool {
-  fitted = fitted_ties(model.frame).size
-  factors.size == ties.size - fitted + 1 and every count in fitted..=ties.size {
-    factor_with(model, ties[..count]) is some(factor) and identical(factor, factors[count - fitted])
+// Says whether these are the strengths of the frame as described, and after each tie that was
+// added.
+spec fn are_strengths_of(scaffold: Scaffold, ties: [Size], strengths: [Strength]) -> Bool {
+  fitted = fitted_ties(scaffold.frame).size
+  strengths.size == ties.size - fitted + 1 and every count in fitted..=ties.size {
+    strength_with(scaffold, ties[..count]) is some(strength)
+      and identical(strength, strengths[count - fitted])
   }
 }
 
 // Adds ties until the goal is met, or every permitted point has one.
-fn search(model: Model, goal: Goal) -> Search {
-  claim if factor_with(model, fitted_ties(model.frame)) is none { fails }
+fn search(scaffold: Scaffold, goal: Goal) -> Search {
+  claim if strength_with(scaffold, fitted_ties(scaffold.frame)) is none { fails }
   claim if fails {
-    any factor_with(solved, _) returned none { identical(solved, model) }
+    any strength_with(solved, _) returned none { identical(solved, scaffold) }
   }
 
   claim if succeeds {
-    result.ties == fitted_ties(model.frame) + result.additions.map(added => added.tie)
-      and is_layout(model.frame, result.ties)
+    result.ties == fitted_ties(scaffold.frame) + result.additions.map(added => added.tie)
+      and is_layout(scaffold.frame, result.ties)
   }
 
   claim if succeeds {
-    are_factors_of(model, result.ties, result.factors) and every index, added in result.additions {
-      identical(added.factor, result.factors[index + 1])
+    are_strengths_of(scaffold, result.ties, result.strengths)
+      and every index, added in result.additions {
+        identical(added.strength, result.strengths[index + 1])
+      }
+  }
+
+  claim if succeeds and falls_short(scaffold, result.ties, goal) {
+    every tie in 0..scaffold.frame.tie_points.all.size { result.ties.has(tie) }
+  }
+
+  claim if succeeds {
+    every count in fitted_ties(scaffold.frame).size..result.ties.size {
+      falls_short(scaffold, result.ties[..count], goal)
     }
   }
 
-  claim if succeeds and falls_short(model, result.ties, goal) {
-    every tie in 0..model.frame.tie_points.all.size { result.ties.has(tie) }
-  }
+  claim if succeeds { strengthens_first(scaffold, result.ties) }
 
-  claim if succeeds {
-    every count in fitted_ties(model.frame).size..result.ties.size {
-      falls_short(model, result.ties[..count], goal)
-    }
-  }
-
-  claim if succeeds { strengthens_first(model, result.ties) }
-
-  var ties = fitted_ties(model.frame), additions = List<Addition>()
-  var factor = factor_with(model, ties) else fail MovesFreely {}
-  var factors: List<F64> = [factor]
+  var ties = fitted_ties(scaffold.frame), additions = List<Addition>()
+  var strength = strength_with(scaffold, ties) else fail MovesFreely {}
+  var strengths: List<Strength> = [strength]
   loop {
-    invariant factor_with(model, ties) is some(found) and identical(found, factor)
-    invariant every count in fitted_ties(model.frame).size..ties.size {
-      falls_short(model, ties[..count], goal)
+    invariant strength_with(scaffold, ties) is some(found) and identical(found, strength)
+    invariant every count in fitted_ties(scaffold.frame).size..ties.size {
+      falls_short(scaffold, ties[..count], goal)
     }
 
-    invariant ties == fitted_ties(model.frame) + additions.map(added => added.tie)
-    invariant strengthens_first(model, ties)
-    invariant are_factors_of(model, ties, factors)
-    invariant every index, added in additions { identical(added.factor, factors[index + 1]) }
+    invariant ties == fitted_ties(scaffold.frame) + additions.map(added => added.tie)
+    invariant strengthens_first(scaffold, ties)
+    invariant are_strengths_of(scaffold, ties, strengths)
+    invariant every index, added in additions { identical(added.strength, strengths[index + 1]) }
 
     var backs_up: Size? = none
-    if factor >= model.frame.required_factor {
+    if strength.margin.passes {
       if goal is :pass { break }
-      backs_up = tie_to_back_up(model, ties) else break
+      backs_up = tie_to_back_up(scaffold, ties) else break
     }
 
     var backup: Size? = none
     if backs_up is some(missing) {
-      backup = best_tie(model, without(ties, missing), taken: ties)
+      backup = best_tie(scaffold, without(ties, missing), taken: ties)
     }
 
     // If no point could make up for the loss, the goal is out of reach, and the rest get ties
     // anyway.
     if backup is none { backs_up = none }
-    tie = backup else next_tie(model, ties) else break
-    prove falls_short(model, ties, goal)
+    tie = backup else next_tie(scaffold, ties) else break
+    prove falls_short(scaffold, ties, goal)
     spec earlier = ties
     ties.push(tie)
     prove every count in 0..=earlier.size { ties[..count] == earlier[..count] }
 
     // A tie can't loosen a frame, but one that's all but free may be found out only now.
-    factor = factor_with(model, ties) else fail MovesFreely {}
-    additions.push(Addition { tie, factor, backs_up })
-    factors.push(factor)
+    strength = strength_with(scaffold, ties) else fail MovesFreely {}
+    additions.push(Addition { tie, strength, backs_up })
+    strengths.push(strength)
     prove ties[..ties.size] == ties
   }
 
-  Search { ties, additions, factors }
+  Search { ties, additions, strengths }
 }
 
-// If the last of a search's factors passes, every addition is kept. Otherwise they stop at the last
+// If the last of a search's margins passes, every addition is kept. Otherwise they stop at the last
 // layout that's as good as the best.
-fn additions_to_keep(factors: [F64], required: F64) -> Size {
-  claim result < factors.size
-  claim if reaches(factors.last(), required) { result == factors.size - 1 }
-  claim every factor in factors {
-    if factor >= required { factors[result] >= required }
+fn additions_to_keep(margins: [Margin]) -> Size {
+  claim result < margins.size
+  claim if margins.last() is some(last) and last.passes { result == margins.size - 1 }
+  claim every margin in margins {
+    if margin.passes { margins[result].passes }
   }
 
-  if reaches(factors.last(), required) { return factors.size - 1 }
-  highest = factors.max() else panic("the frame as described has a factor")
-  factors.find_last_where(factor => is_as_good(factor, highest, required))
+  if margins.last() is some(last) and last.passes { return margins.size - 1 }
+  highest = margins.max() else panic("the frame as described has a margin")
+  margins.find_last_where(margin => margin.is_as_good_as(highest))
     else panic("the highest is among them")
 }
 
-// However close they are, a factor that fails isn't as good as one that passes.
-fn is_as_good(factor: F64, other: F64, required: F64) -> Bool {
-  factor * (1.0 + same_factor) >= other and (factor >= required or other < required)
-}
-
 // Returns the tie whose loss would be worst, or none if the layout is tolerant.
-fn tie_to_back_up(model: Model, ties: [Size]) -> Size? {
-  claim if result is not none { falls_short(model, ties, :tolerate_a_missing_tie) }
+fn tie_to_back_up(scaffold: Scaffold, ties: [Size]) -> Size? {
+  claim if result is not none { falls_short(scaffold, ties, :tolerate_a_missing_tie) }
   claim if result is none {
-    rate(model, ties) is some(rated) and (rated.is_tolerant or not rated.passes)
+    rate(scaffold, ties) is some(rated) and (rated.is_tolerant or not rated.passes)
   }
 
-  layout = rate(model, ties) else panic("it has just stood")
+  layout = rate(scaffold, ties) else panic("it has just stood")
   if layout.is_tolerant { none } else { ties[try layout.most_needed()] }
 }
 
 // Returns the tie that most helps the whole layout, or none if every point has one.
-fn next_tie(model: Model, ties: [Size]) -> Size? {
-  best_tie(model, ties, taken: ties) else first_untied(model, ties)
+fn next_tie(scaffold: Scaffold, ties: [Size]) -> Size? {
+  best_tie(scaffold, ties, taken: ties) else first_untied(scaffold, ties)
 }
 
-fn first_untied(model: Model, ties: [Size]) -> Size? {
+fn first_untied(scaffold: Scaffold, ties: [Size]) -> Size? {
   claim match result {
-    some(tie) => tie < model.frame.tie_points.all.size and not ties.has(tie)
-    none => every tie in 0..model.frame.tie_points.all.size { ties.has(tie) }
+    some(tie) => tie < scaffold.frame.tie_points.all.size and not ties.has(tie)
+    none => every tie in 0..scaffold.frame.tie_points.all.size { ties.has(tie) }
   }
 
-  for tie in 0..model.frame.tie_points.all.size {
+  for tie in 0..scaffold.frame.tie_points.all.size {
     if not ties.has(tie) { return tie }
   }
 
   none
 }
 
-// Returns the tie point, apart from those taken, that gives the highest factor along with `ties`.
+// Returns the tie point, apart from those taken, that gives the highest margin along with `ties`.
 // Each is solved afresh, since a tie also changes the forces in the tubes.
-fn best_tie(model: Model, ties: [Size], taken: [Size]) -> Size? {
-  claim if result is some(tie) { tie < model.frame.tie_points.all.size and not taken.has(tie) }
+fn best_tie(scaffold: Scaffold, ties: [Size], taken: [Size]) -> Size? {
+  claim if result is some(tie) {
+    tie < scaffold.frame.tie_points.all.size and not taken.has(tie)
+  }
 
-  var best: Size? = none, best_factor = 0.0
-  for tie in most_swayed_first(model, ties) {
+  var best: Size? = none, best_margin = 0.0
+  for tie in most_swayed_first(scaffold, ties) {
     if taken.has(tie) { continue }
-    state = statics.solve(model, ties + [tie]) else continue
-    if buckling.stands(model, state, best_factor * (1.0 + same_factor)) {
-      best = tie
-      best_factor = buckling.critical_factor(model, state)
-    }
+    best_margin = better_margin(scaffold, ties + [tie], best_margin) else continue
+    best = tie
   }
 
   best
 }
 
-// Orders the tie points by how far they move in the buckled shape. That settles a draw in favour of
-// a point that's buckling, as when two parts are equally weak and no one tie helps both. It also
-// tends to try the best point early, after which the others are quick to rule out.
-fn most_swayed_first(model: Model, ties: [Size]) -> List<Size> {
-  points = model.frame.tie_points.all
+// Orders the tie points by how far they move in the governing case's buckled shape. That settles a
+// draw in favour of a point that's buckling, as when two parts are equally weak and no one tie
+// helps both. It also tends to try the best point early, after which the others are quick to rule
+// out.
+fn most_swayed_first(scaffold: Scaffold, ties: [Size]) -> List<Size> {
+  points = scaffold.frame.tie_points.all
   var order = List.filled_by(points.size, tie => Size(tie))
-  state = statics.solve(model, ties) else return order
-  factor = buckling.critical_factor(model, state)
-  if not factor.is_finite() { return order }
-  shape = buckling.buckled_shape(model, state, factor)
+  strength = strength_with(scaffold, ties) else return order
+  if not strength.factor().is_finite() { return order }
+  model = scaffold.models[strength.governing]
+  state = statics.solve(model, ties) else panic("it has just stood")
+  shape = buckling.buckled_shape(model, state, strength.factor())
   order.sort_by(tie => -shape[model.freedoms_at(points[tie].spot).x].abs())
   order
 }

@@ -1,6 +1,10 @@
 import random { Rng }
+import ./description
 import ./reference { Reference }
-import ./samples { model_of, one_of, portal, random_heap, random_scaffold }
+import ./samples {
+  CaseFiles, heading, one_of, portal, random_heap, random_scaffold, scaffold_of, with_cases,
+}
+import ./scaffold { factor_with }
 
 // A pinned pole 8 m tall that's tied at the top. It buckles at 4.46 kN, and carries 1 kN.
 const pole = """
@@ -12,93 +16,135 @@ const pole = """
 
   """
 
-fn added_points(model: Model, found: Plan) -> Text {
-  found.additions.map(added => "{model.frame.tie_points.all[added.tie].spot.at}").join(" ")
+fn added_points(scaffold: Scaffold, found: Plan) -> Text {
+  found.additions.map(added => "{scaffold.frame.tie_points.all[added.tie].spot.at}").join(" ")
 }
 
 test "a frame that already passes gets no ties" {
-  found = plan(model_of(pole, required_factor: 4.4), :pass)
+  found = plan(scaffold_of(pole, required_factor: 4.4), :pass)
   expect found.layout.passes and found.additions.is_empty() and found.layout.ties == [7]
 }
 
 test "a pinned pole is tied in the middle" {
-  model = model_of(pole, required_factor: 17.0)
-  found = plan(model, :pass)
-  expect found.layout.passes and added_points(model, found) == "0,4"
-  expect found.layout.factor.is_near(4.0 * found.starting_factor, 1e-4)
+  scaffold = scaffold_of(pole, required_factor: 17.0)
+  found = plan(scaffold, :pass)
+  expect found.layout.passes and added_points(scaffold, found) == "0,4"
+  expect found.layout.strength.factor().is_near(4.0 * found.starting_strength.factor(), 1e-4)
 }
 
 test "a factor that's out of reach uses every point once, and doesn't pass" {
-  found = plan(model_of(pole, required_factor: 1000.0), :pass)
+  found = plan(scaffold_of(pole, required_factor: 1000.0), :pass)
   expect not found.layout.passes and found.layout.ties.sorted() == [0, 1, 2, 3, 4, 5, 6, 7]
 }
 
 test "two equally weak poles each get a tie, though the first raises nothing" {
-  model = model_of(pole + pole.replace(" 0,", " 3,").replace("by 3,", "by 0,"), 17.0)
-  found = plan(model, :pass)
-  expect found.layout.passes and added_points(model, found) is "0,4 3,4" | "3,4 0,4"
+  scaffold = scaffold_of(pole + pole.replace(" 0,", " 3,").replace("by 3,", "by 0,"), 17.0)
+  found = plan(scaffold, :pass)
+  expect found.layout.passes and added_points(scaffold, found) is "0,4 3,4" | "3,4 0,4"
+}
+
+// Two pinned poles that don't touch, each with a load of its own.
+const loaded_apart = """
+  tube pole steel 0,0 0,8 repeat 2 by 3,0
+  base pole 0,0 repeat 2 by 3,0
+  load pole 0,8 down 1 group near
+  load pole 3,8 down 1 group far
+  tie-point pole 0,2 stiffness 1e5 repeat 4 by 0,2 repeat 2 by 3,0
+  tie 0,8 repeat 2 by 3,0
+
+  """
+
+test "a tie goes to the case with the least margin, even if another's factor is lower" {
+  scaffold = scaffold_of(loaded_apart + "case a near 2 require 3\ncase b far 1 require 9")
+  found = plan(scaffold, :pass)
+  expect found.layout.passes and added_points(scaffold, found) == "3,4 0,4"
+}
+
+test "where no one tie helps both cases, the first case's buckled shape settles it" {
+  (cases, points) = each(("near 1\ncase b far 1", "0,4 3,4"), ("far 1\ncase b near 1", "3,4 0,4"))
+  scaffold = scaffold_of(loaded_apart + "case a {cases}", 17.0)
+  expect added_points(scaffold, plan(scaffold, :pass)) == points
 }
 
 test "a frame that moves freely is refused, even if a tie would hold it" {
-  expect plan(model_of(pole.replace("tie 0,8", "")), :pass) fails MovesFreely {}
-  expect plan(model_of(portal(0.0)), :pass) fails MovesFreely {}
+  expect plan(scaffold_of(pole.replace("tie 0,8", "")), :pass) fails MovesFreely {}
+  expect plan(scaffold_of(portal(0.0)), :pass) fails MovesFreely {}
+}
+
+fn drawn(edit rng: Rng, statements: Str, most_required: Int, has_cases: Bool) -> Scaffold {
+  required = F64(rng.between(1, most_required))
+  if not has_cases { return scaffold_of(statements, required) }
+  Scaffold(description.parse(with_cases(edit rng, statements, required).together))
+}
+
+// A frame that moves freely counts as having factors of 0.
+fn factors(scaffold: Scaffold, ties: [Size]) -> List<F64> {
+  scaffold.models.map(model => factor_with(model, ties) else 0.0)
+}
+
+fn margin(scaffold: Scaffold, ties: [Size]) -> F64 {
+  scaffold.models
+      .map(model => (factor_with(model, ties) else 0.0) / model.frame.required_factor)
+      .min()
+    else panic("there's a case")
 }
 
 // Checks which layout was chosen, given all the ties that the search had placed when it ended.
-fn check_choice(model: Model, found: Plan, placed: [Size]) {
-  required = model.frame.required_factor
-  fitted = fitted_ties(model.frame).size
+fn check_choice(scaffold: Scaffold, found: Plan, placed: [Size]) {
+  fitted = fitted_ties(scaffold.frame).size
   var chosen = placed.size
-  if strength(model, placed) < required {
-    factors = List.filled_by(placed.size + 1, count => strength(model, placed[..count]))
-    while factors[fitted..].any(other => {
-      other > factors[chosen] * 1.000_001 or factors[chosen] < required <= other
+  if margin(scaffold, placed) < 1.0 {
+    margins = List.filled_by(placed.size + 1, count => margin(scaffold, placed[..count]))
+    while margins[fitted..].any(other => {
+      other > margins[chosen] * 1.000_001 or margins[chosen] < 1.0 <= other
     }) {
       chosen -= 1
     }
   }
 
   expect found.layout.ties == placed[..chosen] and found.additions.size == chosen - fitted
-  expect found.layout.factor == strength(model, placed[..chosen])
+  expect found.layout.strength.factors == factors(scaffold, placed[..chosen])
 }
 
 test "each tie was needed, and no other point would have been better" (seed: u32) {
   var rng = random.new(seed)
-  model = model_of(random_scaffold(edit rng), F64(rng.between(1, 12)))
-  found = plan(model, :pass) catch _ { return }
+  statements = random_scaffold(edit rng)
+  scaffold = drawn(edit rng, statements, 12, has_cases: each(false, true))
+  found = plan(scaffold, :pass) catch _ { return }
 
-  var ties = fitted_ties(model.frame), factor = found.starting_factor
+  var ties = fitted_ties(scaffold.frame)
+  expect found.starting_strength.factors == factors(scaffold, ties)
   for added in found.additions + found.withdrawn {
-    expect factor < model.frame.required_factor
-    for other in 0..model.frame.tie_points.all.size {
+    expect margin(scaffold, ties) < 1.0
+    chosen = margin(scaffold, ties + [added.tie])
+    for other in 0..scaffold.frame.tie_points.all.size {
       if ties.has(other) { continue }
-      expect factor_with(model, ties + [other]) is some(rival) and rival <= added.factor * 1.000_002
+      expect 0.0 < margin(scaffold, ties + [other]) <= chosen * 1.000_002
     }
 
     ties.push(added.tie)
-    factor = added.factor
-    expect factor_with(model, ties) == factor
+    expect added.strength.factors == factors(scaffold, ties)
   }
 
-  check_choice(model, found, ties)
-  expect found.layout.passes or ties.size == model.frame.tie_points.all.size
+  check_choice(scaffold, found, ties)
+  expect found.layout.passes or ties.size == scaffold.frame.tie_points.all.size
 }
 
 test "a layout isn't tolerant if it would move freely without a tie" {
-  layout = plan(model_of(pole), :pass).layout
-  expect layout.passes and not layout.is_tolerant and layout.factors_without == [none]
+  layout = plan(scaffold_of(pole), :pass).layout
+  expect layout.passes and not layout.is_tolerant and layout.strengths_without is [none]
 }
 
 test "a layout isn't tolerant if it would fall short without a tie" {
-  layout = plan(model_of(pole + "tie 0,4", required_factor: 4.0), :pass).layout
-  expect layout.factors_without.all(factor => factor is not none)
+  layout = plan(scaffold_of(pole + "tie 0,4", required_factor: 4.0), :pass).layout
+  expect layout.strengths_without.all(left => left is not none)
   expect layout.passes and not layout.is_tolerant and layout.most_needed() == 1
 }
 
 test "ties are added until any one can go missing" {
-  model = model_of(pole, required_factor: 4.0)
-  found = plan(model, :tolerate_a_missing_tie)
-  expect found.layout.is_tolerant and added_points(model, found) == "0,7"
+  scaffold = scaffold_of(pole, required_factor: 4.0)
+  found = plan(scaffold, :tolerate_a_missing_tie)
+  expect found.layout.is_tolerant and added_points(scaffold, found) == "0,7"
   expect found.additions[0].backs_up == 7
 }
 
@@ -113,34 +159,30 @@ const two_poles = """
   """
 
 test "if no point can back up a tie, every point still gets one" {
-  model = model_of(two_poles + each("load pole 2,4 down 1", ""))
-  found = plan(model, :tolerate_a_missing_tie)
+  scaffold = scaffold_of(two_poles + each("load pole 2,4 down 1", ""))
+  found = plan(scaffold, :tolerate_a_missing_tie)
   expect found.layout.passes and not found.layout.is_tolerant
   expect found.layout.ties.sorted() == [0, 1, 2, 3, 4]
   expect found.additions.all(added => added.backs_up is none)
 }
 
-// A frame that moves freely counts as having a factor of 0.
-fn strength(model: Model, ties: [Size]) -> F64 { factor_with(model, ties) else 0.0 }
-
 fn all_but(ties: [Size], position: Size) -> List<Size> { ties[..position] + ties[position + 1..] }
 
 // Follows a plan step by step, trying every choice that it had. Returns how many ties were backups.
-fn check_tolerant_plan(model: Model, found: Plan) -> Int {
-  required = model.frame.required_factor
-  every_point = List.filled_by(model.frame.tie_points.all.size, tie => Size(tie))
-  var ties = fitted_ties(model.frame), backups = 0
+fn check_tolerant_plan(scaffold: Scaffold, found: Plan) -> Int {
+  every_point = List.filled_by(scaffold.frame.tie_points.all.size, tie => Size(tie))
+  var ties = fitted_ties(scaffold.frame), backups = 0
   for added in found.additions + found.withdrawn {
     free = every_point.filter(tie => not ties.has(tie))
     expect free.has(added.tie)
 
     // Until the frame passes, a tie is for the whole layout. After that it's for the worst loss.
     var relied_on = copy ties, backs_up: Size? = none
-    if strength(model, ties) >= required {
-      left = List.filled_by(ties.size, position => strength(model, all_but(ties, position)))
-      worst = left.find_min_by(factor => factor) else panic("with no ties, the goal was met")
-      expect left[worst] < required
-      if free.any(tie => strength(model, all_but(ties, worst) + [tie]) > 0.0) {
+    if margin(scaffold, ties) >= 1.0 {
+      left = List.filled_by(ties.size, position => margin(scaffold, all_but(ties, position)))
+      worst = left.find_min_by(remaining => remaining) else panic("with no ties, the goal was met")
+      expect left[worst] < 1.0
+      if free.any(tie => margin(scaffold, all_but(ties, worst) + [tie]) > 0.0) {
         relied_on = all_but(ties, worst)
         backs_up = ties[worst]
         backups += 1
@@ -148,28 +190,36 @@ fn check_tolerant_plan(model: Model, found: Plan) -> Int {
     }
 
     expect added.backs_up == backs_up
-    chosen = strength(model, relied_on + [added.tie])
-    expect free.all(tie => strength(model, relied_on + [tie]) <= chosen * 1.000_002)
+    chosen = margin(scaffold, relied_on + [added.tie])
+    expect free.all(tie => margin(scaffold, relied_on + [tie]) <= chosen * 1.000_002)
     ties.push(added.tie)
-    expect added.factor == strength(model, ties)
+    expect added.strength.factors == factors(scaffold, ties)
   }
 
-  check_choice(model, found, ties)
+  check_choice(scaffold, found, ties)
   kept = found.layout.ties
-  var least = strength(model, kept)
-  for position in 0..kept.size { least = min(least, strength(model, all_but(kept, position))) }
-  expect found.layout.is_tolerant == (least >= required)
-  expect least >= required or ties.size == every_point.size
+  var least = margin(scaffold, kept)
+  for position in 0..kept.size {
+    least = min(least, margin(scaffold, all_but(kept, position)))
+  }
+
+  expect found.layout.is_tolerant == (least >= 1.0)
+  expect least >= 1.0 or ties.size == every_point.size
   backups
 }
 
 test "each backup is the best one for the worst loss, and none is spare" (seed: u32) {
   var rng = random.new(seed), backups = 0
+  has_cases = each(false, true)
 
   // Many scaffolds need no backup, so this goes on until it has seen some.
   for _ in 0..200 {
-    model = model_of(random_scaffold(edit rng), F64(rng.between(1, 12)))
-    backups += check_tolerant_plan(model, plan(model, :tolerate_a_missing_tie) catch _ { continue })
+    statements = random_scaffold(edit rng)
+    scaffold = drawn(edit rng, statements, 12, has_cases)
+    backups += check_tolerant_plan(scaffold, plan(scaffold, :tolerate_a_missing_tie) catch _ {
+      continue
+    })
+
     if backups >= 3 { break }
   }
 
@@ -180,18 +230,22 @@ test "the same holds for a heap of tubes, where a tie may have no possible backu
   var rng = random.new(seed)
   for _ in 0..10 {
     var heap = random_heap(edit rng)
-    frame = model_of(heap).frame
+    frame = scaffold_of(heap).frame
     for point in frame.tie_points.all {
       heap.add("load {frame.tubes[point.spot.tube].name} {point.spot.at} down {rng.below(3)}\n")
       if rng.chance(0.5) { heap.add("tie {point.spot.at}\n") }
     }
 
-    model = model_of(heap, F64(rng.between(1, 12)))
-    _ = check_tolerant_plan(model, plan(model, :tolerate_a_missing_tie) catch _ { continue })
+    scaffold = scaffold_of(heap, F64(rng.between(1, 12)))
+    _ = check_tolerant_plan(scaffold, plan(scaffold, :tolerate_a_missing_tie) catch _ { continue })
   }
 }
 
-test additions_to_keep {
+fn kept_of(seen: [F64], required: F64) -> Size {
+  additions_to_keep(seen.map(factor => Margin { passes: factor >= required, scaled: factor }))
+}
+
+test kept_of {
   [1.0], 3.0                                      => 0
   [1.0, 9.0, 3.0], 3.0                            => 2
   [1.0, 4.0, 9.0, 5.0, 2.0], 3.0                  => 2
@@ -207,8 +261,9 @@ test additions_to_keep {
 test "a tie is taken back even if it does less harm than the printed factor shows" {
   var rng = random.new(833_302_091)
   required = F64(rng.between(1, 6))
-  found = plan(model_of(random_scaffold(edit rng), required), :pass)
-  expect found.withdrawn is [last] and 1.750 < last.factor < found.layout.factor < 1.751
+  found = plan(scaffold_of(random_scaffold(edit rng), required), :pass)
+  expect found.withdrawn is [last]
+    and 1.750 < last.strength.factor() < found.layout.strength.factor() < 1.751
 }
 
 // Returns a tower in a wind, with one lift braced. A stiff tie beside soft ones can draw the wind
@@ -237,20 +292,25 @@ fn part_braced_tower(edit rng: Rng) -> Text {
 
 test "a layout that fails is the best that the search saw, whatever the goal" (seed: u32) {
   var rng = random.new(seed), harmed = 0
+  has_cases = each(false, true)
 
   // Most towers are best with every point tied, so this goes on until it has seen some that aren't.
   for _ in 0..200 {
-    model = model_of(part_braced_tower(edit rng), F64(rng.between(1, 20)))
-    plans = Goal.all.map(goal => plan(model, goal))
+    tower = part_braced_tower(edit rng)
+    scaffold = drawn(edit rng, tower, 20, has_cases)
+    plans = Goal.all.map(goal => plan(scaffold, goal))
     expect plans[1].layout.passes == plans[0].layout.passes
     for found in plans.filter(each_plan => not each_plan.layout.passes) {
-      seen = [found.starting_factor] + found.additions.map(added => added.factor)
-      expect seen.all(factor => factor <= found.layout.factor * 1.000_002)
+      kept = found.layout.ties
+      for count in kept.size - found.additions.size..kept.size {
+        expect margin(scaffold, kept[..count]) <= margin(scaffold, kept) * 1.000_002
+      }
     }
 
-    _ = check_tolerant_plan(model, plans[1])
-    fully_tied = strength(model, List.filled_by(model.frame.tie_points.all.size, tie => Size(tie)))
-    if fully_tied < min(model.frame.required_factor, 0.999 * plans[0].layout.factor) { harmed += 1 }
+    _ = check_tolerant_plan(scaffold, plans[1])
+    fully_tied =
+      margin(scaffold, List.filled_by(scaffold.frame.tie_points.all.size, tie => Size(tie)))
+    if fully_tied < min(1.0, 0.999 * margin(scaffold, plans[0].layout.ties)) { harmed += 1 }
     if harmed >= 2 { break }
   }
 
@@ -260,20 +320,29 @@ test "a layout that fails is the best that the search saw, whatever the goal" (s
 test "finite elements agree with the verdicts" (seed: u32, goal: Goal) {
   var rng = random.new(seed)
   required = F64(rng.between(1, 6))
-  model = model_of(random_scaffold(edit rng), required)
-  found = plan(model, goal) catch _ { return }
-  layout = found.layout
-  expect layout.meets(goal)
-    or layout.ties.size + found.withdrawn.size == model.frame.tie_points.all.size
-
-  if layout.passes {
-    expect Reference(model.frame, layout.ties).is_stable(0.9999 * required)
+  statements = random_scaffold(edit rng)
+  files = if each(false, true) {
+    with_cases(edit rng, statements, required)
+  } else {
+    CaseFiles { together: heading(required) + statements, alone: [heading(required) + statements] }
   }
 
-  if layout.is_tolerant {
-    for position in 0..layout.ties.size {
-      others = layout.ties[..position] + layout.ties[position + 1..]
-      expect Reference(model.frame, others).is_stable(0.9999 * required)
+  scaffold = Scaffold(description.parse(files.together))
+  found = plan(scaffold, goal) catch _ { return }
+  layout = found.layout
+  expect layout.meets(goal)
+    or layout.ties.size + found.withdrawn.size == scaffold.frame.tie_points.all.size
+
+  for frame in files.alone.map(text => description.parse(text)) {
+    if layout.passes {
+      expect Reference(frame, layout.ties).is_stable(0.9999 * frame.required_factor)
+    }
+
+    if layout.is_tolerant {
+      for position in 0..layout.ties.size {
+        others = all_but(layout.ties, position)
+        expect Reference(frame, others).is_stable(0.9999 * frame.required_factor)
+      }
     }
   }
 }
