@@ -45,10 +45,6 @@ fn read_scaffold(bytes: [u8]) -> Scaffold {
     fail Refusal { exit_code: 2, message: place + invalid.message }
   }
 
-  if not frame.cases.is_empty() {
-    fail Refusal { exit_code: 2, message: "load cases can't be reported on yet" }
-  }
-
   Scaffold(frame)
 }
 
@@ -66,20 +62,27 @@ fn free_movement(scaffold: Scaffold) -> Refusal {
 
 fn present(scaffold: Scaffold, plan: Plan, goal: Goal, picture: Path?) {
   claim if succeeds {
-    io.printed() is some(out)
-      and out.starts_with(report.verdict_lines(scaffold.models[0], plan.layout).bytes)
+    io.printed() is some(out) and out.starts_with(report.verdict_lines(scaffold, plan.layout).bytes)
   }
 
-  model = scaffold.models[0]
-  state = statics.solve(model, plan.layout.ties) else panic("a rated layout stands")
+  layout = plan.layout
+  states = scaffold.models.map(model => {
+    statics.solve(model, layout.ties) else panic("a rated layout stands")
+  })
+
+  case = layout.strength.governing
+  (model, state) = (scaffold.models[case], states[case])
   figure = Figure(model, state)
-  if picture is some(path) { io.save(path, svg.draw(model, figure, plan.layout, state)) }
+  if picture is some(path) {
+    io.save(path, svg.draw(scaffold, layout, case, figure, state))
+  }
 
   sections = [
-    report.verdicts(model, plan, goal) + report.uplift_warnings(model, state),
-    "{report.caption(plan.layout)}\n{sketch.draw(model, figure, plan.layout.ties)}",
-    report.additions_table(model, plan),
-    report.ties_table(model, plan.layout, state),
+    report.verdicts(scaffold, plan, goal) + report.uplift_warnings(scaffold, layout, states),
+    report.cases_table(scaffold, layout),
+    "{report.caption(scaffold, layout, case)}\n{sketch.draw(model, figure, layout.ties)}",
+    report.additions_table(scaffold, plan),
+    report.ties_table(scaffold, layout, case, state),
     report.tubes_table(model, state),
   ]
   text = sections.filter(section => not section.is_empty()).join("\n")
@@ -106,7 +109,7 @@ fn run(options: Options) -> u8 {
         identical(planned, scaffold)
           and (goal is :tolerate_a_missing_tie) == options.tolerant
           and io.printed() is some(out)
-          and out.starts_with(report.verdict_lines(scaffold.models[0], plan.layout).bytes)
+          and out.starts_with(report.verdict_lines(scaffold, plan.layout).bytes)
           and result == exit_code_for(plan.layout, options.tolerant)
       }
     }

@@ -3,11 +3,12 @@ import random
 import vectors { Vec2, vec2 }
 import server/scenarios { CommandResult, read_file, run_command, write_file }
 import ./frame { Frame }
+import ./geometry { Point }
 import ./leaning
 import ./linkage
 import ./model { Model }
 import ./reference { Reference }
-import ./samples { heading, random_scaffold }
+import ./samples { heading, random_scaffold, with_cases }
 
 const example: [u8] = embed "../examples/independent.txt"
 
@@ -184,6 +185,58 @@ test "a coupler that could hold either of two transoms is refused, unless they'r
   })
 }
 
+test "one layout is found for all of the cases, and each figure's case is named" with scenarios {
+  (name, exit_code, command) = each(
+    ("four_cases", u8(0), "-"),
+    ("four_cases_tolerant", u8(0), "- --tolerant"),
+    ("harmful_tie_in_storm", u8(1), "- --tolerant"),
+    ("overloaded_case", u8(1), "-"),
+  )
+
+  with_tool(() => {
+    result = run_command(command, input: golden_text("{name}.txt"))
+    expect result.exit_code == exit_code
+    expect result.stdout.cut_text("Tie at").0 == golden_text("{name}.report").cut_text("Tie at").0
+  })
+}
+
+test "a warning names the first of the worst ties, and then the first case" with scenarios {
+  // Each case pushes on one of two like masts, which tips the sole as much if its tie is missing.
+  // That's with 1 kN and the other tie's 0.13 kN, 2 m up, over the 3 m between the bases.
+  (first, step, case) = each(("1,2", "1,0", "b"), ("2,2", "-1,0", "a"))
+  masts = heading(2.0) + """
+    tube sole steel 0,0 3,0
+    tube mast steel 1,0 1,2 repeat 2 by 1,0
+    coupler mast sole stiffness 100
+    base sole 0,0 repeat 2 by 3,0
+    load mast 1,2 out 1 group near
+    load mast 2,2 out 1 group far
+    tie-point mast {first} stiffness 1e6 repeat 2 by {step}
+    tie 1,2 repeat 2 by 1,0
+    case a far 1
+    case b near 1
+    case c near 1.0001
+    """
+  with_tool(() => {
+    expect warnings_in(run_command("-", input: masts).stdout)
+      == "Warning: without the tie at {first}, the base at 0,0 "
+        + "has to be held down against 0.75 kN in case {case}."
+  })
+}
+
+test "a group that's unlisted, or a deck that's turned upward, is refused" with scenarios {
+  input = golden_text("four_cases.txt")
+  with_tool(() => {
+    expect run_command("-", input: input.replace("case loading bricks 1 work 0.5 require 4\n", ""))
+      == refusal(2, "line 9: no case lists the group 'bricks'")
+    expect run_command("-", input: input.replace("storm-in work 0.25", "storm-in work -0.25"))
+      == refusal(
+        2,
+        "line 15: in case 'storm-in', the multiplier for 'work' turns the deck on line 8 upward",
+      )
+  })
+}
+
 test "bad input exits with 2" with scenarios {
   with_tool(() => {
     expect run_command("nowhere") == refusal(2, "\"nowhere\": no such file or folder")
@@ -249,7 +302,7 @@ fn rows_under(title: Str, stdout: Str) -> List<List<Text>> {
 
 // Returns the ties in the order of the table of pulls.
 fn listed_ties(stdout: Str, frame: Frame) -> List<Size> {
-  rows_under("Pull kN", stdout).map(row => {
+  rows_under("Leaning pull kN", stdout).map(row => {
     frame.tie_points.all.find_where(permitted => "{permitted.spot.at}" == row[0])
       else panic("it's not permitted")
   })
@@ -302,33 +355,49 @@ fn checked_lifts(model: Model, layout: [Size]) -> List<F64>? {
   })
 }
 
-fn expected_warnings(model: Model, layout: [Size]) -> List<Text> {
-  in_place = checked_lifts(model, layout) else panic("it stood")
-  losses = layout.filter_map(missing => {
-    lifts = try checked_lifts(model, layout.filter(tie => tie != missing))
-    (model.frame.tie_points.all[missing].spot.at, lifts)
+fn warnings_in(stdout: Str) -> Text {
+  stdout.lines().filter(line => line.starts_with("Warning")).join("\n")
+}
+
+// The force at each base in one case, with one tie missing or none.
+data Lifts { missing: Point?, ending: Text, forces: List<F64> }
+
+fn first_greatest(all: [Lifts], base: Int) -> Lifts? {
+  all.first_where(lifts => all.all(other => other.forces[base] <= lifts.forces[base]))
+}
+
+// Takes each case's model, and the words that end a sentence about it.
+fn expected_warnings(cases: [(Model, Text)], layout: [Size]) -> Text {
+  frame = cases[0].0.frame
+  in_place = cases.map(((model, ending)) => {
+    Lifts { missing: none, ending, forces: checked_lifts(model, layout) else panic("it stood") }
   })
 
+  losses = layout.flat_map(missing => cases.filter_map(((model, ending)) => {
+    forces = try checked_lifts(model, layout.filter(tie => tie != missing))
+    Lifts { missing: frame.tie_points.all[missing].spot.at, ending, forces }
+  }))
+
   var first = List<Text>(), later = List<Text>()
-  for index, base in model.frame.bases {
-    if in_place[index] > 0.0 {
+  for index, base in frame.bases {
+    whole = first_greatest(in_place, index) else panic("there's a case")
+    if whole.forces[index] > 0.0 {
       first.push(
         "Warning: these results need the base at {base.spot.at} "
-          + "to be held down against {in_place[index].to_fixed(2)} kN."
+          + "to be held down against {whole.forces[index].to_fixed(2)} kN{whole.ending}"
       )
     }
 
-    (tie, lifts) =
-      losses.first_where(loss => losses.all(other => other.1[index] <= loss.1[index])) else continue
-    if lifts[index] > 0.0 and lifts[index] > in_place[index] {
+    loss = first_greatest(losses, index) else continue
+    if loss.missing is some(tie) and loss.forces[index] > max(0.0, whole.forces[index]) {
       later.push(
         "Warning: without the tie at {tie}, the base at {base.spot.at} "
-          + "has to be held down against {lifts[index].to_fixed(2)} kN."
+          + "has to be held down against {loss.forces[index].to_fixed(2)} kN{loss.ending}"
       )
     }
   }
 
-  first + later
+  (first + later).join("\n")
 }
 
 // Reads a run as its user would, and checks it against the finite elements and the rigid bars.
@@ -379,8 +448,7 @@ fn check_run(result: CommandResult, frame: Frame, must_be_tolerant: Bool) {
     expect fully_tied <= factor and fully_tied < frame.required_factor
   }
 
-  expect lines.filter(line => line.starts_with("Warning")).join("\n")
-    == expected_warnings(model, layout).join("\n")
+  expect warnings_in(result.stdout) == expected_warnings([(model, ".")], layout)
   check_tubes_table(result.stdout, frame, reference)
 }
 
@@ -407,6 +475,22 @@ test "every base that would lift is warned of" (seed: u32, must_be_tolerant: Boo
   with_tool(() => {
     result = run_command(if must_be_tolerant { "- --tolerant" } else { "-" }, input: input)
     check_run(result, description.parse(input), must_be_tolerant)
+  })
+}
+
+test "each base's warnings are the greatest of any case" (seed: u32) with scenarios {
+  var rng = random.new(seed)
+  undecked = random_scaffold(edit rng).lines().filter(line => not line.starts_with("deck"))
+  files = with_cases(edit rng, undecked.join("\n"), F64(rng.between(1, 40)))
+  cases = List.filled_by(files.alone.size, case => {
+    (Model(description.parse(files.alone[case])), " in case c{case}.")
+  })
+
+  with_tool(() => {
+    result = run_command("-", input: files.together)
+    if result.exit_code == 3 { return }
+    expect warnings_in(result.stdout)
+      == expected_warnings(cases, listed_ties(result.stdout, cases[0].0.frame))
   })
 }
 

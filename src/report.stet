@@ -1,10 +1,12 @@
 // Puts a plan into words and tables.
 import printf
 import unicode
+import ./envelope
 import ./frame { TiePoint }
 import ./geometry { Point }
 import ./leaning
 import ./model { Model }
+import ./scaffold { Scaffold, Strength }
 import ./statics { Equilibrium }
 import ./ties { Goal, Plan, Rating }
 import ./uplift
@@ -15,39 +17,51 @@ pub fn factor_text(factor: F64) -> Text {
 }
 
 // Adding 0 turns -0.00 into 0.00.
-pub fn force_text(force: F64) -> Text { (force.round_to(2) + 0.0).to_fixed(2) }
+pub fn force_text(force: F64) -> Text { (envelope.as_printed(force) + 0.0).to_fixed(2) }
 
 pub fn origin(tied: TiePoint) -> Text {
   if tied.is_fitted { "fitted" } else { "added" }
 }
 
-fn point_of(model: Model, tie: Size) -> Point { model.frame.tie_points.all[tie].spot.at }
+fn point_of(scaffold: Scaffold, tie: Size) -> Point { scaffold.frame.tie_points.all[tie].spot.at }
+
+fn case_name(scaffold: Scaffold, case: Size) -> Text {
+  printf.replace_control_chars(scaffold.frame.cases[case].name)
+}
+
+// Returns the words that end a sentence about one case, which a file with no cases goes without.
+pub fn in_case(scaffold: Scaffold, case: Size) -> Text {
+  if scaffold.has_cases() { " in case {case_name(scaffold, case)}" } else { "" }
+}
+
+fn factor_in_case(scaffold: Scaffold, strength: Strength) -> Text {
+  factor_text(strength.factor()) + in_case(scaffold, strength.governing)
+}
 
 // Returns the positions in a layout, in the order that the table of pulls lists its ties.
-fn table_order(model: Model, layout: [Size]) -> List<Int> {
+fn table_order(scaffold: Scaffold, layout: [Size]) -> List<Int> {
   positions = List.filled_by(layout.size, position => position)
-  positions.sorted_by(position => -point_of(model, layout[position]).y)
+  positions.sorted_by(position => -point_of(scaffold, layout[position]).y)
 }
 
 // Returns the first two lines of the report.
-pub fn verdict_lines(model: Model, layout: Rating) -> Text {
+pub fn verdict_lines(scaffold: Scaffold, layout: Rating) -> Text {
   claim result.bytes
-    == strength_verdict(model, layout).bytes
+    == strength_verdict(scaffold, layout).bytes
       + ['\n']
-      + tolerance_verdict(model, layout).bytes
+      + tolerance_verdict(scaffold, layout).bytes
       + ['\n']
 
-  "{strength_verdict(model, layout)}\n{tolerance_verdict(model, layout)}\n"
+  "{strength_verdict(scaffold, layout)}\n{tolerance_verdict(scaffold, layout)}\n"
 }
 
-pub fn verdicts(model: Model, plan: Plan, goal: Goal) -> Text {
-  claim result.starts_with(verdict_lines(model, plan.layout))
+pub fn verdicts(scaffold: Scaffold, plan: Plan, goal: Goal) -> Text {
+  claim result.starts_with(verdict_lines(scaffold, plan.layout))
 
-  var text = verdict_lines(model, plan.layout)
+  var text = verdict_lines(scaffold, plan.layout)
   if plan.withdrawn.last() is some(last) {
-    text.add(
-      "With every permitted point tied, the factor would be {factor_text(last.strength.factor())}.\n"
-    )
+    factor = factor_in_case(scaffold, last.strength)
+    text.add("With every permitted point tied, the factor would be {factor}.\n")
   } else if not plan.layout.meets(goal) {
     text.add("No permitted point is left for another tie.\n")
   }
@@ -55,17 +69,18 @@ pub fn verdicts(model: Model, plan: Plan, goal: Goal) -> Text {
   text
 }
 
-pub fn strength_verdict(model: Model, layout: Rating) -> Text {
+pub fn strength_verdict(scaffold: Scaffold, layout: Rating) -> Text {
   claim result.starts_with(if layout.passes { "PASSES with " } else { "FAILS with " })
   claim result.contains("the buckling factor is {factor_text(layout.strength.factor())}, ")
 
   verdict = if layout.passes { "PASSES" } else { "FAILS" }
+  case = layout.strength.governing
   "{verdict} with {layout.ties.size.with_noun("tie", "ties")}: "
     + "the buckling factor is {factor_text(layout.strength.factor())}, "
-    + "and {model.frame.required_factor} is required."
+    + "and {scaffold.models[case].frame.required_factor} is required{in_case(scaffold, case)}."
 }
 
-fn tolerance_verdict(model: Model, layout: Rating) -> Text {
+fn tolerance_verdict(scaffold: Scaffold, layout: Rating) -> Text {
   claim if layout.ties.is_empty() {
     result == "There's no tie that could go missing."
   } else {
@@ -73,9 +88,9 @@ fn tolerance_verdict(model: Model, layout: Rating) -> Text {
   }
 
   position = layout.most_needed() else return "There's no tie that could go missing."
-  loss = "without the tie at {point_of(model, layout.ties[position])}"
+  loss = "without the tie at {point_of(scaffold, layout.ties[position])}"
   outcome = if layout.strengths_without[position] is some(left) {
-    "the factor is {factor_text(left.factor())}"
+    "the factor is {factor_in_case(scaffold, left)}"
   } else {
     "the frame can move freely"
   }
@@ -87,66 +102,94 @@ fn tolerance_verdict(model: Model, layout: Rating) -> Text {
   }
 }
 
-pub fn caption(layout: Rating) -> Str {
-  if layout.strength.factor().is_finite() {
-    "The buckled shape, exaggerated, with the wall on the left:"
+pub fn caption(scaffold: Scaffold, layout: Rating, case: Size) -> Text {
+  subject = if scaffold.has_cases() { "Case {case_name(scaffold, case)}. " } else { "" }
+  if layout.strength.factors[case].is_finite() {
+    "{subject}The buckled shape, exaggerated, with the wall on the left:"
   } else {
-    "Nothing is in compression, so the frame doesn't buckle:"
+    "{subject}Nothing is in compression, so the frame doesn't buckle:"
   }
 }
 
-pub fn uplift_warnings(model: Model, state: Equilibrium) -> Text {
+// `states` has one for each case.
+pub fn uplift_warnings(scaffold: Scaffold, layout: Rating, states: [Equilibrium]) -> Text {
+  bases = scaffold.frame.bases
+  in_place = bases.map(base => {
+    envelope.greatest(List.filled_by(states.size, case => {
+      uplift.lift(scaffold.models[case], states[case], base)
+    }))
+  })
+
   var text = ""
-  for base in model.frame.bases {
-    lift = uplift.lift(model, state, base)
-    if lift > 0.0 {
-      text.add("Warning: these results need the base at {base.spot.at} ")
-      text.add("to be held down against {force_text(lift)} kN.\n")
+  for index, lift in in_place {
+    if lift.force > 0.0 {
+      text.add("Warning: these results need the base at {bases[index].spot.at} to be held down ")
+      text.add("against {force_text(lift.force)} kN{in_case(scaffold, lift.case)}.\n")
     }
   }
 
-  listed = table_order(model, state.ties).map(position => state.ties[position])
-  for index, worst in uplift.worst_losses(model, listed) {
-    base = model.frame.bases[index]
-    if worst is some(loss) and loss.lift > max(0.0, uplift.lift(model, state, base)) {
-      text.add("Warning: without the tie at {point_of(model, loss.tie)}, ")
-      text.add("the base at {base.spot.at} has to be held down ")
-      text.add("against {force_text(loss.lift)} kN.\n")
+  listed = table_order(scaffold, layout.ties).map(position => layout.ties[position])
+  for index, worst in uplift.worst_losses(scaffold, listed) {
+    if worst is some(loss) and loss.lift > max(0.0, in_place[index].force) {
+      text.add("Warning: without the tie at {point_of(scaffold, loss.tie)}, ")
+      text.add("the base at {bases[index].spot.at} has to be held down ")
+      text.add("against {force_text(loss.lift)} kN{in_case(scaffold, loss.case)}.\n")
     }
   }
 
   text
 }
 
-pub fn additions_table(model: Model, plan: Plan) -> Text {
-  if plan.additions.is_empty() { return "" }
-  var rows: List<List<Text>> = [
-    ["Tie added at", "Factor", ""],
-    ["(as described)", factor_text(plan.starting_strength.factor()), ""],
-  ]
-  for added in plan.additions {
-    reason = if added.backs_up is some(tie) { "backs up {point_of(model, tie)}" } else { "" }
-    rows.push(["{point_of(model, added.tie)}", factor_text(added.strength.factor()), reason])
+pub fn cases_table(scaffold: Scaffold, layout: Rating) -> Text {
+  if not scaffold.has_cases() { return "" }
+  var rows: List<List<Text>> = [["Case", "Factor", "Required", ""]]
+  for case, factor in layout.strength.factors {
+    required = scaffold.models[case].frame.required_factor
+    verdict = if factor >= required { "passes" } else { "FAILS" }
+    rows.push([case_name(scaffold, case), factor_text(factor), "{required}", verdict])
   }
 
-  unicode.format_table(rows, [:left, :right, :left])
+  unicode.format_table(rows, [:left, :right, :right, :left])
 }
 
-pub fn ties_table(model: Model, layout: Rating, state: Equilibrium) -> Text {
+// Returns the governing factor, and its case if the file has any.
+fn factor_cells(scaffold: Scaffold, strength: Strength) -> List<Text> {
+  factor = factor_text(strength.factor())
+  if scaffold.has_cases() { [factor, case_name(scaffold, strength.governing)] } else { [factor] }
+}
+
+pub fn additions_table(scaffold: Scaffold, plan: Plan) -> Text {
+  if plan.additions.is_empty() { return "" }
+  var rows: List<List<Text>> = [
+    ["Tie added at", "Factor", if scaffold.has_cases() { "Case" } else { "" }],
+    ["(as described)"] + factor_cells(scaffold, plan.starting_strength),
+  ]
+  for added in plan.additions {
+    reason = if added.backs_up is some(tie) { "backs up {point_of(scaffold, tie)}" } else { "" }
+    rows.push(
+      ["{point_of(scaffold, added.tie)}"] + factor_cells(scaffold, added.strength) + [reason]
+    )
+  }
+
+  unicode.format_table(rows, [:left, :right, :left, :left])
+}
+
+pub fn ties_table(scaffold: Scaffold, layout: Rating, case: Size, state: Equilibrium) -> Text {
   if layout.ties.is_empty() { return "" }
   var rows: List<List<Text>> = [
     ["Tie at", "", "Pull kN", "Leaning pull kN", "Leaning push kN", "Factor without it"],
   ]
+  model = scaffold.models[case]
   leaning_forces = leaning.greatest_forces(model, state)
-  for position in table_order(model, layout.ties) {
+  for position in table_order(scaffold, layout.ties) {
     tie = layout.ties[position]
     rows.push([
-      "{point_of(model, tie)}",
+      "{point_of(scaffold, tie)}",
       origin(model.frame.tie_points.all[tie]),
       force_text(statics.tie_pull(model, state.movements, tie)),
       if leaning_forces is some(forces) { force_text(forces[position].pull) } else { "buckled" },
       if leaning_forces is some(forces) { force_text(forces[position].push) } else { "buckled" },
-      layout.strengths_without[position].map(left => factor_text(left.factor()))
+      layout.strengths_without[position].map(left => factor_text(left.factors[case]))
         else "moves freely",
     ])
   }

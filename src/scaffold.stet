@@ -25,6 +25,8 @@ pub fn Scaffold.new(frame: Frame) -> Scaffold {
   Scaffold { frame, models: frame.cases.map(case => Model(frame.under(case))) }
 }
 
+pub fn Scaffold.has_cases(self) -> Bool { not @frame.cases.is_empty() }
+
 // A margin is a factor divided by the required one. `scaled` is that times the file's required
 // factor, which changes no comparison. It leaves a file with no cases comparing its very factors,
 // where a division could round two of them together.

@@ -4,6 +4,7 @@ import vectors { Vec2, vec2 }
 import ./figure { Figure }
 import ./model { Model }
 import ./report
+import ./scaffold { Scaffold }
 import ./statics { Equilibrium }
 import ./ties { Rating }
 
@@ -23,7 +24,15 @@ fn Page.place(self, point: Vec2<F64>) -> Vec2<F64> {
   vec2((wall_face + gap_from_wall + offset.x).round_to(1), (top + offset.y).round_to(1))
 }
 
-pub fn draw(model: Model, figure: Figure, layout: Rating, state: Equilibrium) -> Text {
+// `figure` and `state` are those of the case.
+pub fn draw(
+  scaffold: Scaffold,
+  layout: Rating,
+  case: Size,
+  figure: Figure,
+  state: Equilibrium,
+) -> Text {
+  model = scaffold.models[case]
   page = Page {
     corner: vec2(figure.low.x, figure.high.y),
     pixels_per_metre: max(30.0, 640.0 / (figure.high - figure.low).length()),
@@ -35,8 +44,8 @@ pub fn draw(model: Model, figure: Figure, layout: Rating, state: Equilibrium) ->
   picture: Html = """
     <svg xmlns="http://www.w3.org/2000/svg" width="{width}" height="{height}" viewBox="0 0 {width} {height}" font-family="sans-serif" font-size="13">
     <rect width="{width}" height="{height}" fill="#ffffff"/>
-    <text x="20" y="28" font-size="15" font-weight="bold">{report.strength_verdict(model, layout)}</text>
-    <text x="20" y="48" fill="#555555">{report.caption(layout)}</text>
+    <text x="20" y="28" font-size="15" font-weight="bold">{report.strength_verdict(scaffold, layout)}</text>
+    <text x="20" y="48" fill="#555555">{report.caption(scaffold, layout, case)}</text>
     <rect x="{wall_face - 24.0}" y="{top - 16.0}" width="24" height="{far.y - top + 32.0}" fill="#d9c7b0"/>
     <g fill="none" stroke="#c2c8ce" stroke-width="2">{straight_frame(model, page)}</g>
     <g fill="#e8a33d">{decks(model, page)}</g>

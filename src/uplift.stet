@@ -3,11 +3,12 @@
 // The analysis holds every base still, but a real base plate can't hold a standard down.
 import ./frame { Base }
 import ./model { Model }
+import ./scaffold { Scaffold }
 import ./statics { Equilibrium }
 import ./ties { without }
 
-// A missing tie, and the force that then has to hold some base down.
-pub data Loss { tie: Size, lift: F64 }
+// A missing tie, and the force that then has to hold some base down in one case.
+pub data Loss { tie: Size, case: Size, lift: F64 }
 
 // Returns the force that has to hold a base down, which is negative if it bears on the ground. It's
 // rounded as it's printed, so that forces which look the same count as the same.
@@ -15,36 +16,41 @@ pub fn lift(model: Model, state: Equilibrium, base: Base) -> F64 {
   -statics.base_reaction(model, state.movements, base).y.round_to(2)
 }
 
-// Returns the loss that lifts each base most, or the first in `layout` of several that are as bad.
-// A loss that leaves the frame free doesn't count.
-pub fn worst_losses(model: Model, layout: [Size]) -> List<Loss?> {
-  claim result.size == model.frame.bases.size
+// Returns the loss that lifts each base most. Of several that are as bad, it's the first in
+// `layout`, and then the first case. A loss that leaves the frame free doesn't count.
+pub fn worst_losses(scaffold: Scaffold, layout: [Size]) -> List<Loss?> {
+  claim result.size == scaffold.frame.bases.size
 
-  // No loss lifts a base by more than the one that's given.
+  // No loss, in any case, lifts a base by more than the one that's given.
   claim every tie in layout {
-    if statics.solve(model, without(layout, tie)) is some(state) {
-      every index, base in model.frame.bases {
-        result[index] is some(loss) and not (lift(model, state, base) > loss.lift)
+    every model in scaffold.models {
+      if statics.solve(model, without(layout, tie)) is some(state) {
+        every index, base in scaffold.frame.bases {
+          result[index] is some(loss) and not (lift(model, state, base) > loss.lift)
+        }
       }
     }
   }
 
-  // The force that's given is that base's, without the tie that's named.
-  claim every index, base in model.frame.bases {
+  // The force that's given is that base's, without the tie and in the case that are named.
+  claim every index, base in scaffold.frame.bases {
     if result[index] is some(loss) {
       layout.has(loss.tie)
+        and scaffold.models.get(loss.case) is some(model)
         and statics.solve(model, without(layout, loss.tie)) is some(state)
         and identical(loss.lift, lift(model, state, base))
     }
   }
 
-  var worst: List<Loss?> = List.filled(model.frame.bases.size, none)
+  var worst: List<Loss?> = List.filled(scaffold.frame.bases.size, none)
   for tie in layout {
-    state = statics.solve(model, without(layout, tie)) else continue
-    for index, base in model.frame.bases {
-      loss = Loss { tie, lift: lift(model, state, base) }
-      is_worse = if worst[index] is some(earlier) { loss.lift > earlier.lift } else { true }
-      if is_worse { worst[index] = loss }
+    for case, model in scaffold.models {
+      state = statics.solve(model, without(layout, tie)) else continue
+      for index, base in scaffold.frame.bases {
+        loss = Loss { tie, case, lift: lift(model, state, base) }
+        is_worse = if worst[index] is some(earlier) { loss.lift > earlier.lift } else { true }
+        if is_worse { worst[index] = loss }
+      }
     }
   }
 
