@@ -1,4 +1,4 @@
-// scaffold-ties FILE [--tolerant] [--svg PICTURE]
+// scaffold-ties FILE [--tolerant] [--case NAME] [--svg PICTURE]
 //
 // Reads a scaffold frame, adds wall ties until it's safe against buckling, and reports on it.
 import cli
@@ -19,10 +19,13 @@ import ./ties { Goal, Plan, Rating }
 data Options {
   file: cli.FileOrDash,  // the frame, as README.md describes it
   tolerant: Bool,        // go on adding ties until the frame passes with any one of them missing
+  case: Text?,           // draw this load case, and list its forces alone
   svg: cli.File?,        // also draw the buckled shape to scale, in this file
 }
 
-Options is cli.Cli { file as "FILE", svg as "--svg PICTURE" }
+Options is cli.Cli {
+  file as "FILE", case as "--case NAME", svg as "--svg PICTURE"
+}
 
 data Refusal { exit_code: u8, message: Text } where 2 <= exit_code <= 3
 
@@ -48,6 +51,11 @@ fn read_scaffold(bytes: [u8]) -> Scaffold {
   Scaffold(frame)
 }
 
+fn case_named(scaffold: Scaffold, name: Str) -> Size {
+  scaffold.frame.cases.find_where(case => case.name == name)
+    else fail Refusal { exit_code: 2, message: "no case is named '{name}'" }
+}
+
 // Loads play no part in it, so any case will do.
 fn free_movement(scaffold: Scaffold) -> Refusal {
   model = scaffold.models[0]
@@ -60,7 +68,7 @@ fn free_movement(scaffold: Scaffold) -> Refusal {
   }
 }
 
-fn present(scaffold: Scaffold, plan: Plan, goal: Goal, picture: Path?) {
+fn present(scaffold: Scaffold, plan: Plan, goal: Goal, only_case: Size?, picture: Path?) {
   claim if succeeds {
     io.printed() is some(out) and out.starts_with(report.verdict_lines(scaffold, plan.layout).bytes)
   }
@@ -70,7 +78,7 @@ fn present(scaffold: Scaffold, plan: Plan, goal: Goal, picture: Path?) {
     statics.solve(model, layout.ties) else panic("a rated layout stands")
   })
 
-  case = layout.strength.governing
+  case = only_case else layout.strength.governing
   (model, state) = (scaffold.models[case], states[case])
   figure = Figure(model, state)
   if picture is some(path) {
@@ -97,7 +105,7 @@ spec fn exit_code_for(layout: Rating, must_be_tolerant: Bool) -> Int {
 
 fn run(options: Options) -> u8 {
   // Nothing is reported for a frame that was refused.
-  claim before present(_, _, _, _) { ties.plan returned _ }
+  claim before present(_, _, _, _, _) { ties.plan returned _ }
 
   // A picture that couldn't be saved isn't passed over.
   claim if succeeds { io.save never failed }
@@ -117,13 +125,14 @@ fn run(options: Options) -> u8 {
 
   bytes = io.reader_or_stdin(options.file.path()).read_all()
   scaffold = read_scaffold(bytes)
+  only_case = options.case.map(name => case_named(scaffold, name))
   if options.svg is some(picture) and holds_exactly(picture.path(), bytes) {
     fail Refusal { exit_code: 2, message: "the picture would replace the frame's file" }
   }
 
   goal: Goal = if options.tolerant { :tolerate_a_missing_tie } else { :pass }
   plan = ties.plan(scaffold, goal) catch _ { fail free_movement(scaffold) }
-  present(scaffold, plan, goal, options.svg?.path())
+  present(scaffold, plan, goal, only_case, options.svg?.path())
   if plan.layout.meets(goal) { 0 } else { 1 }
 }
 
@@ -134,7 +143,7 @@ fn main() -> u8 {
   claim run called or cli.read<Options> failed _
 
   // The report is the first thing that's printed.
-  claim before present(_, _, _, _) { io.printed() == [] }
+  claim before present(_, _, _, _, _) { io.printed() == [] }
 
   // A frame that can move freely exits with 3, and nothing is printed or saved.
   claim if ties.plan failed _ { result == 3 and io.printed() == [] and io.save never called }

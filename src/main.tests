@@ -200,6 +200,67 @@ test "one layout is found for all of the cases, and each figure's case is named"
   })
 }
 
+test "--case shows one case on the same layout" with scenarios {
+  with_tool(() => {
+    expect run_command("- --case storm-in", input: golden_text("four_cases.txt"))
+      == CommandResult { stdout: golden_text("four_cases_storm_in.report") }
+  })
+}
+
+test "--case refuses a name that the file doesn't have" with scenarios {
+  input = each(golden_text("four_cases.txt"), pole + "require 3")
+  with_tool(() => {
+    expect run_command("- --case gusty --svg shape.svg", input: input)
+      == refusal(2, "no case is named 'gusty'")
+    expect read_file("shape.svg") is none
+  })
+}
+
+test "a case that can't buckle is captioned so, and doesn't hide one that fails" with scenarios {
+  input = pole.replace("0.25", "0.25 group top") + "require 30\ncase idle\ncase loaded top 1"
+  with_tool(() => {
+    result = run_command("- --case idle --svg idle.svg", input: input)
+    caption = "Case idle. Nothing is in compression, so the frame"
+    verdict = "FAILS with 2 ties: the buckling factor is 8.917, and 30 is required in case loaded."
+    expect result.exit_code == 1 and result.stdout.starts_with(verdict)
+    expect result.stdout.contains("\nidle    unlimited        30  passes\n")
+    expect result.stdout.contains("\n{caption}")
+    expect read_file("idle.svg") is some(picture)
+      and picture.contains(verdict)
+      and picture.contains(caption)
+  })
+}
+
+test "the picture has one case's pulls, and only the decks that it loads" with scenarios {
+  input = golden_text("four_cases.txt") + "case bare"
+  (option, case, decks, pull) = each(
+    ("", "working", 7, "1.38"),
+    ("--case storm-in", "storm-in", 7, "-5.52"),
+    ("--case bare", "bare", 5, "0.00"),
+  )
+
+  with_tool(() => {
+    expect run_command("- --svg shape.svg {option}", input: input).exit_code == 0
+    picture = read_file("shape.svg") else panic("it wasn't saved")
+    expect picture.contains("is 3.023, and 3 is required in case working.<")
+    expect picture.contains(">Case {case}. The buckled shape")
+    expect picture.contains("added tie at 0.3,6, pull {pull} kN")
+
+    // Each of the two bases is a polygon too.
+    expect picture.count("<polygon") == decks + 2
+  })
+}
+
+test "a case's name can't put codes in the terminal, or markup in the picture" with scenarios {
+  with_tool(() => {
+    result = run_command("- --svg shape.svg", input: pole + "require 3\ncase <b>\u{1b}[2J")
+    expect result.exit_code == 0 and not result.stdout.contains("\u{1b}")
+    expect read_file("shape.svg") is some(picture)
+      and picture.contains("Case &lt;b&gt;\u{fffd}[2J.")
+      and not picture.contains("<b>")
+  })
+}
+
 test "a warning names the first of the worst ties, and then the first case" with scenarios {
   // Each case pushes on one of two like masts, which tips the sole as much if its tie is missing.
   // That's with 1 kN and the other tie's 0.13 kN, 2 m up, over the 3 m between the bases.

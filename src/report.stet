@@ -30,7 +30,7 @@ fn case_name(scaffold: Scaffold, case: Size) -> Text {
 }
 
 // Returns the words that end a sentence about one case, which a file with no cases goes without.
-pub fn in_case(scaffold: Scaffold, case: Size) -> Text {
+fn in_case(scaffold: Scaffold, case: Size) -> Text {
   if scaffold.has_cases() { " in case {case_name(scaffold, case)}" } else { "" }
 }
 

@@ -1,5 +1,6 @@
 // Draws the frame, its ties and its buckled shape to scale, as an SVG picture.
 import markup
+import unicode
 import vectors { Vec2, vec2 }
 import ./figure { Figure }
 import ./model { Model }
@@ -15,6 +16,7 @@ const top = 84.0
 const bottom_margin = 40.0
 const label_room = 300.0
 const least_width = 680.0
+const heading_letter_width = 11.0
 
 // `corner` is the figure's top left one, in metres.
 data Page { corner: Vec2<F64>, pixels_per_metre: F64 }
@@ -39,7 +41,10 @@ pub fn draw(
   }
 
   far = page.place(vec2(figure.high.x, figure.low.y))
-  width = max(least_width, far.x + label_room).ceil()
+  longest_name = scaffold.frame.cases.map(named => unicode.display_width(named.name)).max()
+  room_for_name =
+    longest_name.map(size => heading_letter_width * F64(" in case ".size + size)) else 0.0
+  width = max(least_width + room_for_name, far.x + label_room).ceil()
   height = (far.y + bottom_margin).ceil()
   picture: Html = """
     <svg xmlns="http://www.w3.org/2000/svg" width="{width}" height="{height}" viewBox="0 0 {width} {height}" font-family="sans-serif" font-size="13">
