@@ -85,13 +85,22 @@ fn present(scaffold: Scaffold, plan: Plan, goal: Goal, only_case: Size?, picture
     io.save(path, svg.draw(scaffold, layout, case, figure, state))
   }
 
+  (ties_table, tubes_table) = if scaffold.has_cases() and only_case is none {
+    (
+      report.greatest_ties_table(scaffold, layout, states),
+      report.greatest_tubes_table(scaffold, states),
+    )
+  } else {
+    (report.ties_table(scaffold, layout, case, state), report.tubes_table(model, state))
+  }
+
   sections = [
     report.verdicts(scaffold, plan, goal) + report.uplift_warnings(scaffold, layout, states),
     report.cases_table(scaffold, layout),
     "{report.caption(scaffold, layout, case)}\n{sketch.draw(model, figure, layout.ties)}",
     report.additions_table(scaffold, plan),
-    report.ties_table(scaffold, layout, case, state),
-    report.tubes_table(model, state),
+    ties_table,
+    tubes_table,
   ]
   text = sections.filter(section => not section.is_empty()).join("\n")
   prove text.starts_with(sections[0])

@@ -193,11 +193,7 @@ test "one layout is found for all of the cases, and each figure's case is named"
     ("overloaded_case", u8(1), "-"),
   )
 
-  with_tool(() => {
-    result = run_command(command, input: golden_text("{name}.txt"))
-    expect result.exit_code == exit_code
-    expect result.stdout.cut_text("Tie at").0 == golden_text("{name}.report").cut_text("Tie at").0
-  })
+  with_tool(() => check_golden(name, exit_code, command))
 }
 
 test "--case shows one case on the same layout" with scenarios {
@@ -552,6 +548,104 @@ test "each base's warnings are the greatest of any case" (seed: u32) with scenar
     if result.exit_code == 3 { return }
     expect warnings_in(result.stdout)
       == expected_warnings(cases, listed_ties(result.stdout, cases[0].0.frame))
+  })
+}
+
+// Takes the figure that --case shows for each case, and returns the greatest and its case.
+fn expected_greatest(figures: [Text], sign: F64 = 1.0) -> List<Text> {
+  if figures.find("buckled") is some(case) { return ["buckled", "c{case}"] }
+  forces = figures.map(figure => sign * number(figure))
+  case =
+    forces.find_where(force => forces.all(other => other <= force)) else panic("there's a case")
+  if forces[case] > 0.0 { [figures[case].trim_prefix("-"), "c{case}"] } else { ["0.00", "-"] }
+}
+
+// Returns the report's sections, without the drawing and the tables of ties and tubes.
+fn common_sections(stdout: Str) -> List<Text> {
+  sections = stdout.split_text("\n\n").map(section => "{section}")
+  sections.filter(section => {
+    not ["Case c", "Tie at ", "Tube "].any(start => section.starts_with(start))
+  })
+}
+
+fn check_greatest_tables(whole: Str, shown: [Text]) {
+  for index, row in rows_under("Compression kN", whole) {
+    rows = shown.map(stdout => rows_under("Compression kN", stdout)[index])
+    compressions = rows.map(of_case => of_case[3])
+    expect rows.all(of_case => of_case[..3] == row[..3])
+    expect row[3..]
+      == expected_greatest(compressions)
+        + expected_greatest(compressions, sign: -1.0)
+        + expected_greatest(rows.map(of_case => of_case[4]))
+  }
+
+  for index, row in rows_under("Leaning pull kN", whole) {
+    rows = shown.map(stdout => rows_under("Leaning pull kN", stdout)[index])
+    expect rows.all(of_case => of_case[..2] == row[..2])
+    expect row[2..6]
+      == expected_greatest(rows.map(of_case => of_case[3]))
+        + expected_greatest(rows.map(of_case => of_case[4]))
+    if row[6] == "moves" {
+      expect row[8] == "-" and rows.all(of_case => of_case[5] == "moves")
+    } else {
+      case = row[7].trim_prefix("c").to_int() else panic("'{row[7]}' isn't a case")
+      expect row[6] == rows[case][5]
+    }
+  }
+}
+
+// Checks what's said of one case against a file of its own. Returns whether it passes, and whether
+// it also does with each tie missing.
+fn check_case(stdout: Str, case: Int, frame: Frame) -> (Bool, Bool) {
+  layout = listed_ties(stdout, frame)
+  row = rows_under("Required", stdout)[case]
+  passes = checked_factor(row[1], frame, layout) >= frame.required_factor
+  expect row[0] == "c{case}" and number(row[2]) == frame.required_factor
+  expect row[3] == if passes { "passes" } else { "FAILS" }
+
+  reference = Reference(frame, layout)
+  check_tubes_table(stdout, frame, reference)
+  var is_tolerant = passes
+  for position, of_tie in rows_under("Pull kN", stdout) {
+    expect number(of_tie[2]).is_near(reference.pull(layout[position]), printed_error)
+    left = checked_factor(of_tie[5], frame, layout[..position] + layout[position + 1..])
+    if left < frame.required_factor { is_tolerant = false }
+  }
+
+  (passes, is_tolerant)
+}
+
+test "what's printed for several cases is true of each, and is the greatest that --case shows" (
+  seed: u32,
+  must_be_tolerant: Bool,
+) with scenarios {
+  var rng = random.new(seed)
+  statements =
+    random_scaffold(edit rng) + (if rng.chance(0.1) { "load standard 0,2 down 500\n" } else { "" })
+  files = with_cases(edit rng, statements, F64(rng.between(1, 9)))
+  frames = files.alone.map(text => description.parse(text))
+  command = if must_be_tolerant { "- --tolerant" } else { "-" }
+  with_tool(() => {
+    whole = run_command(command, input: files.together)
+    expect (whole.exit_code == 3) == linkage.is_mechanism(frames[0], ties.fitted_ties(frames[0]))
+    if whole.exit_code == 3 { return }
+
+    var shown = List<Text>(), passes = true, is_tolerant = true
+    for case, frame in frames {
+      result = run_command("{command} --case c{case}", input: files.together)
+      expect result.exit_code == whole.exit_code
+      expect common_sections(result.stdout) == common_sections(whole.stdout)
+      verdicts = check_case(result.stdout, case, frame)
+      passes = passes and verdicts.0
+      is_tolerant = is_tolerant and verdicts.1
+      shown.push(result.stdout)
+    }
+
+    has_ties = not listed_ties(whole.stdout, frames[0]).is_empty()
+    expect whole.stdout.starts_with(if passes { "PASSES" } else { "FAILS" })
+    expect whole.stdout.contains("\nTolerant") == (is_tolerant and has_ties)
+    expect whole.exit_code == Int(not (if must_be_tolerant { is_tolerant } else { passes }))
+    check_greatest_tables(whole.stdout, shown)
   })
 }
 

@@ -2,10 +2,10 @@
 import printf
 import unicode
 import ./envelope
-import ./frame { TiePoint }
+import ./frame { Frame, TiePoint }
 import ./geometry { Point }
-import ./leaning
-import ./model { Model }
+import ./leaning { TieForces }
+import ./model { Model, Span }
 import ./scaffold { Scaffold, Strength }
 import ./statics { Equilibrium }
 import ./ties { Goal, Plan, Rating }
@@ -197,18 +197,95 @@ pub fn ties_table(scaffold: Scaffold, layout: Rating, case: Size, state: Equilib
   unicode.format_table(rows, [:left, :left, :right, :right, :right, :right])
 }
 
+// A negative compression is tension.
+data SpanForces { compression: F64, moment: F64 }
+
+fn span_forces(span: Span, state: Equilibrium) -> SpanForces {
+  ends = span.ends(state.movements)
+  SpanForces {
+    compression: span.beam.greatest_force(ends, span.load_per_metre),
+    moment: span.beam.greatest_moment(ends, span.load_per_metre),
+  }
+}
+
+fn span_cells(frame: Frame, span: Span) -> List<Text> {
+  [printf.replace_control_chars(frame.tubes[span.tube].name), "{span.line.from}", "{span.line.to}"]
+}
+
 pub fn tubes_table(model: Model, state: Equilibrium) -> Text {
   var rows: List<List<Text>> = [["Tube", "From", "To", "Compression kN", "Moment kNm"]]
   for span in model.spans {
-    ends = span.ends(state.movements)
-    rows.push([
-      printf.replace_control_chars(model.frame.tubes[span.tube].name),
-      "{span.line.from}",
-      "{span.line.to}",
-      force_text(span.beam.greatest_force(ends, span.load_per_metre)),
-      force_text(span.beam.greatest_moment(ends, span.load_per_metre)),
-    ])
+    forces = span_forces(span, state)
+    rows.push(
+      span_cells(model.frame, span) + [force_text(forces.compression), force_text(forces.moment)]
+    )
   }
 
   unicode.format_table(rows, [:left, :left, :left, :right, :right])
+}
+
+// Takes a force for each case, and returns the greatest and its case. Below 0 counts as none.
+fn greatest_cells(scaffold: Scaffold, forces: [F64]) -> List<Text> {
+  found = envelope.greatest(forces)
+  if found.force <= 0.0 { return ["0.00", "-"] }
+  [force_text(forces[found.case]), case_name(scaffold, found.case)]
+}
+
+// `by_case` has none for a case that buckles under its loads, which outranks any force.
+fn leaning_cells(scaffold: Scaffold, by_case: [List<TieForces>?], position: Size) -> List<Text> {
+  if by_case.find_where(forces => forces is none) is some(case) {
+    return ["buckled", case_name(scaffold, case), "buckled", case_name(scaffold, case)]
+  }
+
+  of_tie = by_case.filter_map(forces => forces.map(all => all[position]))
+  greatest_cells(scaffold, of_tie.map(forces => forces.pull))
+    + greatest_cells(scaffold, of_tie.map(forces => forces.push))
+}
+
+pub fn greatest_ties_table(scaffold: Scaffold, layout: Rating, states: [Equilibrium]) -> Text {
+  if layout.ties.is_empty() { return "" }
+  var rows: List<List<Text>> = [
+    [
+      "Tie at", "", "Leaning pull kN", "Case", "Leaning push kN", "Case", "Factor without it",
+      "Case",
+    ],
+  ]
+  by_case = List.filled_by(states.size, case => {
+    leaning.greatest_forces(scaffold.models[case], states[case])
+  })
+
+  for position in table_order(scaffold, layout.ties) {
+    point = scaffold.frame.tie_points.all[layout.ties[position]]
+    loss: List<Text> = if layout.strengths_without[position] is some(left) {
+      factor_cells(scaffold, left)
+    } else {
+      ["moves freely", "-"]
+    }
+
+    rows.push(
+      ["{point.spot.at}", origin(point)] + leaning_cells(scaffold, by_case, position) + loss
+    )
+  }
+
+  unicode.format_table(rows, [:left, :left, :right, :left, :right, :left, :right, :left])
+}
+
+pub fn greatest_tubes_table(scaffold: Scaffold, states: [Equilibrium]) -> Text {
+  var rows: List<List<Text>> = [
+    ["Tube", "From", "To", "Compression kN", "Case", "Tension kN", "Case", "Moment kNm", "Case"],
+  ]
+  for index, span in scaffold.models[0].spans {
+    by_case = List.filled_by(states.size, case => {
+      span_forces(scaffold.models[case].spans[index], states[case])
+    })
+
+    rows.push(
+      span_cells(scaffold.frame, span)
+        + greatest_cells(scaffold, by_case.map(forces => forces.compression))
+        + greatest_cells(scaffold, by_case.map(forces => -forces.compression))
+        + greatest_cells(scaffold, by_case.map(forces => forces.moment))
+    )
+  }
+
+  unicode.format_table(rows, [:left, :left, :left, :right, :left, :right, :left, :right, :left])
 }
