@@ -26,6 +26,9 @@ fn Case.multiplier(self, group: Text?) -> F64 {
 // Returns the frame as it would be written for this case alone. A load of 0 stays, so that every
 // case has the same spans.
 pub fn Frame.under(self, case: Case) -> Frame {
+  claim identical(result.required_factor, case.required_factor)
+  claim identical(result.tie_points, @tie_points) and identical(result.bases, @bases)
+
   Frame {
     ..self,
     required_factor: case.required_factor,

@@ -16,6 +16,17 @@ pub fn lift(model: Model, state: Equilibrium, base: Base) -> F64 {
   -statics.base_reaction(model, state.movements, base).y.round_to(2)
 }
 
+// Says whether no base is lifted by more than its worst loss, in one case and with just these ties.
+spec fn covers(worst: [Loss?], scaffold: Scaffold, model: Model, ties: [Size]) -> Bool {
+  if statics.solve(model, ties) is some(state) {
+    every index, base in scaffold.frame.bases {
+      worst.get(index) is some(some(loss)) and not (lift(model, state, base) > loss.lift)
+    }
+  } else {
+    true
+  }
+}
+
 // Returns the loss that lifts each base most. Of several that are as bad, it's the first in
 // `layout`, and then the first case. A loss that leaves the frame free doesn't count.
 pub fn worst_losses(scaffold: Scaffold, layout: [Size]) -> List<Loss?> {
@@ -43,8 +54,16 @@ pub fn worst_losses(scaffold: Scaffold, layout: [Size]) -> List<Loss?> {
   }
 
   var worst: List<Loss?> = List.filled(scaffold.frame.bases.size, none)
-  for tie in layout {
+  for done, tie in layout {
+    invariant every earlier in layout[..done] {
+      every model in scaffold.models { covers(worst, scaffold, model, without(layout, earlier)) }
+    }
+
     for case, model in scaffold.models {
+      invariant every earlier in scaffold.models[..case] {
+        covers(worst, scaffold, earlier, without(layout, tie))
+      }
+
       state = statics.solve(model, without(layout, tie)) else continue
       for index, base in scaffold.frame.bases {
         loss = Loss { tie, case, lift: lift(model, state, base) }
