@@ -179,7 +179,6 @@ pub fn plan(scaffold: Scaffold, goal: Goal) -> Plan {
 
   prove chosen.layout.ties == ties[..tie_count]
   prove chosen.placed() == ties
-  prove ties[..ties.size] == ties
   chosen
 }
 
@@ -196,7 +195,7 @@ pub proof fn tolerance_costs_no_pass(scaffold: Scaffold, plain: Plan, tolerant: 
 
     // The second search tied every point, so it went through the first one's layout.
     prove if second.size < first.size { second.has(first[second.size]) }
-    prove first.size <= second.size
+    prove first.size <= second.size  // Or else the first search tied some point twice.
   }
 }
 
