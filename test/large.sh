@@ -18,6 +18,21 @@ grep -q '^PASSES with 35 ties' out
 grep -q '^Tolerant of a missing tie' out
 test "$(grep -c 'added tie' tall.svg)" = 35
 
+# One layout has to do for the same scaffold with the wind either way, and a second deck.
+sed -e '/^deck/s/$/ group top/' -e '/^wind/s/$/ group gale/' tall > cases
+cat >> cases <<'END'
+deck transom 0.3,50 1.5,50 down 4 group middle
+case working top 1 gale 1
+case loading middle 1 top 0.25 require 3.2
+case storm-out top 0.25 gale 4 require 2
+case storm-in top 0.25 gale -4 require 2
+END
+"$PROGRAM" cases --tolerant --case storm-in --svg cases.svg > out
+grep -q '^PASSES with 36 ties' out
+grep -q '^Tolerant of a missing tie' out
+test "$(grep -c ' passes$' out)" = 4
+grep -q 'Case storm-in\.' cases.svg
+
 # With hinges for couplers, the same frame sways freely.
 code=0
 sed 's/stiffness 15/stiffness 0/' tall | "$PROGRAM" - > out 2> err || code=$?
