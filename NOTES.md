@@ -67,6 +67,7 @@ None.
   line too. A group that no case lists is a mistake on its first line. One that's listed at 0 is listed.
 - Like a tube, a group or a case can't be named `repeat`. A case may have a group's name.
 - The picture's first line is the layout's verdict over all cases, even with `--case`.
+- The message for an unknown statement lists `case` among the known ones, in any file.
 - `--case` exits with 2 for a file that has no cases, and for an unknown name even if the frame is free.
 - The picture is never saved over the frame's own file, or any other that holds the very text that
   was read, even if that came through standard input.

@@ -7,10 +7,12 @@ shape, and lists the forces in the tubes and the pull on each tie.
     stet build
     tmp/main examples/independent.txt
     tmp/main examples/independent.txt --tolerant --svg tmp/shape.svg
+    tmp/main golden/four_cases.txt --case storm-in
 
 `--tolerant` goes on adding ties until the frame passes with any one of them missing. `--svg` also
-draws the shape to scale. The exit code is 0 if the goal is met, 1 if it isn't, 2 for bad input or a
-file that can't be read or written, and 3 if the frame can move freely. The first run prints:
+draws the shape to scale. `--case` shows one of a file's [load cases](#load-cases). The exit code is 0
+if the goal is met, 1 if it isn't, 2 for bad input or a file that can't be read or written, and 3 if
+the frame can move freely. The first run prints:
 
     PASSES with 4 ties: the buckling factor is 3.762, and 3 is required.
     Not tolerant of a missing tie: without the tie at 0.3,16 the factor is 1.683.
@@ -78,9 +80,9 @@ way, even if the earlier layout passes.
 The search tries no other removals or swaps. A layout that it never went through may meet the goal
 when the reported one doesn't, or meet it with fewer ties.
 
-This is elastic buckling in one plane, under one set of loads. It doesn't check tubes for crushing,
-couplers for slip or anchors for strength, and it isn't a design to any code. Run each wind direction
-and each deck loading as a file of its own.
+This is elastic buckling in one plane, under the loads that are given. It doesn't check tubes for
+crushing, couplers for slip or anchors for strength, and it isn't a design to any code. Give each wind
+direction and each deck loading a case of its own.
 
 ## Describing a frame
 A file has a statement on each line, in any order, and `#` starts a comment. A point is `x,y` in
@@ -99,6 +101,7 @@ metres, to the millimetre. x runs out from the wall, and y runs up. Tubes may sh
 | `tie-point inner 0.3,2 stiffness 800` | A place where the wall can take a tie, and that tie's stiffness in kN/m |
 | `tie 0.3,16` | A tie that's already fitted, at a tie-point |
 | `lean 1 in 200` | How far out of plumb the frame may be. This is the default |
+| `case storm-in work 0.25 gale -1` | A load case, with a multiplier for each group of loads that acts. Add `require 2` for a factor of its own |
 
 `repeat 8 by 0,2` at the end of a line makes 8 of it, each 2 m higher. Repeats can be chained.
 
@@ -106,6 +109,47 @@ metres, to the millimetre. x runs out from the wall, and y runs up. Tubes may sh
 tubes named `b` that aren't spliced there. Splice them with a `coupler b b` line, anywhere in the
 file, and they share one coupler to the `a`. Or write `coupler b a`, and each gets its own. Or name
 them differently.
+
+## Load cases
+A `deck`, `wind` or `load` line may end with `group NAME`, before any `repeat`. One layout is then
+found for all of the file's cases.
+
+    deck tr 0.3,8 1.5,8 down 4 group work repeat 2 by 0,2
+    wind std 1.5,0 1.5,10 out 0.8 group gale
+    case working work 1 gale 0.25
+    case storm-in work 0.25 gale -1 require 2
+
+A multiplier may be 0 or negative. A group that a case doesn't list is at 0 there, but still divides
+tubes into spans. The tubes' weight and ungrouped loads act once in every case, so `case bare` is
+valid. The file's `require` is still needed, and is each case's default.
+
+Every group has to be listed by some case, and none can be named `require`. Cases need different
+names, and can't list a group twice, or one that has no loads. A multiplied load has to be 0 or one
+that a line could give, so a deck can't be turned upward.
+
+A layout passes if every case reaches its required factor, and is tolerant if that also holds with
+each tie missing. Its **margin** is the least, over the cases, of the factor divided by the required
+one. That case **governs**, even if another's factor is lower. The search compares layouts by their
+margins, and a layout's factor is always its governing case's:
+
+    PASSES with 3 ties: the buckling factor is 3.023, and 3 is required in case working.
+    Not tolerant of a missing tie: without the tie at 0.3,6 the factor is 2.019 in case working.
+    Warning: without the tie at 0.3,6, the base at 0.3,0 has to be held down against 4.69 kN in case storm-out.
+    …
+
+    Case       Factor  Required
+    working     3.023         3  passes
+    loading     5.287         4  passes
+    …
+
+- The drawing and the picture are of the governing case.
+- The warnings, and the tables of ties and tubes, give the greatest forces of any case, and name that
+  case. A table has `-` for the case beside 0.00 or `moves freely`, and `buckled` outranks any force.
+  Forces are compared as they're printed, and of equally bad cases the first in the file is named.
+- The table of ties has no **Pull**. A span's **Compression** and **Tension** are the greatest of the
+  cases' positive and negative compressions, each of which is at the end with the larger force.
+- `--case NAME` draws that case on the same layout, and gives its own tables of ties and tubes, in the
+  form for a file without cases. The rest of the report and the exit code don't change.
 
 ## How it works
 Each span has its exact stiffness under axial force (src/beam.stet), so there's no mesh to refine.
@@ -115,20 +159,25 @@ next tie, and not always the fewest ties. Joints that are a few millimetres apar
 one another (src/datums.stet), so that rounding in a very short span doesn't spoil the rest.
 
 A scaffold 100 m tall takes about a second, and a frame of 20 bays and 25 lifts about 8 seconds. One
-of 40 bays and 40 lifts takes 3 minutes.
+of 40 bays and 40 lifts takes 3 minutes. Each load case takes up to about as long again.
 
 ## What's proved
 The proofs start from the frame that was read, and cover every run that finishes without a panic.
-These take the solver's answers as given.
+These take the solver's answers as given. A file without cases counts as one case. Every case is
+solved, against its own required factor, but multiplying its loads is only tested.
 - Every tie is at a permitted point, no two are at one point, and the fitted ties are kept.
-- A layout passes exactly when the solver's factor for those very ties reaches the required one.
+- A layout passes exactly when, in every case, the solver's factor for those very ties reaches the
+  required one. The case that's said to govern passes exactly when the layout does.
 - It's tolerant of a missing tie exactly when it also passes with each tie removed in turn.
 - No tie is added once the goal is met, and the search gives up only after tying every point.
 - Ties are taken back only if the fully tied layout fails, and the goal then isn't met. A layout that
   fails is never chosen if the search went through one that passed.
 - A frame that passes without `--tolerant` never gets a failing layout with it.
-- For each base, no missing tie lifts it by more than the one that's picked as worst, unless it leaves
-  the frame free. The force at a base, and turning it into a warning, are only tested.
+- For each base, no missing tie lifts it by more, in any case, than the tie and case that are picked
+  as worst, unless it leaves the frame free. The force at a base, and turning it into a warning, are
+  only tested.
+- Given a force for each case, the one that's picked as greatest is that of the case that's picked,
+  and no other is greater to two places. Gathering those forces, and printing them, are only tested.
 - The report's first line starts with PASSES if that layout passes, and otherwise with FAILS. Its
   second starts with Tolerant exactly when the layout is tolerant and has a tie.
 - After a report has been written, the exit code is 0 if that layout meets the goal that was asked
@@ -160,7 +209,10 @@ These are proved of the solver. They stop at its own forces and its own stabilit
   single loose parts on a scaffold, and crossings just beside a base or a tie are compared with an
   exact model of rigid bars.
 - That each tie is the best one to add, and with `--tolerant`, that it backs up the worst loss.
-  If the fully tied layout fails, that the one reported has the highest factor on the way.
+  If the fully tied layout fails, that the one reported has the highest margin on the way.
+- Load cases. On random scaffolds, each case is compared with a file of its own that's multiplied by
+  hand, and with the finite elements. The governing case is checked to be the first with the least
+  margin, and each greatest force to be the greatest that `--case` shows.
 - Reading the file. Random scaffolds get the same factor with rigid splices, and in any order. Random
   coupler lines either hold every tube that they name, or are refused as ambiguous.
 - Rounding factors down, the rest of the report, the drawings, including the verdict in the picture,
