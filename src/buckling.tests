@@ -177,7 +177,7 @@ test "a scaffold that's only pulled upward is unlimited, though its transoms car
   expect factor_of(scaffold, []) == F64.infinity()
 }
 
-test "the factor is never above that of finite elements, and is close to it" (seed: u32) {
+fn check_against_elements(seed: u32) {
   var rng = random.new(seed)
   model = model_of(random_scaffold(edit rng))
   ties = random_ties(edit rng, model)
@@ -188,8 +188,16 @@ test "the factor is never above that of finite elements, and is close to it" (se
 
   // Weight makes the force vary along a span, and the real analysis then errs on the safe side.
   if model.frame.tubes.all(tube => tube.section.weight == 0.0) {
-    expect not reference.is_stable(1.002 * factor)
+    expect not Reference(model.frame, ties, fineness: 2).is_stable(1.002 * factor)
   }
+}
+
+test "the factor is never above that of finite elements, and is close to it" (seed: u32) {
+  check_against_elements(seed)
+}
+
+test "it's close even where a transom buckles in waves too short for coarse elements" {
+  check_against_elements(3_157_076_007)
 }
 
 test "a pinned strut buckles into half a sine wave, and into a whole one if it's tied halfway" {

@@ -24,11 +24,13 @@ pub type Reference {
 // What a tube carries at one place.
 pub data Forces { compression: F64, moment: F64 }
 
-pub fn Reference.new(frame: Frame, ties: [Size]) -> Reference {
+// `fineness` divides each element into that many.
+pub fn Reference.new(frame: Frame, ties: [Size], fineness: Int = 1) -> Reference {
   var nodes = List<Node>(), elements = List<Element>()
   for index, tube in frame.tubes {
     (from, to) = (tube.line.from, tube.line.to)
-    count = if from.x == to.x or from.y == to.y { (to.x - from.x + to.y - from.y) / 250 } else { 8 }
+    coarse = if from.x == to.x or from.y == to.y { (to.x - from.x + to.y - from.y) / 250 } else { 8 }
+    count = fineness * coarse
     step = (to.metres() - from.metres()).scale(1.0 / F64(count))
     for cut in 0..=count {
       if cut < count {
