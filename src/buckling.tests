@@ -196,6 +196,10 @@ test "the factor is never above that of finite elements, and is close to it" (se
   check_against_elements(seed)
 }
 
+test "it's no higher for a limp frame, where the elements' rounding could show" {
+  check_against_elements(4_235_843_745)
+}
+
 test "it's close even where a transom buckles in waves too short for coarse elements" {
   check_against_elements(3_157_076_007)
 }

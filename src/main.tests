@@ -615,10 +615,7 @@ fn check_case(stdout: Str, case: Int, frame: Frame) -> (Bool, Bool) {
   (passes, is_tolerant)
 }
 
-test "what's printed for several cases is true of each, and is the greatest that --case shows" (
-  seed: u32,
-  must_be_tolerant: Bool,
-) with scenarios {
+fn check_drawn_cases(seed: u32, must_be_tolerant: Bool) {
   var rng = random.new(seed)
   statements =
     random_scaffold(edit rng) + (if rng.chance(0.1) { "load standard 0,2 down 500\n" } else { "" })
@@ -647,6 +644,17 @@ test "what's printed for several cases is true of each, and is the greatest that
     expect whole.exit_code == Int(not (if must_be_tolerant { is_tolerant } else { passes }))
     check_greatest_tables(whole.stdout, shown)
   })
+}
+
+test "what's printed for several cases is true of each, and is the greatest that --case shows" (
+  seed: u32,
+  must_be_tolerant: Bool,
+) with scenarios {
+  check_drawn_cases(seed, must_be_tolerant)
+}
+
+test "that holds with 1,000 kN on a braced scaffold too" with scenarios {
+  check_drawn_cases(2_178_511_935, must_be_tolerant: false)
 }
 
 // The tubes are weightless, since the finite elements spread a weight along a span, where the

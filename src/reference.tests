@@ -6,7 +6,9 @@
 import vectors { Vec2, vec2 }
 import ./frame { Base, Frame, Spot }
 
-const rigid = 1e9
+// Softer joints give enough to show in a heavy frame's forces, and stiffer ones round a limp
+// frame's factor down.
+const rigid = 1e10
 
 data Node { tube: Size, at: Vec2<F64> }
 
@@ -29,7 +31,12 @@ pub fn Reference.new(frame: Frame, ties: [Size], fineness: Int = 1) -> Reference
   var nodes = List<Node>(), elements = List<Element>()
   for index, tube in frame.tubes {
     (from, to) = (tube.line.from, tube.line.to)
-    coarse = if from.x == to.x or from.y == to.y { (to.x - from.x + to.y - from.y) / 250 } else { 8 }
+    coarse = if from.x == to.x or from.y == to.y {
+      (to.x - from.x + to.y - from.y) / 250
+    } else {
+      8
+    }
+
     count = fineness * coarse
     step = (to.metres() - from.metres()).scale(1.0 / F64(count))
     for cut in 0..=count {
