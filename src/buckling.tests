@@ -184,6 +184,11 @@ fn check_against_elements(seed: u32) {
   factor = critical_factor(model, statics.solve(model, ties) else return)
 
   reference = Reference(model.frame, ties)
+  if not factor.is_finite() {
+    expect reference.is_stable(1e6)
+    return
+  }
+
   expect reference.is_stable(0.9999 * factor)
 
   // Weight makes the force vary along a span, and the real analysis then errs on the safe side.
@@ -198,6 +203,10 @@ test "the factor is never above that of finite elements, and is close to it" (se
 
 test "it's no higher for a limp frame, where the elements' rounding could show" {
   check_against_elements(4_235_843_745)
+}
+
+test "it's unlimited for a scaffold that's pulled all over, and the elements agree" {
+  check_against_elements(4_131_264_900)
 }
 
 test "it's close even where a transom buckles in waves too short for coarse elements" {
