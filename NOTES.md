@@ -1,16 +1,20 @@
 # Notes
 
 ## Open questions
-None.
+- What should happen when the permitted points are too far apart to keep the `tie-spacing`? The ticket
+  doesn't say, except that such a layout can't pass. For now it FAILS with exit code 1, and the report
+  names each gap. The other choice is to refuse the file with 2, which would give no report.
 
 ## Rules that must always hold
 1. The safety factor that I'm given is never higher than the frame's elastic buckling factor.
 2. A tie goes only at a permitted point, and there are never two at one point.
-3. Each new tie goes where it raises the margin most, and none is added once the goal is met. The
-   margin is the least, over the cases, of the factor divided by the required one.
-4. I'm told that a layout passes only if that very layout reaches every case's required factor.
-5. A layout is called tolerant of a missing tie only after it passes, in every case, with each tie
-   removed in turn.
+3. Ties for spacing go in first, even if the frame passes without them, and are never taken back.
+   Each other new tie goes where it raises the margin most, and none is added once the goal's factors
+   are reached. The margin is the least, over the cases, of the factor divided by the required one.
+4. I'm told that a layout passes only if that very layout reaches every case's required factor, and
+   has no gap longer than the `tie-spacing`.
+5. A layout is called tolerant of a missing tie only if it passes, and reaches every case's required
+   factor with each tie removed in turn. The spacing doesn't matter with a tie missing.
 6. A frame that can move freely is refused, and gets no safety factor.
 7. The forces that I'm shown balance the loads that I gave.
 8. If a base must be held down, with every tie in place or any one missing, and the frame isn't then
@@ -19,6 +23,7 @@ None.
 10. Each greatest force in the tables is what `--case` shows for the case beside it, and no case shows
     a greater one.
 11. A file without cases or groups gets the answers that it got before there were cases, as quickly.
+12. A file without `tie-spacing` gets exactly the reports that it got before there was one.
 
 ## Other rules
 - Couplers have no free play. One that has some has to be given a lower stiffness.
@@ -32,8 +37,14 @@ None.
   the frame would then move freely wherever the tie went, it goes where it most helps the whole layout.
 - Of equally good tie points, the one that moves furthest in the governing case's buckled shape is
   chosen. For a backup, that's the case which governs with the tie missing.
-- The search takes back only its last additions, and only if the fully tied layout fails. It tries no
-  other removals or swaps.
+- The search takes back only its last additions, and only if the fully tied layout falls short of a
+  factor. It tries no other removals or swaps.
+- Where no permitted point is within the spacing, the lowest one further up the gap gets the tie, and
+  the work goes on from there. So a gap that's left has no permitted point inside it. One at the very
+  top gets no tie for spacing, since that would shorten no gap.
+- With such a gap, the search still stops once the goal's factors are reached, since more ties can't
+  close it. The layout isn't tolerant either. The picture names only the lowest such gap.
+- `passes` and `FAILS` in the table of cases are about that case's factor alone, and not the spacing.
 - Margins within a millionth of each other are equally good, but a layout or a case that fails is
   never as good as one that passes. Of equally bad cases, the first in the file governs. The worst
   loss is the one with the very least margin.
@@ -67,7 +78,7 @@ None.
   line too. A group that no case lists is a mistake on its first line. One that's listed at 0 is listed.
 - Like a tube, a group or a case can't be named `repeat`. A case may have a group's name.
 - The picture's first line is the layout's verdict over all cases, even with `--case`.
-- The message for an unknown statement lists `case` among the known ones, in any file.
+- The message for an unknown statement lists `case` and `tie-spacing` among the known ones, in any file.
 - `--case` exits with 2 for a file that has no cases, and for an unknown name even if the frame is free.
 - The picture is never saved over the frame's own file, or any other that holds the very text that
   was read, even if that came through standard input.
