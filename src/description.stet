@@ -24,6 +24,7 @@ table Keyword | word: Str {
   tie_point   | "tie-point"
   tie         | "tie"
   case        | "case"
+  tie_spacing | "tie-spacing"
 }
 
 data Entry { line_number: Int, keyword: Keyword, statement: Statement }
@@ -106,6 +107,7 @@ fn Reader.read_entry(edit self, entry: Entry) {
       :tie_point => @read_tie_point(edit words)
       :tie => @read_tie(edit words)
       :case => @read_case(edit words)
+      :tie_spacing => @read_tie_spacing(edit words)
     }
 
     words.end()
@@ -444,6 +446,11 @@ fn Reader.read_tie_point(edit self, edit words: Statement) {
 fn Reader.read_tie(edit self, edit words: Statement) {
   at = words.point()
   @frame.tie_points.fit(at) catch refusal { fail explain(refusal, at) }
+}
+
+fn Reader.read_tie_spacing(edit self, edit words: Statement) {
+  if @frame.tie_spacing is not none { fail Mistake { message: "the tie spacing is given twice" } }
+  @frame.tie_spacing = words.spacing()
 }
 
 fn explain(refusal: TieRefusal, at: Point) -> Mistake {

@@ -258,6 +258,29 @@ test "a tie is refused off the permitted points, or on top of another" {
   expect mistake_in("tie-point transom 0,2 stiffness 9") == "there's already a tie-point at 0,2"
 }
 
+test "a tie spacing is optional, and is read to the millimetre" {
+  (word, spacing) = each(("0.001", 1), ("2.7", 2700), ("4", 4000), ("1000", 1_000_000))
+  expect parse(two_lifts).tie_spacing is none
+  expect parse("tie-spacing {word}\n" + two_lifts).tie_spacing is some(found) and found == spacing
+}
+
+test "a tie spacing that's out of range, or finer than a millimetre, is refused" {
+  word = each("0", "-0", "-4", "0.0004", "4.0001", "1000.001", "4m", "4,0", "nan", "inf")
+  expect mistake_in("tie-spacing {word}")
+    == "expected a spacing in metres (with up to three decimals, more than 0 and at most 1000), "
+      + "but found '{word}'"
+}
+
+test "a file has at most one tie spacing, of one number" {
+  expect mistake_in("tie-spacing").ends_with("but the line ends")
+  expect mistake_in("tie-spacing 4 6") == "didn't expect '6'"
+  expect mistake_in("tie-spacing 4 repeat 2 by 0,2") == "the tie spacing is given twice"
+  expect parse(two_lifts + "tie-spacing 4\ntie-spacing {each(4, 6)}") fails Invalid {
+    line_number: some(10),
+    message: "the tie spacing is given twice",
+  }
+}
+
 test "a mistake is explained, with its line" {
   expect mistake_in("ledger").starts_with("expected one of require, lean, section, tube,")
   expect mistake_in("require 2") == "the required factor is given twice"

@@ -1,7 +1,7 @@
 // A plane scaffold frame, as the engineer describes it. Forces are in kN and lengths in metres,
-// apart from a Point's.
+// apart from a Point's and a Spacing.
 import vectors { Vec2 }
-import ./geometry { Line, Point }
+import ./geometry { Line, Millimetres, Point }
 
 pub data Frame {
   required_factor: F64,
@@ -13,8 +13,12 @@ pub data Frame {
   point_loads: List<PointLoad> = [],
   line_loads: List<LineLoad> = [],
   tie_points: TiePoints = TiePoints.new(),
+  // The greatest height that may go without a tie.
+  tie_spacing: Spacing? = none,
   cases: List<Case> = [],  // in the file's order
 }
+
+pub type Spacing = Millimetres where it > 0
 
 // One way of loading a frame. `multipliers` has one for each group of loads that the case lists.
 pub data Case { name: Text, required_factor: F64, multipliers: Map<Text, F64> }

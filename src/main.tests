@@ -294,6 +294,19 @@ test "a group that's unlisted, or a deck that's turned upward, is refused" with 
   })
 }
 
+test "a second tie spacing, or one of 0, is refused with its line" with scenarios {
+  input = golden_text("spaced.txt")
+  with_tool(() => {
+    expect run_command("-", input: input + "tie-spacing 6\n")
+      == refusal(2, "line 11: the tie spacing is given twice")
+    expect run_command("-", input: input.replace("tie-spacing 4", "tie-spacing 0")) == refusal(
+      2,
+      "line 10: expected a spacing in metres "
+        + "(with up to three decimals, more than 0 and at most 1000), but found '0'",
+    )
+  })
+}
+
 test "bad input exits with 2" with scenarios {
   with_tool(() => {
     expect run_command("nowhere") == refusal(2, "\"nowhere\": no such file or folder")

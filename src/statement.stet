@@ -1,4 +1,5 @@
 // Reads the words of one line of a frame's file, from left to right.
+import ./frame { Spacing }
 import ./geometry { Line, Millimetres, Point }
 
 type Metres = Decimal(3)
@@ -69,6 +70,13 @@ pub fn Statement.positive(edit self, what: Str) -> F64 {
   number = @signed(what)
   if number <= 0.0 { fail Mistake { message: "{what} has to be more than 0" } }
   number
+}
+
+pub fn Statement.spacing(edit self) -> Spacing {
+  what = "a spacing in metres (with up to three decimals, more than 0 and at most 1000)"
+  word = @word(what)
+  length = parse_length(word) else fail expected(what, word)
+  Spacing.of(length) else fail expected(what, word)
 }
 
 pub fn Statement.point(edit self) -> Point {
