@@ -17,7 +17,9 @@ pub Point is Shown {
   fn text(self) -> Text { "{@metres().x},{@metres().y}" }
 }
 
-pub fn Point.metres(self) -> Vec2<F64> { vec2(F64(@x) / 1000.0, F64(@y) / 1000.0) }
+pub fn in_metres(length: Millimetres) -> F64 { F64(length) / 1000.0 }
+
+pub fn Point.metres(self) -> Vec2<F64> { vec2(in_metres(@x), in_metres(@y)) }
 
 // Returns none if that leaves the grid.
 pub fn Point.moved(self, offset: Point) -> Point? {

@@ -294,6 +294,52 @@ test "a group that's unlisted, or a deck that's turned upward, is refused" with 
   })
 }
 
+test "a gap that equals the spacing is fine" with scenarios {
+  with_tool(() => check_golden("spaced_already", exit_code: 0))
+}
+
+// The first tie point is fitted, and the other is at the top, so neither gap can be closed.
+const windowed = """
+  section steel diameter 48.3 wall 4 modulus 210 mass 0
+  tube pole steel 0,0 0,8
+  base pole 0,0 stiffness 1e9
+  load pole 0,8 down 0.1
+  tie-point pole 0,3.5 stiffness 1000 repeat 2 by 0,4.5
+  tie 0,3.5
+  tie-spacing 3.499
+  require 3
+
+  """
+
+test "a gap that's too long fails the layout, however high its factors are" with scenarios {
+  option = each("", "--tolerant")
+  with_tool(() => {
+    result = run_command("- --svg shape.svg {option}", input: windowed)
+    lines = result.stdout.lines()
+    expect result.exit_code == 1 and lines[0].starts_with("FAILS with 1 tie: ")
+    expect lines[1..5] == [
+      "Not tolerant of a missing tie: it fails with every tie in place.",
+      "The gap from 0 m up to 3.5 m is longer than the tie spacing of 3.499 m.",
+      "The gap from 3.5 m up to 8 m is longer than the tie spacing of 3.499 m.",
+      "",
+    ]
+    expect read_file("shape.svg") is some(picture)
+      and picture.contains(">{lines[0]}<")
+      and picture.contains(">{lines[2]}<")
+  })
+}
+
+test "a gap that's too long doesn't hide a factor that's too low" with scenarios {
+  with_tool(() => {
+    result = run_command("-", input: windowed.replace("require 3", "require 1000"))
+    lines = result.stdout.lines()
+    expect result.exit_code == 1 and lines[0].starts_with("FAILS with 2 ties: ")
+    expect lines[1].starts_with("Not tolerant of a missing tie: without the tie at 0,8 the factor")
+    expect lines[2].starts_with("The gap") and lines[3].starts_with("The gap")
+    expect lines[4] == "No permitted point is left for another tie."
+  })
+}
+
 test "a second tie spacing, or one of 0, is refused with its line" with scenarios {
   input = golden_text("spaced.txt")
   with_tool(() => {

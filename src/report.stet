@@ -3,10 +3,11 @@ import printf
 import unicode
 import ./envelope
 import ./frame { Frame, TiePoint }
-import ./geometry { Point }
+import ./geometry { Point, in_metres }
 import ./leaning { TieForces }
 import ./model { Model, Span }
 import ./scaffold { Scaffold, Strength }
+import ./spacing { Gap }
 import ./statics { Equilibrium }
 import ./ties { Goal, Plan, Rating }
 import ./uplift
@@ -59,10 +60,12 @@ pub fn verdicts(scaffold: Scaffold, plan: Plan, goal: Goal) -> Text {
   claim result.starts_with(verdict_lines(scaffold, plan.layout))
 
   var text = verdict_lines(scaffold, plan.layout)
+  for gap in plan.layout.long_gaps { text.add("{gap_verdict(scaffold, gap)}\n") }
+  is_fully_tied = plan.layout.ties.size == scaffold.frame.tie_points.all.size
   if plan.withdrawn.last() is some(last) {
     factor = factor_in_case(scaffold, last.strength)
     text.add("With every permitted point tied, the factor would be {factor}.\n")
-  } else if not plan.layout.meets(goal) {
+  } else if is_fully_tied and not plan.layout.meets(goal) {
     text.add("No permitted point is left for another tie.\n")
   }
 
@@ -88,6 +91,10 @@ fn tolerance_verdict(scaffold: Scaffold, layout: Rating) -> Text {
   }
 
   position = layout.most_needed() else return "There's no tie that could go missing."
+  if not layout.long_gaps.is_empty() and layout.bears_each_loss() {
+    return "Not tolerant of a missing tie: it fails with every tie in place."
+  }
+
   loss = "without the tie at {point_of(scaffold, layout.ties[position])}"
   outcome = if layout.strengths_without[position] is some(left) {
     "the factor is {factor_in_case(scaffold, left)}"
@@ -100,6 +107,12 @@ fn tolerance_verdict(scaffold: Scaffold, layout: Rating) -> Text {
   } else {
     "Not tolerant of a missing tie: {loss} {outcome}."
   }
+}
+
+pub fn gap_verdict(scaffold: Scaffold, gap: Gap) -> Text {
+  spacing = scaffold.frame.tie_spacing else panic("only a spacing makes a gap too long")
+  "The gap from {in_metres(gap.low)} m up to {in_metres(gap.high)} m "
+    + "is longer than the tie spacing of {in_metres(spacing)} m."
 }
 
 pub fn caption(scaffold: Scaffold, layout: Rating, case: Size) -> Text {

@@ -50,7 +50,7 @@ pub fn draw(
     <svg xmlns="http://www.w3.org/2000/svg" width="{width}" height="{height}" viewBox="0 0 {width} {height}" font-family="sans-serif" font-size="13">
     <rect width="{width}" height="{height}" fill="#ffffff"/>
     <text x="20" y="28" font-size="15" font-weight="bold">{report.strength_verdict(scaffold, layout)}</text>
-    <text x="20" y="48" fill="#555555">{report.caption(scaffold, layout, case)}</text>
+    <text x="20" y="48" fill="#555555">{report.caption(scaffold, layout, case)}</text>{gap_note(scaffold, layout)}
     <rect x="{wall_face - 24.0}" y="{top - 16.0}" width="24" height="{far.y - top + 32.0}" fill="#d9c7b0"/>
     <g fill="none" stroke="#c2c8ce" stroke-width="2">{straight_frame(model, page)}</g>
     <g fill="#e8a33d">{decks(model, page)}</g>
@@ -61,6 +61,12 @@ pub fn draw(
 
     """
   picture.xml()
+}
+
+// A layout may fail with factors that are enough, so the picture has to say why.
+fn gap_note(scaffold: Scaffold, layout: Rating) -> Html {
+  gap = layout.long_gaps.first() else return ""
+  "\n<text x=\"20\" y=\"64\" fill=\"#c0392b\">{report.gap_verdict(scaffold, gap)}</text>"
 }
 
 fn polyline(points: [Vec2<F64>]) -> Html {

@@ -5,6 +5,7 @@
 import ./buckling
 import ./frame { Frame }
 import ./scaffold { Margin, Scaffold, Strength, better_margin, passes_every_case, strength_with }
+import ./spacing { Gap }
 import ./statics
 
 pub type Goal = pass | tolerate_a_missing_tie
@@ -30,6 +31,7 @@ pub type Rating {
   pub readonly strength: Strength,
   // The strength with each of `ties` removed in turn, or none if the frame then moves freely.
   pub readonly strengths_without: List<Strength?>,
+  pub readonly long_gaps: List<Gap>,
   pub readonly passes: Bool,
   pub readonly is_tolerant: Bool,
 }
@@ -71,10 +73,14 @@ pub fn without(ties: [Size], missing: Size) -> List<Size> {
 fn rate(scaffold: Scaffold, ties: [Size]) -> Rating? {
   strength = try strength_with(scaffold, ties)
   strengths_without = ties.map(missing => strength_with(scaffold, without(ties, missing)))
-  passes = strength.margin.passes
+  long_gaps = spacing.long_gaps(scaffold.frame, ties)
+  passes = strength.margin.passes and long_gaps.is_empty()
   is_tolerant = passes and strengths_without.all(left => is_enough(left))
-  Rating { ties, strength, strengths_without, passes, is_tolerant }
+  Rating { ties, strength, strengths_without, long_gaps, passes, is_tolerant }
 }
+
+// With a tie missing, only the factor matters.
+pub fn Rating.bears_each_loss(self) -> Bool { @strengths_without.all(left => is_enough(left)) }
 
 // Returns the position in `ties` of the one whose loss would leave the frame weakest.
 pub fn Rating.most_needed(self) -> Size? {
@@ -312,15 +318,15 @@ fn additions_to_keep(margins: [Margin]) -> Size {
     else panic("the highest is among them")
 }
 
-// Returns the tie whose loss would be worst, or none if the layout is tolerant.
+// Returns the tie whose loss would be worst, or none if the factor is enough with any one missing.
 fn tie_to_back_up(scaffold: Scaffold, ties: [Size]) -> Size? {
   claim if result is not none { falls_short(scaffold, ties, :tolerate_a_missing_tie) }
   claim if result is none {
-    rate(scaffold, ties) is some(rated) and (rated.is_tolerant or not rated.passes)
+    every missing in ties { passes_every_case(scaffold, without(ties, missing)) }
   }
 
   layout = rate(scaffold, ties) else panic("it has just stood")
-  if layout.is_tolerant { none } else { ties[try layout.most_needed()] }
+  if layout.bears_each_loss() { none } else { ties[try layout.most_needed()] }
 }
 
 // Returns the tie that most helps the whole layout, or none if every point has one.

@@ -1,0 +1,44 @@
+import ./description
+import ./samples { heading }
+import ./ties { fitted_ties }
+
+// Two poles on uneven ground. The gaps run from 1 m to 11 m, though the first hangs below its base.
+const poles = """
+  tube pole steel 0,0 0,9
+  tube pole steel 2,11 2,2
+  base pole 2,2
+  base pole 0,1
+
+  """
+
+// Takes the tie points, in the file's order. One that ends with * has a fitted tie.
+fn poles_with(spacing: Str, points: Str) -> Frame {
+  var text = heading(1.0) + poles + "tie-spacing {spacing}\n"
+  for word in points.words() {
+    text.add("tie-point pole {word.trim_suffix("*")} stiffness 800\n")
+    if word.strip_suffix("*") is some(point) { text.add("tie {point}\n") }
+  }
+
+  description.parse(text)
+}
+
+fn gaps_of(spacing: Str, points: Str) -> Text {
+  frame = poles_with(spacing, points)
+  long_gaps(frame, fitted_ties(frame)).map(gap => "{gap.low}-{gap.high}").join(" ")
+}
+
+test gaps_of {
+  "10", ""                      => ""
+  "9.999", ""                   => "1000-11000"
+  "5", "0,6*"                   => ""
+  "4.999", "0,6*"               => "1000-6000 6000-11000"
+  "5", "0,6"                    => "1000-11000"
+  "4", "2,9* 0,4* 2,4*"         => "4000-9000"
+  "4", "0,0* 0,1* 2,11*"        => "1000-11000"
+  "4", "0,0* 0,5* 2,9*"         => ""
+  "2.7", "0,3.7* 0,6.4* 2,9.1*" => ""
+}
+
+test "with no spacing, no gap is too long" {
+  expect long_gaps(description.parse(heading(1.0) + poles), []).is_empty()
+}
