@@ -298,6 +298,51 @@ test "a gap that equals the spacing is fine" with scenarios {
   with_tool(() => check_golden("spaced_already", exit_code: 0))
 }
 
+test "ties for spacing go in first, and the search goes on from them" with scenarios {
+  (name, command) = each(
+    ("spaced", "-"),
+    ("spaced_then_searched", "-"),
+    ("spaced_uneven", "-"),
+    ("spaced_cases", "- --tolerant"),
+  )
+
+  with_tool(() => check_golden(name, exit_code: 0, command: command))
+}
+
+test "a tie for spacing stays, even if it makes the frame fail" with scenarios {
+  command = each("-", "- --tolerant")
+  with_tool(() => check_golden("spaced_harmful_tie", exit_code: 1, command: command))
+}
+
+test "in the picture, a tie for spacing is an ordinary added one" with scenarios {
+  with_tool(() => {
+    expect run_command("- --svg shape.svg", input: golden_text("spaced.txt")).exit_code == 0
+    picture = read_file("shape.svg") else panic("it wasn't saved")
+    expect picture.contains("added tie at 0.3,4, pull 0.75 kN") and picture.count("added tie") == 2
+    expect not picture.contains("spacing")
+  })
+}
+
+test "the example's windows leave room for a spacing of 4 m, and no less" with scenarios {
+  with_tool(() => {
+    wide = run_command("-", input: example.utf8_lossy() + "tie-spacing 4")
+    expect wide.exit_code == 0 and spacing_ties_in(wide.stdout) == "0.3,4 0.3,6 0.3,10 0.3,14"
+
+    narrow = run_command("-", input: example.utf8_lossy() + "tie-spacing 3.999")
+    expect narrow.exit_code == 1 and narrow.stdout.starts_with("FAILS with 7 ties")
+    expect spacing_ties_in(narrow.stdout) == "0.3,2 0.3,4 0.3,6 0.3,10 0.3,12 0.3,14"
+    expect narrow.stdout.lines().filter(line => line.starts_with("The gap"))
+      == ["The gap from 6 m up to 10 m is longer than the tie spacing of 3.999 m."]
+  })
+}
+
+fn spacing_ties_in(stdout: Str) -> Text {
+  stdout.lines()
+    .filter(line => line.ends_with("for spacing"))
+    .map(line => line.cut(' ').0)
+    .join(" ")
+}
+
 // The first tie point is fitted, and the other is at the top, so neither gap can be closed.
 const windowed = """
   section steel diameter 48.3 wall 4 modulus 210 mass 0

@@ -178,7 +178,12 @@ pub fn additions_table(scaffold: Scaffold, plan: Plan) -> Text {
     ["(as described)"] + factor_cells(scaffold, plan.starting_strength),
   ]
   for added in plan.additions {
-    reason = if added.backs_up is some(tie) { "backs up {point_of(scaffold, tie)}" } else { "" }
+    reason = match added.reason {
+      :spacing => "for spacing"
+      :margin => ""
+      :backs_up(tie) => "backs up {point_of(scaffold, tie)}"
+    }
+
     rows.push(
       ["{point_of(scaffold, added.tie)}"] + factor_cells(scaffold, added.strength) + [reason]
     )

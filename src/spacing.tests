@@ -42,3 +42,28 @@ test gaps_of {
 test "with no spacing, no gap is too long" {
   expect long_gaps(description.parse(heading(1.0) + poles), []).is_empty()
 }
+
+fn ties_of(spacing: Str, points: Str) -> Text {
+  frame = poles_with(spacing, points)
+  ties_to_add(frame, fitted_ties(frame)).map(tie => "{point_of(frame, tie)}").join(" ")
+}
+
+test ties_of {
+  "10", "0,5 2,11"                => ""
+  "4", "0,9 0,3 0,5 0,7 2,11"     => "0,5 0,9"
+  "3.999", "0,9 0,3 0,5 0,7 2,11" => "0,3 0,5 0,7 0,9"
+  "5", "2,6 0,6"                  => "0,6"
+  "5", "0,6 2,6"                  => "0,6"
+  "5", "0,5.999 2,6"              => "2,6"
+
+  // The work goes on from a fitted tie, and one at or below the lowest base doesn't count.
+  "4", "0,3* 0,5 0,7 0,9"         => "0,7"
+  "4", "0,5 2,6* 0,6 0,9 2,10"    => "0,5 2,10"
+  "5", "0,0* 0,1 0,5 0,6"         => "0,6"
+
+  // Where no point is within the spacing, the lowest one that shortens the gap gets the tie.
+  "3", "0,2 0,3 2,8 0,8 0,9"      => "0,3 0,8"
+  "3", "0,1 2,11"                 => ""
+  "3", "0,6 2,6* 0,8"             => "0,8"
+  "0.001", "0,7 0,4"              => "0,4 0,7"
+}

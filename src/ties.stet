@@ -1,5 +1,5 @@
-// Adds wall ties to a frame, one at a time, each where it most raises the least of the cases'
-// margins against buckling.
+// Adds the wall ties that a frame's spacing asks for. It then adds more, one at a time, each where
+// it most raises the least of the cases' margins against buckling.
 //
 // A layout is a list of indexes into the frame's tie points.
 import ./buckling
@@ -10,9 +10,11 @@ import ./statics
 
 pub type Goal = pass | tolerate_a_missing_tie
 
-// `strength` is the frame's once it has this tie. A tie that was added to make up for the loss of
-// another one names it in `backs_up`.
-pub data Addition { tie: Size, strength: Strength, backs_up: Size? }
+// A backup names the tie whose loss it makes up for.
+pub type Reason = spacing | margin | backs_up(Size)
+
+// `strength` is the frame's once it has this tie.
+pub data Addition { tie: Size, strength: Strength, reason: Reason }
 
 // `strengths` are the frame's as described, and after each addition.
 data Search { ties: List<Size>, additions: List<Addition>, strengths: List<Strength> }
@@ -61,6 +63,12 @@ pub fn fitted_ties(frame: Frame) -> List<Size> {
   ties
 }
 
+// The search starts from these, and takes none of them back.
+fn spaced_ties(frame: Frame) -> List<Size> {
+  fitted = fitted_ties(frame)
+  fitted + spacing.ties_to_add(frame, fitted)
+}
+
 fn is_enough(strength: Strength?) -> Bool { strength is some(found) and found.margin.passes }
 
 pub fn without(ties: [Size], missing: Size) -> List<Size> {
@@ -102,7 +110,7 @@ spec fn falls_short(scaffold: Scaffold, ties: [Size], goal: Goal) -> Bool {
 
 // Says whether each layout on the way that failed got `next_tie`, which doesn't depend on the goal.
 spec fn strengthens_first(scaffold: Scaffold, ties: [Size]) -> Bool {
-  every count in fitted_ties(scaffold.frame).size..ties.size {
+  every count in spaced_ties(scaffold.frame).size..ties.size {
     if falls_short(scaffold, ties[..count], :pass) {
       next_tie(scaffold, ties[..count]) == ties[count]
     }
@@ -128,11 +136,19 @@ pub fn plan(scaffold: Scaffold, goal: Goal) -> Plan {
 
   claim if succeeds { is_layout(scaffold.frame, result.layout.ties) }
 
-  // A layout passes exactly when, in every case, the factor with its own ties is enough.
+  // The ties for spacing come first, and are never taken back.
+  claim if succeeds {
+    spaced_ties(scaffold.frame).size <= result.layout.ties.size
+      and result.layout.ties[..spaced_ties(scaffold.frame).size] == spaced_ties(scaffold.frame)
+  }
+
+  // A layout passes exactly when its own ties leave no long gap, and give enough in every case.
   claim if succeeds {
     strength_with(scaffold, result.layout.ties) is some(strength)
       and identical(result.layout.strength, strength)
-      and result.layout.passes == passes_every_case(scaffold, result.layout.ties)
+      and result.layout.passes
+        == (passes_every_case(scaffold, result.layout.ties)
+          and spacing.long_gaps(scaffold.frame, result.layout.ties).is_empty())
   }
 
   // It's tolerant exactly when it also passes with each tie removed in turn.
@@ -143,15 +159,15 @@ pub fn plan(scaffold: Scaffold, goal: Goal) -> Plan {
       })
   }
 
-  // A layout that fails is never given in place of one on the way that passed.
-  claim if succeeds and not result.layout.passes {
-    every count in fitted_ties(scaffold.frame).size..=result.placed().size {
+  // A layout that falls short of a factor is never given in place of one on the way that didn't.
+  claim if succeeds and falls_short(scaffold, result.layout.ties, :pass) {
+    every count in spaced_ties(scaffold.frame).size..=result.placed().size {
       falls_short(scaffold, result.placed()[..count], :pass)
     }
   }
 
-  // The search gives up only when every permitted point has a tie.
-  claim if succeeds and not result.layout.meets(goal) {
+  // The search gives up on a factor only when every permitted point has a tie.
+  claim if succeeds and falls_short(scaffold, result.layout.ties, goal) {
     every tie in 0..scaffold.frame.tie_points.all.size { result.placed().has(tie) }
   }
 
@@ -163,9 +179,9 @@ pub fn plan(scaffold: Scaffold, goal: Goal) -> Plan {
       and not result.layout.meets(goal)
   }
 
-  // No tie is added once the goal is met, so the layout before each one fell short of it.
+  // After those for spacing, no tie is added unless the layout before it fell short of a factor.
   claim if succeeds {
-    every count in fitted_ties(scaffold.frame).size..result.placed().size {
+    every count in spaced_ties(scaffold.frame).size..result.placed().size {
       falls_short(scaffold, result.placed()[..count], goal)
     }
   }
@@ -173,8 +189,10 @@ pub fn plan(scaffold: Scaffold, goal: Goal) -> Plan {
   // While the frame fails, the goal makes no difference to where a tie goes.
   claim if succeeds { strengthens_first(scaffold, result.placed()) }
 
-  Search { ties, additions, strengths } = search(scaffold, goal)
-  kept = additions_to_keep(strengths.map(strength => strength.margin))
+  spaced = add_for_spacing(scaffold)
+  for_spacing = spaced.additions.size
+  Search { ties, additions, strengths } = search(scaffold, goal, spaced)
+  kept = for_spacing + additions_to_keep(strengths[for_spacing..].map(strength => strength.margin))
   tie_count = ties.size - additions.size + kept
   chosen = Plan {
     starting_strength: strengths[0],
@@ -207,15 +225,15 @@ pub proof fn tolerance_costs_no_pass(scaffold: Scaffold, plain: Plan, tolerant: 
 
 // Two searches place the same ties for as long as the frame fails.
 proof fn searches_agree(scaffold: Scaffold, first: [Size], second: [Size], count: Int) {
-  spec fitted = fitted_ties(scaffold.frame).size
+  spec start = spaced_ties(scaffold.frame).size
 
-  require fitted <= count <= min(first.size, second.size), first[..fitted] == second[..fitted]
+  require start <= count <= min(first.size, second.size), first[..start] == second[..start]
   require strengthens_first(scaffold, first), strengthens_first(scaffold, second)
-  require every earlier in fitted..count { falls_short(scaffold, second[..earlier], :pass) }
+  require every earlier in start..count { falls_short(scaffold, second[..earlier], :pass) }
 
   claim first[..count] == second[..count]
 
-  if count > fitted { searches_agree(scaffold, first, second, count - 1) }
+  if count > start { searches_agree(scaffold, first, second, count - 1) }
 }
 
 // Says whether these are the strengths of the frame as described, and after each tie that was
@@ -228,9 +246,26 @@ spec fn are_strengths_of(scaffold: Scaffold, ties: [Size], strengths: [Strength]
   }
 }
 
-// Adds ties until the goal is met, or every permitted point has one.
-fn search(scaffold: Scaffold, goal: Goal) -> Search {
+// A tie can't loosen a frame, but one that's all but free may be found out only now.
+fn Search.add(edit self, scaffold: Scaffold, tie: Size, reason: Reason) {
+  @ties.push(tie)
+  strength = strength_with(scaffold, @ties) else fail MovesFreely {}
+  @additions.push(Addition { tie, strength, reason })
+  @strengths.push(strength)
+}
+
+fn add_for_spacing(scaffold: Scaffold) -> Search {
   claim if strength_with(scaffold, fitted_ties(scaffold.frame)) is none { fails }
+
+  fitted = fitted_ties(scaffold.frame)
+  strength = strength_with(scaffold, fitted) else fail MovesFreely {}
+  var found = Search { ties: fitted, additions: [], strengths: [strength] }
+  for tie in spacing.ties_to_add(scaffold.frame, fitted) { found.add(scaffold, tie, :spacing) }
+  found
+}
+
+// Adds ties until the goal's factors are reached, or every permitted point has one.
+fn search(scaffold: Scaffold, goal: Goal, take start: Search) -> Search {
   claim if fails {
     any strength_with(solved, _) returned none { identical(solved, scaffold) }
   }
@@ -252,55 +287,33 @@ fn search(scaffold: Scaffold, goal: Goal) -> Search {
   }
 
   claim if succeeds {
-    every count in fitted_ties(scaffold.frame).size..result.ties.size {
+    every count in spaced_ties(scaffold.frame).size..result.ties.size {
       falls_short(scaffold, result.ties[..count], goal)
     }
   }
 
   claim if succeeds { strengthens_first(scaffold, result.ties) }
 
-  var ties = fitted_ties(scaffold.frame), additions = List<Addition>()
-  var strength = strength_with(scaffold, ties) else fail MovesFreely {}
-  var strengths: List<Strength> = [strength]
+  var found = start
   loop {
-    invariant strength_with(scaffold, ties) is some(found) and identical(found, strength)
-    invariant every count in fitted_ties(scaffold.frame).size..ties.size {
-      falls_short(scaffold, ties[..count], goal)
-    }
-
-    invariant ties == fitted_ties(scaffold.frame) + additions.map(added => added.tie)
-    invariant strengthens_first(scaffold, ties)
-    invariant are_strengths_of(scaffold, ties, strengths)
-    invariant every index, added in additions { identical(added.strength, strengths[index + 1]) }
-
     var backs_up: Size? = none
-    if strength.margin.passes {
+    if found.strengths[found.additions.size].margin.passes {
       if goal is :pass { break }
-      backs_up = tie_to_back_up(scaffold, ties) else break
+      backs_up = tie_to_back_up(scaffold, found.ties) else break
     }
 
-    var backup: Size? = none
-    if backs_up is some(missing) {
-      backup = best_tie(scaffold, without(ties, missing), taken: ties)
+    if backs_up is some(missing)
+        and best_tie(scaffold, without(found.ties, missing), taken: found.ties) is some(backup) {
+      found.add(scaffold, backup, :backs_up(missing))
+    } else {
+      // If no point could make up for a loss, the goal is out of reach, and the rest get ties
+      // anyway.
+      tie = next_tie(scaffold, found.ties) else break
+      found.add(scaffold, tie, :margin)
     }
-
-    // If no point could make up for the loss, the goal is out of reach, and the rest get ties
-    // anyway.
-    if backup is none { backs_up = none }
-    tie = backup else next_tie(scaffold, ties) else break
-    prove falls_short(scaffold, ties, goal)
-    spec earlier = ties
-    ties.push(tie)
-    prove every count in 0..=earlier.size { ties[..count] == earlier[..count] }
-
-    // A tie can't loosen a frame, but one that's all but free may be found out only now.
-    strength = strength_with(scaffold, ties) else fail MovesFreely {}
-    additions.push(Addition { tie, strength, backs_up })
-    strengths.push(strength)
-    prove ties[..ties.size] == ties
   }
 
-  Search { ties, additions, strengths }
+  found
 }
 
 // If the last of a search's margins passes, every addition is kept. Otherwise they stop at the last
@@ -313,7 +326,7 @@ fn additions_to_keep(margins: [Margin]) -> Size {
   }
 
   if margins.last() is some(last) and last.passes { return margins.size - 1 }
-  highest = margins.max() else panic("the frame as described has a margin")
+  highest = margins.max() else panic("the search starts from a layout")
   margins.find_last_where(margin => margin.is_as_good_as(highest))
     else panic("the highest is among them")
 }

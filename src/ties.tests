@@ -68,6 +68,7 @@ test "where no one tie helps both cases, the first case's buckled shape settles 
 
 test "a frame that moves freely is refused, even if a tie would hold it" {
   expect plan(scaffold_of(pole.replace("tie 0,8", "")), :pass) fails MovesFreely {}
+  expect plan(scaffold_of(pole.replace("tie 0,8", "tie-spacing 2")), :pass) fails MovesFreely {}
   expect plan(scaffold_of(portal(0.0)), :pass) fails MovesFreely {}
 }
 
@@ -145,7 +146,7 @@ test "ties are added until any one can go missing" {
   scaffold = scaffold_of(pole, required_factor: 4.0)
   found = plan(scaffold, :tolerate_a_missing_tie)
   expect found.layout.is_tolerant and added_points(scaffold, found) == "0,7"
-  expect found.additions[0].backs_up == 7
+  expect found.additions[0].reason == :backs_up(7)
 }
 
 // Two poles that don't touch. The first has one tie point, so nothing can back up its tie.
@@ -163,7 +164,7 @@ test "if no point can back up a tie, every point still gets one" {
   found = plan(scaffold, :tolerate_a_missing_tie)
   expect found.layout.passes and not found.layout.is_tolerant
   expect found.layout.ties.sorted() == [0, 1, 2, 3, 4]
-  expect found.additions.all(added => added.backs_up is none)
+  expect found.additions.all(added => added.reason is :margin)
 }
 
 fn all_but(ties: [Size], position: Size) -> List<Size> { ties[..position] + ties[position + 1..] }
@@ -177,19 +178,19 @@ fn check_tolerant_plan(scaffold: Scaffold, found: Plan) -> Int {
     expect free.has(added.tie)
 
     // Until the frame passes, a tie is for the whole layout. After that it's for the worst loss.
-    var relied_on = copy ties, backs_up: Size? = none
+    var relied_on = copy ties, reason = Reason.margin
     if margin(scaffold, ties) >= 1.0 {
       left = List.filled_by(ties.size, position => margin(scaffold, all_but(ties, position)))
       worst = left.find_min_by(remaining => remaining) else panic("with no ties, the goal was met")
       expect left[worst] < 1.0
       if free.any(tie => margin(scaffold, all_but(ties, worst) + [tie]) > 0.0) {
         relied_on = all_but(ties, worst)
-        backs_up = ties[worst]
+        reason = :backs_up(ties[worst])
         backups += 1
       }
     }
 
-    expect added.backs_up == backs_up
+    expect added.reason == reason
     chosen = margin(scaffold, relied_on + [added.tie])
     expect free.all(tie => margin(scaffold, relied_on + [tie]) <= chosen * 1.000_002)
     ties.push(added.tie)
