@@ -623,6 +623,47 @@ test "what's printed for a scaffold is true of it" (seed: u32, must_be_tolerant:
   })
 }
 
+// Returns the longest stretch of a scaffold that stands at 0, between these heights and its top.
+fn longest_gap(frame: Frame, heights: [F64]) -> F64 {
+  ends = (heights + [0.0, frame.tubes[0].line.to.metres().y]).sorted_by(height => height)
+  List.filled_by(ends.size - 1, at => ends[at + 1] - ends[at]).max() else panic("it has two ends")
+}
+
+test "a report passes just when its factor and its listed ties keep both rules" (
+  seed: u32,
+  must_be_tolerant: Bool,
+) with scenarios {
+  var rng = random.new(seed)
+  spacing = F64(rng.between(1, 8)) / 2.0
+  input = heading(F64(rng.between(1, 9))) + random_scaffold(edit rng) + "tie-spacing {spacing}"
+  frame = description.parse(input)
+  with_tool(() => {
+    result = run_command(if must_be_tolerant { "- --tolerant" } else { "-" }, input: input)
+    expect (result.exit_code == 3) == linkage.is_mechanism(frame, ties.fitted_ties(frame))
+    if result.exit_code == 3 { return }
+
+    rows = rows_under("Pull kN", result.stdout)
+    is_spaced = longest_gap(frame, rows.map(row => point(row[0]).y)) <= spacing
+    permitted = frame.tie_points.all.map(each_point => each_point.spot.at.metres().y)
+    expect is_spaced == (longest_gap(frame, permitted) <= spacing)
+    expect result.stdout.contains("\nThe gap from ") == not is_spaced
+
+    layout = listed_ties(result.stdout, frame)
+    verdict = result.stdout.words().list()
+    factor = checked_factor(verdict[8].trim_suffix(","), frame, layout)
+    passes = is_spaced and factor >= frame.required_factor
+    var is_tolerant = passes
+    for position, row in rows {
+      left = checked_factor(row[5], frame, layout[..position] + layout[position + 1..])
+      if left < frame.required_factor { is_tolerant = false }
+    }
+
+    expect verdict[0] == if passes { "PASSES" } else { "FAILS" }
+    expect result.stdout.contains("\nTolerant") == (is_tolerant and rows.size > 0)
+    expect result.exit_code == Int(not (if must_be_tolerant { is_tolerant } else { passes }))
+  })
+}
+
 // A loaded deck holds most scaffolds down, so these have wind in its place.
 test "every base that would lift is warned of" (seed: u32, must_be_tolerant: Bool) with scenarios {
   var rng = random.new(seed)

@@ -1,3 +1,4 @@
+import random
 import ./description
 import ./samples { heading }
 import ./ties { fitted_ties }
@@ -66,4 +67,52 @@ test ties_of {
   "3", "0,1 2,11"                 => ""
   "3", "0,6 2,6* 0,8"             => "0,8"
   "0.001", "0,7 0,4"              => "0,4 0,7"
+}
+
+// Follows the ticket's words up `poles`, half a metre at a time. Returns the ties that it adds.
+fn climbed(frame: Frame, spacing: Int) -> List<Size> {
+  points = frame.tie_points.all
+  var added = List<Size>(), last_tied = 1000, candidate: Size? = none
+  for height in 1500..=11_000 by 500 {
+    if height - last_tied > spacing and candidate is some(tie) {
+      added.push(tie)
+      last_tied = points[tie].spot.at.y
+      candidate = none
+    }
+
+    for x in [2000, 0] {
+      candidate = points.find_where(point => point.spot.at.x == x and point.spot.at.y == height)
+        else candidate
+    }
+
+    if points.any(point => point.is_fitted and point.spot.at.y == height) {
+      last_tied = height
+      candidate = none
+    }
+  }
+
+  added
+}
+
+test "the ties and the gaps are those of a plain climb" (seed: u32) {
+  var rng = random.new(seed), words = List<Text>()
+  (density, spacing) = (rng.float(), 500 * rng.between(1, 12) + rng.between(-1, 1))
+  for (x, low, high) in [(0, 0, 18), (2, 4, 22)] {
+    for step in low..=high {
+      if not rng.chance(density) { continue }
+      words.push("{x},{F64(step) / 2.0}" + (if rng.chance(0.1) { "*" } else { "" }))
+    }
+  }
+
+  rng.shuffle(edit words)
+  frame = poles_with("{F64(spacing) / 1000.0}", words.join(" "))
+  added = ties_to_add(frame, fitted_ties(frame))
+  expect added == climbed(frame, spacing)
+
+  for ties in [fitted_ties(frame), fitted_ties(frame) + added] {
+    heights =
+      (ties.map(tie => point_of(frame, tie).y).filter(y => y > 1000) + [1000, 11_000]).sorted()
+    gaps = List.filled_by(heights.size - 1, at => Gap { low: heights[at], high: heights[at + 1] })
+    expect long_gaps(frame, ties) == gaps.filter(gap => gap.high - gap.low > spacing)
+  }
 }

@@ -90,13 +90,17 @@ fn margin(scaffold: Scaffold, ties: [Size]) -> F64 {
     else panic("there's a case")
 }
 
+fn count_for_spacing(found: Plan) -> Size {
+  found.additions.count(added => added.reason is :spacing)
+}
+
 // Checks which layout was chosen, given all the ties that the search had placed when it ended.
 fn check_choice(scaffold: Scaffold, found: Plan, placed: [Size]) {
   fitted = fitted_ties(scaffold.frame).size
   var chosen = placed.size
   if margin(scaffold, placed) < 1.0 {
     margins = List.filled_by(placed.size + 1, count => margin(scaffold, placed[..count]))
-    while margins[fitted..].any(other => {
+    while margins[fitted + count_for_spacing(found)..].any(other => {
       other > margins[chosen] * 1.000_001 or margins[chosen] < 1.0 <= other
     }) {
       chosen -= 1
@@ -173,7 +177,16 @@ fn all_but(ties: [Size], position: Size) -> List<Size> { ties[..position] + ties
 fn check_tolerant_plan(scaffold: Scaffold, found: Plan) -> Int {
   every_point = List.filled_by(scaffold.frame.tie_points.all.size, tie => Size(tie))
   var ties = fitted_ties(scaffold.frame), backups = 0
-  for added in found.additions + found.withdrawn {
+  for_spacing = spacing.ties_to_add(scaffold.frame, ties)
+  expect count_for_spacing(found) == for_spacing.size
+  for index, tie in for_spacing {
+    added = found.additions[index]
+    ties.push(tie)
+    expect added.tie == tie and added.reason is :spacing
+    expect added.strength.factors == factors(scaffold, ties)
+  }
+
+  for added in found.additions[for_spacing.size..] + found.withdrawn {
     free = every_point.filter(tie => not ties.has(tie))
     expect free.has(added.tie)
 
@@ -204,7 +217,7 @@ fn check_tolerant_plan(scaffold: Scaffold, found: Plan) -> Int {
     least = min(least, margin(scaffold, all_but(kept, position)))
   }
 
-  expect found.layout.is_tolerant == (least >= 1.0)
+  expect found.layout.is_tolerant == (least >= 1.0 and found.layout.long_gaps.is_empty())
   expect least >= 1.0 or ties.size == every_point.size
   backups
 }
@@ -316,6 +329,36 @@ test "a layout that fails is the best that the search saw, whatever the goal" (s
   }
 
   expect harmed >= 2
+}
+
+test "the search goes on from the ties for spacing, and takes back only its own" (seed: u32) {
+  var rng = random.new(seed), searched = 0, with_gaps = 0, taken_back = 0
+  has_cases = each(false, true)
+
+  // This goes on until it has seen each way in which the spacing meets the search.
+  for _ in 0..2000 {
+    tower = part_braced_tower(edit rng) + "tie-spacing {one_of(edit rng, [3.0, 6.0, 9.0, 9.0])}\n"
+    scaffold = drawn(edit rng, tower, 20, has_cases)
+    (plain, tolerant) = (plan(scaffold, :pass), plan(scaffold, :tolerate_a_missing_tie))
+    _ = check_tolerant_plan(scaffold, tolerant)
+    expect tolerant.layout.passes == plain.layout.passes
+
+    // Without --tolerant, the search is the same until the factors are enough.
+    var ties = spaced_ties(scaffold.frame)
+    for added in (tolerant.additions + tolerant.withdrawn)[count_for_spacing(tolerant)..] {
+      if margin(scaffold, ties) >= 1.0 { break }
+      ties.push(added.tie)
+    }
+
+    check_choice(scaffold, plain, ties)
+    if count_for_spacing(plain) == 0 { continue }
+    if plain.additions.size > count_for_spacing(plain) { searched += 1 }
+    if not plain.layout.long_gaps.is_empty() { with_gaps += 1 }
+    if not plain.withdrawn.is_empty() { taken_back += 1 }
+    if min(searched, min(with_gaps, taken_back)) > 0 { break }
+  }
+
+  expect searched > 0 and with_gaps > 0 and taken_back > 0
 }
 
 test "finite elements agree with the verdicts" (seed: u32, goal: Goal) {

@@ -18,6 +18,15 @@ grep -q '^PASSES with 35 ties' out
 grep -q '^Tolerant of a missing tie' out
 test "$(grep -c 'added tie' tall.svg)" = 35
 
+# A spacing of one lift asks for a tie at each but the top one, and any less can't be kept.
+{ cat tall; echo 'tie-spacing 2'; } | "$PROGRAM" - > out
+grep -q '^PASSES with 49 ties' out
+test "$(grep -c 'for spacing$' out)" = 49
+code=0
+{ cat tall; echo 'tie-spacing 0.001'; } | "$PROGRAM" - > out || code=$?
+test "$code" = 1
+test "$(grep -c '^The gap from' out)" = 50
+
 # One layout has to do for the same scaffold with the wind either way, and a second deck.
 sed -e '/^deck/s/$/ group top/' -e '/^wind/s/$/ group gale/' tall > cases
 cat >> cases <<'END'
