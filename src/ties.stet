@@ -38,6 +38,7 @@ pub type Rating {
   pub readonly is_tolerant: Bool,
 }
   claim @strengths_without.size == @ties.size
+  claim if @passes or @is_tolerant { @long_gaps.is_empty() }
 
 pub data MovesFreely {}
 
@@ -65,8 +66,15 @@ pub fn fitted_ties(frame: Frame) -> List<Size> {
 
 // The search starts from these, and takes none of them back.
 fn spaced_ties(frame: Frame) -> List<Size> {
+  claim is_layout(frame, result)
+
   fitted = fitted_ties(frame)
   fitted + spacing.ties_to_add(frame, fitted)
+}
+
+spec fn starts_spaced(frame: Frame, ties: [Size]) -> Bool {
+  spaced = spaced_ties(frame)
+  spaced.size <= ties.size and ties[..spaced.size] == spaced
 }
 
 fn is_enough(strength: Strength?) -> Bool { strength is some(found) and found.margin.passes }
@@ -108,9 +116,10 @@ spec fn falls_short(scaffold: Scaffold, ties: [Size], goal: Goal) -> Bool {
       and any missing in ties { not passes_every_case(scaffold, without(ties, missing)) })
 }
 
-// Says whether each layout on the way that failed got `next_tie`, which doesn't depend on the goal.
-spec fn strengthens_first(scaffold: Scaffold, ties: [Size]) -> Bool {
-  every count in spaced_ties(scaffold.frame).size..ties.size {
+// Says whether each layout that failed, from the one with `start` ties on, got `next_tie`, which
+// doesn't depend on the goal.
+spec fn strengthens_first(scaffold: Scaffold, ties: [Size], start: Size) -> Bool {
+  every count in start..ties.size {
     if falls_short(scaffold, ties[..count], :pass) {
       next_tie(scaffold, ties[..count]) == ties[count]
     }
@@ -138,8 +147,7 @@ pub fn plan(scaffold: Scaffold, goal: Goal) -> Plan {
 
   // The ties for spacing come first, and are never taken back.
   claim if succeeds {
-    spaced_ties(scaffold.frame).size <= result.layout.ties.size
-      and result.layout.ties[..spaced_ties(scaffold.frame).size] == spaced_ties(scaffold.frame)
+    spaced_ties(scaffold.frame) returns _ and starts_spaced(scaffold.frame, result.layout.ties)
   }
 
   // A layout passes exactly when its own ties leave no long gap, and give enough in every case.
@@ -148,7 +156,12 @@ pub fn plan(scaffold: Scaffold, goal: Goal) -> Plan {
       and identical(result.layout.strength, strength)
       and result.layout.passes
         == (passes_every_case(scaffold, result.layout.ties)
-          and spacing.long_gaps(scaffold.frame, result.layout.ties).is_empty())
+          and spacing.is_kept(scaffold.frame, result.layout.ties))
+  }
+
+  // It breaks the spacing only if every layout would.
+  claim if succeeds {
+    spacing.is_kept(scaffold.frame, result.layout.ties) == spacing.can_be_kept(scaffold.frame)
   }
 
   // It's tolerant exactly when it also passes with each tie removed in turn.
@@ -187,12 +200,20 @@ pub fn plan(scaffold: Scaffold, goal: Goal) -> Plan {
   }
 
   // While the frame fails, the goal makes no difference to where a tie goes.
-  claim if succeeds { strengthens_first(scaffold, result.placed()) }
+  claim if succeeds {
+    strengthens_first(scaffold, result.placed(), spaced_ties(scaffold.frame).size)
+  }
 
   spaced = add_for_spacing(scaffold)
   for_spacing = spaced.additions.size
   Search { ties, additions, strengths } = search(scaffold, goal, spaced)
-  kept = for_spacing + additions_to_keep(strengths[for_spacing..].map(strength => strength.margin))
+  margins = strengths[for_spacing..].map(strength => strength.margin)
+  spec start = spaced_ties(scaffold.frame).size
+  prove every count in start..=ties.size {
+    margins[count - start].passes == passes_every_case(scaffold, ties[..count])
+  }
+
+  kept = for_spacing + additions_to_keep(margins)
   tie_count = ties.size - additions.size + kept
   chosen = Plan {
     starting_strength: strengths[0],
@@ -215,25 +236,42 @@ pub proof fn tolerance_costs_no_pass(scaffold: Scaffold, plain: Plan, tolerant: 
   if plain.layout.passes and not tolerant.layout.passes {
     (first, second) = (plain.placed(), tolerant.placed())
     prove first == plain.layout.ties
-    searches_agree(scaffold, first, second, min(first.size, second.size))
+    prove falls_short(scaffold, tolerant.layout.ties, :pass)
+    prove spaced_ties(scaffold.frame) returns _
+    if spaced_ties(scaffold.frame) returns spaced {
+      prove spaced.size <= first.size and first[..spaced.size] == spaced
+      prove spaced.size <= second.size and second[..spaced.size] == spaced
+      prove every count in spaced.size..=second.size {
+        falls_short(scaffold, second[..count], :pass)
+      }
 
-    // The second search tied every point, so it went through the first one's layout.
-    prove if second.size < first.size { second.has(first[second.size]) }
-    prove first.size <= second.size  // Or else the first search tied some point twice.
+      prove strengthens_first(scaffold, first, spaced.size)
+      prove strengthens_first(scaffold, second, spaced.size)
+      searches_agree(scaffold, first, second, spaced.size, min(first.size, second.size))
+      prove first[..min(first.size, second.size)] == second[..min(first.size, second.size)]
+
+      // The second search tied every point, so it went through the first one's layout.
+      prove if second.size < first.size { second.has(first[second.size]) }
+      prove first.size <= second.size  // Or else the first search tied some point twice.
+    }
   }
 }
 
 // Two searches place the same ties for as long as the frame fails.
-proof fn searches_agree(scaffold: Scaffold, first: [Size], second: [Size], count: Int) {
-  spec start = spaced_ties(scaffold.frame).size
-
+proof fn searches_agree(
+  scaffold: Scaffold,
+  first: [Size],
+  second: [Size],
+  start: Size,
+  count: Int,
+) {
   require start <= count <= min(first.size, second.size), first[..start] == second[..start]
-  require strengthens_first(scaffold, first), strengthens_first(scaffold, second)
+  require strengthens_first(scaffold, first, start), strengthens_first(scaffold, second, start)
   require every earlier in start..count { falls_short(scaffold, second[..earlier], :pass) }
 
   claim first[..count] == second[..count]
 
-  if count > start { searches_agree(scaffold, first, second, count - 1) }
+  if count > start { searches_agree(scaffold, first, second, start, count - 1) }
 }
 
 // Says whether these are the strengths of the frame as described, and after each tie that was
@@ -246,9 +284,25 @@ spec fn are_strengths_of(scaffold: Scaffold, ties: [Size], strengths: [Strength]
   }
 }
 
+// Says whether the ties, the additions and the strengths tell the same story of this scaffold.
+spec fn Search.is_of(self, scaffold: Scaffold) -> Bool {
+  @ties == fitted_ties(scaffold.frame) + @additions.map(added => added.tie)
+    and are_strengths_of(scaffold, @ties, @strengths)
+    and every index, added in @additions { identical(added.strength, @strengths[index + 1]) }
+}
+
 // A tie can't loosen a frame, but one that's all but free may be found out only now.
 fn Search.add(edit self, scaffold: Scaffold, tie: Size, reason: Reason) {
+  proved require @is_of(scaffold)
+  claim if succeeds { @is_of(scaffold) and @ties == old @ties + [tie] }
+  claim if fails {
+    any strength_with(solved, _) returned none { identical(solved, scaffold) }
+  }
+
+  spec earlier = @ties
   @ties.push(tie)
+  prove every count in 0..=earlier.size { @ties[..count] == earlier[..count] }
+  prove @ties[..@ties.size] == @ties
   strength = strength_with(scaffold, @ties) else fail MovesFreely {}
   @additions.push(Addition { tie, strength, reason })
   @strengths.push(strength)
@@ -256,31 +310,41 @@ fn Search.add(edit self, scaffold: Scaffold, tie: Size, reason: Reason) {
 
 fn add_for_spacing(scaffold: Scaffold) -> Search {
   claim if strength_with(scaffold, fitted_ties(scaffold.frame)) is none { fails }
-
-  fitted = fitted_ties(scaffold.frame)
-  strength = strength_with(scaffold, fitted) else fail MovesFreely {}
-  var found = Search { ties: fitted, additions: [], strengths: [strength] }
-  for tie in spacing.ties_to_add(scaffold.frame, fitted) { found.add(scaffold, tie, :spacing) }
-  found
-}
-
-// Adds ties until the goal's factors are reached, or every permitted point has one.
-fn search(scaffold: Scaffold, goal: Goal, take start: Search) -> Search {
   claim if fails {
     any strength_with(solved, _) returned none { identical(solved, scaffold) }
   }
 
   claim if succeeds {
-    result.ties == fitted_ties(scaffold.frame) + result.additions.map(added => added.tie)
-      and is_layout(scaffold.frame, result.ties)
+    result.is_of(scaffold)
+      and spaced_ties(scaffold.frame) returns _
+      and result.ties == spaced_ties(scaffold.frame)
+  }
+
+  fitted = fitted_ties(scaffold.frame)
+  strength = strength_with(scaffold, fitted) else fail MovesFreely {}
+  var found = Search { ties: fitted, additions: [], strengths: [strength] }
+  needed = spaced_ties(scaffold.frame)[fitted.size..]
+  for done, tie in needed {
+    invariant found.is_of(scaffold) and found.ties == fitted + needed[..done]
+
+    found.add(scaffold, tie, :spacing)
+  }
+
+  found
+}
+
+// Adds ties until the goal's factors are reached, or every permitted point has one.
+fn search(scaffold: Scaffold, goal: Goal, take start: Search) -> Search {
+  proved require start.is_of(scaffold) and start.ties == spaced_ties(scaffold.frame)
+  claim if fails {
+    any strength_with(solved, _) returned none { identical(solved, scaffold) }
   }
 
   claim if succeeds {
-    are_strengths_of(scaffold, result.ties, result.strengths)
-      and every index, added in result.additions {
-        identical(added.strength, result.strengths[index + 1])
-      }
+    result.is_of(scaffold) and is_layout(scaffold.frame, result.ties)
   }
+
+  claim if succeeds { starts_spaced(scaffold.frame, result.ties) }
 
   claim if succeeds and falls_short(scaffold, result.ties, goal) {
     every tie in 0..scaffold.frame.tie_points.all.size { result.ties.has(tie) }
@@ -292,10 +356,21 @@ fn search(scaffold: Scaffold, goal: Goal, take start: Search) -> Search {
     }
   }
 
-  claim if succeeds { strengthens_first(scaffold, result.ties) }
+  claim if succeeds {
+    strengthens_first(scaffold, result.ties, spaced_ties(scaffold.frame).size)
+  }
 
   var found = start
   loop {
+    invariant found.is_of(scaffold) and is_layout(scaffold.frame, found.ties)
+    invariant starts_spaced(scaffold.frame, found.ties)
+    invariant strengthens_first(scaffold, found.ties, spaced_ties(scaffold.frame).size)
+    invariant every count in spaced_ties(scaffold.frame).size..found.ties.size {
+      falls_short(scaffold, found.ties[..count], goal)
+    }
+
+    spec earlier = found.ties
+    prove earlier[..earlier.size] == earlier
     var backs_up: Size? = none
     if found.strengths[found.additions.size].margin.passes {
       if goal is :pass { break }
@@ -311,6 +386,9 @@ fn search(scaffold: Scaffold, goal: Goal, take start: Search) -> Search {
       tie = next_tie(scaffold, found.ties) else break
       found.add(scaffold, tie, :margin)
     }
+
+    prove falls_short(scaffold, earlier, goal)
+    prove every count in 0..=earlier.size { found.ties[..count] == earlier[..count] }
   }
 
   found
