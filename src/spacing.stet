@@ -52,7 +52,6 @@ pub fn long_gaps(frame: Frame, ties: [Size]) -> List<Gap> {
   whole = full_height(frame) else return []
   var gaps = List<Gap>(), low = whole.low
   while low < whole.high {
-    invariant whole.low <= low
     invariant if gaps.is_empty() {
       every height in whole.low..low {
         if height + spacing < whole.high { has_tie_above(frame, ties, height, spacing) }
@@ -88,13 +87,8 @@ pub fn ties_to_add(frame: Frame, fitted: [Size]) -> List<Size> {
   whole = full_height(frame) else return []
   var added = List<Size>(), low = whole.low
   while low < whole.high {
-    invariant whole.low <= low
     invariant every tie in added {
       tie < frame.tie_points.all.size and not fitted.has(tie) and point_of(frame, tie).y <= low
-    }
-
-    invariant every i in 0..added.size {
-      every j in 0..i { point_of(frame, added[j]).y < point_of(frame, added[i]).y }
     }
 
     invariant every height in whole.low..low {

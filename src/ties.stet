@@ -236,19 +236,13 @@ pub proof fn tolerance_costs_no_pass(scaffold: Scaffold, plain: Plan, tolerant: 
   if plain.layout.passes and not tolerant.layout.passes {
     (first, second) = (plain.placed(), tolerant.placed())
     prove first == plain.layout.ties
-    prove falls_short(scaffold, tolerant.layout.ties, :pass)
     prove spaced_ties(scaffold.frame) returns _
     if spaced_ties(scaffold.frame) returns spaced {
-      prove spaced.size <= first.size and first[..spaced.size] == spaced
-      prove spaced.size <= second.size and second[..spaced.size] == spaced
       prove every count in spaced.size..=second.size {
         falls_short(scaffold, second[..count], :pass)
       }
 
-      prove strengthens_first(scaffold, first, spaced.size)
-      prove strengthens_first(scaffold, second, spaced.size)
       searches_agree(scaffold, first, second, spaced.size, min(first.size, second.size))
-      prove first[..min(first.size, second.size)] == second[..min(first.size, second.size)]
 
       // The second search tied every point, so it went through the first one's layout.
       prove if second.size < first.size { second.has(first[second.size]) }
@@ -299,10 +293,7 @@ fn Search.add(edit self, scaffold: Scaffold, tie: Size, reason: Reason) {
     any strength_with(solved, _) returned none { identical(solved, scaffold) }
   }
 
-  spec earlier = @ties
   @ties.push(tie)
-  prove every count in 0..=earlier.size { @ties[..count] == earlier[..count] }
-  prove @ties[..@ties.size] == @ties
   strength = strength_with(scaffold, @ties) else fail MovesFreely {}
   @additions.push(Addition { tie, strength, reason })
   @strengths.push(strength)
@@ -324,11 +315,7 @@ fn add_for_spacing(scaffold: Scaffold) -> Search {
   strength = strength_with(scaffold, fitted) else fail MovesFreely {}
   var found = Search { ties: fitted, additions: [], strengths: [strength] }
   needed = spaced_ties(scaffold.frame)[fitted.size..]
-  for done, tie in needed {
-    invariant found.is_of(scaffold) and found.ties == fitted + needed[..done]
-
-    found.add(scaffold, tie, :spacing)
-  }
+  for tie in needed { found.add(scaffold, tie, :spacing) }
 
   found
 }
