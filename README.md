@@ -71,11 +71,11 @@ the frame can move freely. The first run prints:
   as given. If a missing tie would make that force greater, another names the worst such tie. A loss
   that leaves the frame free is skipped. Warnings change no verdict or exit code.
 
-If the goal is out of reach, the search goes on until every permitted point has a tie. A tie can lower
-the factor, by drawing wind into a brace. So if the fully tied layout fails, the report and the picture
-are of the layout with the highest factor that the search went through, or the last of equally good
-ones. If that's an earlier one, the report also gives the fully tied factor. The exit code is 1 either
-way, even if the earlier layout passes.
+If a required factor is out of reach, the search goes on until every permitted point has a tie. A tie
+can lower the factor, by drawing wind into a brace. So if the fully tied layout fails, the report and
+the picture are of the layout with the highest factor that the search went through, or the last of
+equally good ones. If that's an earlier one, the report also gives the fully tied factor. The exit
+code is 1 either way, even if the earlier layout passes.
 
 The search tries no other removals or swaps. A layout that it never went through may meet the goal
 when the reported one doesn't, or meet it with fewer ties.
@@ -100,6 +100,7 @@ metres, to the millimetre. x runs out from the wall, and y runs up. Tubes may sh
 | `load outer 1.5,16 down 2 out 0.3` | A point load, in kN. Either part may be left out |
 | `tie-point inner 0.3,2 stiffness 800` | A place where the wall can take a tie, and that tie's stiffness in kN/m |
 | `tie 0.3,16` | A tie that's already fitted, at a tie-point |
+| `tie-spacing 4` | The [greatest gap](#tie-spacing) between ties, in metres of height. It's optional, more than 0 and at most 1000, to the millimetre |
 | `lean 1 in 200` | How far out of plumb the frame may be. This is the default |
 | `case storm-in work 0.25 gale -1` | A load case, with a multiplier for each group of loads that acts. Add `require 2` for a factor of its own |
 
@@ -109,6 +110,28 @@ metres, to the millimetre. x runs out from the wall, and y runs up. Tubes may sh
 tubes named `b` that aren't spliced there. Splice them with a `coupler b b` line, anywhere in the
 file, and they share one coupler to the `a`. Or write `coupler b a`, and each gets its own. Or name
 them differently.
+
+## Tie spacing
+With a `tie-spacing` line, a layout passes only if no gap is longer than that. Only heights count. The
+gaps run from the lowest base, through each fitted or added tie above it, to the highest end of any
+tube. With a tie missing, only the factor matters.
+
+Before the search, the command works up from the lowest base. Wherever a gap is too long, it adds a
+tie as high as the spacing allows, at the smaller x if there's a choice, and goes on from there. These
+ties go in even if the factor is enough without them, and are never taken back. The search starts from
+that layout. For golden/spaced_then_searched.txt, which has a tie fitted at 6 m:
+
+    Tie added at    Factor
+    (as described)   3.054
+    0.3,4            3.535  for spacing
+    0.3,10           6.285  for spacing
+    0.3,12           9.585
+
+If the permitted points are too far apart, the layout FAILS whatever its factor, and the exit code is
+1. The other gaps are still closed, the search still looks for the factor, and the report names each
+gap that's left. The first example has no tie point at 8 m, so it says this for `tie-spacing 3`:
+
+    The gap from 6 m up to 10 m is longer than the tie spacing of 3 m.
 
 ## Load cases
 A `deck`, `wind` or `load` line may end with `group NAME`, before any `repeat`. One layout is then
@@ -127,10 +150,10 @@ Every group has to be listed by some case, and none can be named `require`. Case
 names, and can't list a group twice, or one that has no loads. A multiplied load has to be 0 or one
 that a line could give, so a deck can't be turned upward.
 
-A layout passes if every case reaches its required factor, and is tolerant if that also holds with
-each tie missing. Its **margin** is the least, over the cases, of the factor divided by the required
-one. That case **governs**, even if another's factor is lower. The search compares layouts by their
-margins, and a layout's factor is always its governing case's:
+A layout that keeps any `tie-spacing` passes if every case reaches its required factor, and is
+tolerant if they also do with each tie missing. Its **margin** is the least, over the cases, of the
+factor divided by the required one. That case **governs**, even if another's factor is lower. The
+search compares layouts by their margins, and a layout's factor is always its governing case's:
 
     PASSES with 3 ties: the buckling factor is 3.023, and 3 is required in case working.
     Not tolerant of a missing tie: without the tie at 0.3,6 the factor is 2.019 in case working.
@@ -166,12 +189,19 @@ The proofs start from the frame that was read, and cover every run that finishes
 These take the solver's answers as given. A file without cases counts as one case. Every case is
 solved, against its own required factor, but multiplying its loads is only tested.
 - Every tie is at a permitted point, no two are at one point, and the fitted ties are kept.
-- A layout passes exactly when, in every case, the solver's factor for those very ties reaches the
-  required one. The case that's said to govern passes exactly when the layout does.
-- It's tolerant of a missing tie exactly when it also passes with each tie removed in turn.
-- No tie is added once the goal is met, and the search gives up only after tying every point.
-- Ties are taken back only if the fully tied layout fails, and the goal then isn't met. A layout that
-  fails is never chosen if the search went through one that passed.
+- A layout passes exactly when it has no gap longer than the spacing and, in every case, the solver's
+  factor for those very ties reaches the required one. The case that's said to govern reaches its
+  factor exactly when they all do.
+- It's tolerant of a missing tie exactly when it passes, and reaches those factors with each tie
+  removed in turn.
+- The layout breaks the spacing only if it would with a tie at every permitted point.
+- The ties for spacing come first, from the bottom up, and are never taken back. A file with no
+  `tie-spacing` gets none. Which points get them, and that none is spare, are only tested.
+- No other tie is added once the goal's factors are reached, and the search gives up on them only
+  after tying every point.
+- Ties are taken back only if the fully tied layout falls short of a factor, and the goal then isn't
+  met. A layout that falls short is never chosen if the search, which starts with the ties for
+  spacing, went through one that didn't.
 - A frame that passes without `--tolerant` never gets a failing layout with it.
 - For each base, no missing tie lifts it by more, in any case, than the tie and case that are picked
   as worst, unless it leaves the frame free. The force at a base, and turning it into a warning, are
@@ -208,8 +238,10 @@ These are proved of the solver. They stop at its own forces and its own stabilit
 - Telling that a frame can move freely, and that a sound one isn't refused. Random heaps of tubes,
   single loose parts on a scaffold, and crossings just beside a base or a tie are compared with an
   exact model of rigid bars.
-- That each tie is the best one to add, and with `--tolerant`, that it backs up the worst loss.
-  If the fully tied layout fails, that the one reported has the highest margin on the way.
+- That each tie that the search adds is the best one, and with `--tolerant`, that it backs up the
+  worst loss. If the fully tied layout fails, that the one reported has the highest margin on the way.
+- Where the ties for spacing go, and which gaps are named. On random tie points, they're compared with
+  a plain climb up the frame, and with the sorted heights of the ties.
 - Load cases. On random scaffolds, each case is compared with a file of its own that's multiplied by
   hand, and with the finite elements. The governing case is checked to be the first with the least
   margin, and each greatest force to be the greatest that `--case` shows.
