@@ -1,0 +1,90 @@
+# Reviews
+
+## 2027-01-09, after `tie-spacing`
+One small bug was found. No wrong PASSES or Tolerant, no panic and no lost file was seen.
+
+### What was tried
+- About 25,000 random scaffolds against a separate finite element program, with braces, uneven bases,
+  load cases, spacings and `--tolerant`. It checked factors, pulls, compressions, warnings, gaps, the
+  ties for spacing and, on weightless frames, each choice of the search. Only the leaning forces of
+  frames with weight differed (question 5).
+- About 100,000 random heaps of tubes, from 1 mm to 300 m, with numbers at their limits. None
+  panicked, printed NaN, or passed without `--tolerant` and was refused with it.
+- Odd spacings, numbers, names and line ends, the report as input, a full disk, and `--svg` onto the
+  frame's file through links and standard input.
+- Scaffolds with 200 to 300 tie points, including ones whose goal is out of reach. The slowest took 21 s.
+
+### Bug: the search can choose a tie that fails over one that passes
+It's minor. The two margins have to be within a millionth, and the cost is a spare tie.
+
+    require 3
+    section q diameter 48.3 wall 4 modulus 210 mass 0
+    tube p q 0,0 0,4
+    base p 0,0 stiffness 20
+    load p 0,4 down 2
+    tie-point p 0,4 stiffness 0.937785
+    tie-point p 0,3 stiffness 2.191489
+
+- Right answer: PASSES with 1 tie, at 0,3. Adding `tie 0,3` shows that it passes alone, at 3.000, and
+  0,4 alone fails, at 2.999. NOTES.md says that a layout which fails "is never as good as one that
+  passes", and rule 3 puts each tie where it raises the margin most.
+- The program adds 0,4 and then 0,3, and says `PASSES with 2 ties`.
+
+### For the owner to decide
+README.md or NOTES.md allows each of these, but each could hurt a user. The worst are first.
+
+1. **Should a pass warn of crushing?** A steel 48.3 x 4 tube, 1 m tall, tied at 0.5 m and 1 m (100000
+   kN/m) and carrying 400 kN, PASSES at 2.853 for `require 2`. That's 720 MPa under the load as given.
+   Only README.md says that crushing isn't checked, and the report doesn't.
+2. **Should a frame that would tip over exit with 0?** golden/tipping_tower.txt is called Tolerant,
+   though without its tie a base has to be held down against 1.11 kN. There's a warning, but a script
+   that reads the exit code misses it.
+3. **Should the order of lines decide which side of a hinged splice a coupler holds?** This gives
+   4.255, and 1.863 with the two `tube s` lines swapped. Nothing in the report says which was taken.
+
+       require 1
+       section q diameter 48.3 wall 4 modulus 210 mass 0
+       tube s q 0,0 0,2 repeat 2 by 1.2,0
+       tube s q 0,2 0,4 repeat 2 by 1.2,0
+       tube t q 0,2 1.2,2 repeat 2 by 0,2
+       coupler s s stiffness 0
+       coupler t s stiffness 15
+       base s 0,0 stiffness 5 repeat 2 by 1.2,0
+       deck t 0,4 1.2,4 down 2
+
+4. **Should any tie count for the spacing?** examples/independent.txt FAILS with `tie-spacing 3`. It
+   PASSES once there's a tie point at 8 m on a separate post that isn't joined to the scaffold, or one
+   with a stiffness of 0.000001.
+5. **Is it all right that a leaning force can be a little low?** Using a span's greatest compression
+   errs on the safe side for the factor, but not always for a tie. Here the push at 0,2.7 is 1.02 kN.
+   The finite elements give 1.11, and so does the program if loads of 0 cut the spans to 0.1 m.
+
+       require 2
+       section q diameter 48.3 wall 4 modulus 210 mass 4.37
+       tube s q 0,0.5 0,9.1
+       tube s q 0.7,-0.4 0.7,9.1
+       tube t q -0.1,2.7 0.8,2.7 repeat 3 by 0,2.7
+       coupler t s stiffness 2
+       base s 0,0.5
+       base s 0.7,-0.4
+       deck t 0,2.7 0.7,2.7 down 4
+       deck t 0.25,8.1 0.7,8.1 down 9
+       wind s 0.7,-0.4 0.7,9.1 out -2
+       tie-point s 0.7,2.7 stiffness 20 repeat 2 by 0,2.7
+       tie-point s 0,2.7 stiffness 20
+       tie 0,2.7
+       tie 0.7,2.7 repeat 2 by 0,2.7
+
+6. **Should a span show both its compression and its tension?** A tube from 0,0 to 3,3 with a base at
+   each end and `deck … down 2` has 3 kN of each. With a case, its Tension is 0.00.
+7. **Should a lone carriage return end a comment?** `# note`, a CR with no LF, and then
+   `load outer 1.5,16 down 50` at the end of examples/independent.txt PASSES at 3.762, since the load
+   is part of the comment. With an LF it FAILS at 1.246. A file with only CRs is refused.
+
+These err on the safe side:
+- A bare steel pole 10 m tall, with a fixed base, FAILS at 1.664. Cut into spans of 0.1 m, it gets 5.207.
+- With 200 tie points 1 mm apart and no fitted tie, examples/independent.txt is refused as free.
+- With hinges for couplers and no fitted tie, it's refused too, before any tie for spacing is tried.
+
+Merged crossings were tried on four frames, against copies 40 times the size. The factor was at most
+0.03% higher, and once far lower.
