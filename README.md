@@ -185,41 +185,43 @@ A scaffold 100 m tall takes about a second, and a frame of 20 bays and 25 lifts 
 of 40 bays and 40 lifts takes 3 minutes. Each load case takes up to about as long again.
 
 ## What's proved
-The proofs start from the frame that was read, and cover every run that finishes without a panic.
-These take the solver's answers as given. A file without cases counts as one case. Every case is
-solved, against its own required factor, but multiplying its loads is only tested.
-- Every tie is at a permitted point, no two are at one point, and the fitted ties are kept.
-- A layout passes exactly when it has no gap longer than the spacing and, in every case, the solver's
-  factor for those very ties reaches the required one. The case that's said to govern reaches its
-  factor exactly when they all do.
-- It's tolerant of a missing tie exactly when it passes, and reaches those factors with each tie
+The proofs show that the right verdict is drawn from the solver's factors. **That those factors are
+right is only tested**, and so are reading the file, multiplying each case's loads and working out the
+forces. The proofs cover every run that finishes without a panic. A file without cases counts as one case.
+
+Verdicts:
+- A layout passes exactly when it has no gap longer than the spacing, and its own ties give every case
+  its required factor. If any case falls short, the one that governs does.
+- It's tolerant of a missing tie exactly when it passes, and still reaches those factors with each tie
   removed in turn.
-- The layout breaks the spacing only if it would with a tie at every permitted point.
+- The report's first line starts with PASSES if the layout passes, and otherwise with FAILS. Its
+  second starts with Tolerant exactly when the layout is tolerant and has a tie.
+- After a report, the exit code is 0 if the goal is met, and otherwise 1. The goal is to pass, or with
+  `--tolerant`, to be tolerant. A refused frame, or a picture that can't be saved, gives 2 or more.
+- If the solver finds that the frame as described can move freely, the exit code is 3, and no report
+  or picture is made. That a frame which stands is never refused is only tested.
+
+Ties:
+- Every tie is at a permitted point, no two are at one point, and the fitted ties are kept.
+- The layout breaks the spacing only if it would even with a tie at every permitted point.
 - The ties for spacing come first, from the bottom up, and are never taken back. A file with no
   `tie-spacing` gets none. Which points get them, and that none is spare, are only tested.
-- No other tie is added once the goal's factors are reached, and the search gives up on them only
-  after tying every point.
-- Ties are taken back only if the fully tied layout falls short of a factor, and the goal then isn't
-  met. A layout that falls short is never chosen if the search, which starts with the ties for
-  spacing, went through one that didn't.
+- After those, no tie is added once the goal's factors are reached. The search gives up only after
+  it has tied every point. That each tie goes at the best point is only tested.
+- Ties are taken back only if the fully tied layout falls short of a factor. The exit code is then 1.
+- If any layout that the search went through reached every required factor, so does the one that's
+  reported. The search starts with the ties for spacing already in.
 - A frame that passes without `--tolerant` never gets a failing layout with it.
-- For each base, no missing tie lifts it by more, in any case, than the tie and case that are picked
-  as worst, unless it leaves the frame free. The force at a base, and turning it into a warning, are
-  only tested.
-- Given a force for each case, the one that's picked as greatest is that of the case that's picked,
-  and no other is greater to two places. Gathering those forces, and printing them, are only tested.
-- The report's first line starts with PASSES if that layout passes, and otherwise with FAILS. Its
-  second starts with Tolerant exactly when the layout is tolerant and has a tie.
-- After a report has been written, the exit code is 0 if that layout meets the goal that was asked
-  for, and otherwise 1. A refused frame, or a picture that can't be saved, gives 2 or more.
-- If the solver finds that the frame as described can move freely, the exit code is 3, and no report
-  or picture is made. The search refuses a frame only if the solver finds that it moves freely, as
-  described or with ties added.
 
-These are proved of the solver. They stop at its own forces and its own stability test.
-- It gives a finite factor above 0 only if its stability test passes at that factor.
-- The factor is "unlimited" exactly when it found no span in compression, and its stability test
-  passes at a million times the required factor.
+Greatest forces. Only the picking is proved, and not gathering the forces or printing them:
+- For each base, the missing tie and the case that are picked as worst lift it the most. A loss that
+  leaves the frame free is skipped.
+- Of a force's values in the cases, the greatest is picked, along with a case that has it.
+
+The solver is proved to agree with its own stability test, but that test isn't proved right:
+- A factor above 0 is one at which the test finds the frame stable.
+- The factor is "unlimited" exactly when the solver finds no span in compression, and the test finds
+  the frame stable at a million times the required factor.
 
 ## What's only tested
 - That the solver's factor is never too high. Factors are compared with Euler's, Winter's and
