@@ -88,3 +88,88 @@ These err on the safe side:
 
 Merged crossings were tried on four frames, against copies 40 times the size. The factor was at most
 0.03% higher, and once far lower.
+
+## 2027-01-09, a second look
+This one looked where the review above didn't. Two small bugs were found, and neither changes a verdict.
+No wrong factor, wrong force, panic or lost frame file was seen. The bug and questions above still stand.
+
+### What was tried
+- 3,000 random weightless scaffolds with three cases each, many of them raking, with their lines
+  shuffled and tubes written from either end. One case's moments, tube forces, factor and drawn shape
+  were checked against a new finite element program. Each greatest force and its case were checked
+  against `--case`. All agreed.
+- Six pictures were looked at, by a rough renderer that shows text as boxes. Case names with markup,
+  control characters and Chinese all gave well-formed pictures.
+- Options in any order, repeated or empty. Pipes, devices, folders, links and odd names as either file.
+- The example cut short at every byte, given twice, and in UTF-16. Which tube a refusal names as loose.
+- The time taken by frames that aren't square to the grid, against the same frames plumb and level.
+
+### Bug: a slight slope or rake makes a large frame 10 to 19 times as slow
+This birdcage stands on ground that falls 1 mm in each bay:
+
+    require 2.5
+    section steel diameter 48.3 wall 4 modulus 210 mass 4.37
+    tube standard steel 0,0 0,21 repeat 101 by 2,-0.001
+    tube ledger steel 0,2 200,2 repeat 10 by 0,2
+    coupler ledger standard stiffness 15
+    base standard 0,0 repeat 101 by 2,-0.001
+    deck ledger 0,20 200,20 down 3
+    tie-point standard 0,2 stiffness 2000 repeat 10 by 0,2
+
+- Right answer: a report in seconds. With 0 for each `-0.001`, the frame has the same tubes, joints and
+  tie points, and takes 2 s, or 6 s with `--tolerant`.
+- The program takes 40 s, or 104 s with `--tolerant`.
+
+A tall scaffold that rakes 1 in 200 does the same:
+
+    require 3
+    section steel diameter 48.3 wall 4 modulus 210 mass 4.37
+    tube standard steel 0.3,0 0.8,100 repeat 4 by 1.2,0
+    tube transom steel 0.31,2 3.91,2 repeat 50 by 0.01,2
+    coupler transom standard stiffness 15
+    base standard 0.3,0 repeat 4 by 1.2,0
+    deck transom 0.8,100 4.4,100 down 5
+    tie-point standard 0.31,2 stiffness 800 repeat 50 by 0.01,2
+
+- Right answer: about the time of the plumb one, which is 1.5 s, or 5 s with `--tolerant`. It gets as
+  many ties, and a factor within 0.001. README.md gives about a second for a scaffold 100 m tall.
+- The program takes 15 s, or 51 s with `--tolerant`.
+
+### Bug: in the picture, the labels of two ties at one height are printed on top of each other
+Run this with `--tolerant --svg shape.svg`. Two points at one height are allowed, and the search ties both.
+
+    require 3
+    section q diameter 48.3 wall 4 modulus 210 mass 4.37
+    tube s q 0.3,0 0.3,8 repeat 2 by 1.2,0
+    tube t q 0.3,2 1.5,2 repeat 4 by 0,2
+    coupler t s stiffness 15
+    base s 0.3,0 repeat 2 by 1.2,0
+    deck t 0.3,8 1.5,8 down 5
+    wind s 1.5,0 1.5,8 out 0.8
+    tie-point s 0.3,4 stiffness 800 repeat 2 by 1.2,0
+
+- Right answer: a picture in which both ties' places and pulls can be read. The drawing in the report
+  manages it, with `tie at 0.3,4 and 1.5,4`.
+- The program puts the two labels a tenth of a pixel apart, so the digits that differ overprint. The
+  ties' lines coincide too, and a layout that needs both to be tolerant looks as if it has one.
+
+      <text x="232.6" y="400.4">added tie at 0.3,4, pull 2.77 kN</text>
+      <text x="232.6" y="400.5">added tie at 1.5,4, pull 2.78 kN</text>
+
+### For the owner to decide
+README.md or NOTES.md allows each of these, but each could hurt a user. They're numbered on from those
+above, and the worst are first.
+
+8. **Should the picture give each tie's greatest pull?** It gives the pull in the case that governs
+   buckling, which needn't be the windy one. For golden/four_cases.txt it says `added tie at 0.3,6, pull
+   1.38 kN`, where the report has 5.75 kN in storm-out. An anchor chosen from the picture is too weak.
+9. **Should the report give the pulls with a tie missing?** It gives the factor and the force on the
+   bases for each loss, but not what the other ties then carry. For golden/four_cases.txt with
+   `--tolerant`, the tie at 0.3,4 is listed at 1.60 kN. Without the one at 0.3,2 it carries 3.22 kN.
+10. **Should a `#` inside a word start a comment?** Add `case bay#2 work 3 bricks 2` to
+    golden/four_cases.txt, and it PASSES at 3.023, with a case `bay` that has none of those loads.
+    Named `bay2`, the case FAILS at 2.207.
+11. **Should a modulus that no material has be refused?** Steel is often given as 210000, in MPa. With
+    that for 210, examples/independent.txt PASSES with 1 tie at 191.400, where it needs 4.
+12. **Should a refusal say that an earlier picture is still there?** If a frame is edited so that it
+    moves freely, and run again with the same `--svg`, it exits with 3 and the picture still says PASSES.
