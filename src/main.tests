@@ -398,6 +398,18 @@ test "a second tie spacing, or one of 0, is refused with its line" with scenario
   })
 }
 
+test "a modulus in MPa is refused with its line, and one of 1000 GPa isn't" with scenarios {
+  advice = "a modulus is in GPa, and can't be more than 1000. Steel is 210"
+  unused = "section unused diameter 48.3 wall 4 modulus 1000.001 mass 0\n"
+  with_tool(() => {
+    expect run_command("-", input: example.utf8_lossy().replace("modulus 210", "modulus 210000"))
+      == refusal(2, "line 5: {advice}")
+    check_golden("stiffest", exit_code: 0)
+    expect run_command("-", input: golden_text("stiffest.txt") + unused)
+      == refusal(2, "line 8: {advice}")
+  })
+}
+
 test "bad input exits with 2" with scenarios {
   with_tool(() => {
     expect run_command("nowhere") == refusal(2, "\"nowhere\": no such file or folder")
