@@ -302,6 +302,25 @@ test "a mistake is explained, with its line" {
   expect mistake_in("load standard 0,4 5") == "didn't expect '5'"
 }
 
+test "a modulus is read in GPa up to 1000, and any larger one is refused" (seed: u32) {
+  var rng = random.new(seed)
+  tube = each("", "\ntube brace rod 0,0 1.2,2")
+
+  // These powers of ten take in steel in MPa, kPa and Pa, and the limit on any number.
+  power = each(-5..15)
+  for modulus in [1.0, 1.000_001, 1.0 + 9.0 * rng.float()].map(size => size * 10.0.powi(power)) {
+    lines = "section rod diameter 20 wall 10 modulus {modulus} mass 0{tube}"
+    if modulus > 1000.0 {
+      expect mistake_in(lines) == "a modulus is in GPa, and can't be more than 1000. Steel is 210"
+    } else {
+      read = parse(two_lifts + lines)
+      expect read.tubes.filter(each_tube => each_tube.name == "brace").all(brace => {
+        (brace.section.axial_rigidity / (100.0 * pi)).is_near(modulus, 1e-9 * modulus)
+      })
+    }
+  }
+}
+
 test "a frame needs a factor of at least 1, and a tube" {
   expect parse("") fails Invalid { line_number: none, .. }
   expect parse("require 2") fails Invalid { line_number: none, message: "the frame needs a tube" }
