@@ -22,8 +22,8 @@
 9. A frame that passes without `--tolerant` never FAILS with it.
 10. Each greatest force in the tables is what `--case` shows for the case beside it, and no case shows
     a greater one.
-11. A file without cases or groups gets the answers that it got before there were cases, as quickly.
-12. A file without `tie-spacing` gets exactly the reports that it got before there was one.
+11. Load cases make no difference to the answers for a file without cases or groups, or to their speed.
+12. The rules for `tie-spacing` make no difference at all to the reports for a file without one.
 
 ## Other rules
 - Couplers have no free play. One that has some has to be given a lower stiffness.

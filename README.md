@@ -91,7 +91,7 @@ metres, to the millimetre. x runs out from the wall, and y runs up. Tubes may sh
 | Statement | Meaning |
 |-|-|
 | `require 3` | The safety factor to reach |
-| `section steel diameter 48.3 wall 4 modulus 210 mass 4.37` | A kind of tube, in mm, mm, GPa and kg/m |
+| `section steel diameter 48.3 wall 4 modulus 210 mass 4.37` | A kind of tube, in mm, mm, GPa and kg/m. A modulus above 1000 is refused, even if no tube uses it |
 | `tube inner steel 0.3,0 0.3,16` | A straight, continuous tube named `inner` |
 | `coupler transom inner stiffness 15` | A coupler wherever a `transom` meets or crosses an `inner`, in kNm/rad. 0 is a hinge. Add `at 0.3,6` for just one. Tubes with no coupler aren't joined. |
 | `base inner 0.3,0` | A pinned foot. Add `stiffness 20`, in kNm/rad, if it resists turning |

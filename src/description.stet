@@ -151,7 +151,7 @@ fn Reader.read_section(edit self, edit words: Statement) {
   words.label("wall")
   wall = words.positive("a wall thickness in mm") / 1000.0
   words.label("modulus")
-  modulus = words.positive("a modulus in GPa") * 1e6
+  modulus = words.modulus() * 1e6
   words.label("mass")
   mass = words.zero_or_more("a mass in kg/m")
 

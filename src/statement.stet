@@ -8,6 +8,9 @@ type Metres = Decimal(3)
 const smallest = 0.000_001
 const largest = 1_000_000_000.0
 
+// This is in GPa. No tube is stiffer, so a larger number was meant in some other unit.
+const largest_modulus = 1000.0
+
 pub data Mistake { message: Text }
 
 pub type Statement {
@@ -70,6 +73,17 @@ pub fn Statement.positive(edit self, what: Str) -> F64 {
   number = @signed(what)
   if number <= 0.0 { fail Mistake { message: "{what} has to be more than 0" } }
   number
+}
+
+pub fn Statement.modulus(edit self) -> F64 {
+  // Steel in Pa is beyond the limit on any number, and needs this advice too.
+  if @words.get(@next) is some(word) and word.to_float() is some(size) and size > largest_modulus {
+    fail Mistake {
+      message: "a modulus is in GPa, and can't be more than {largest_modulus}. Steel is 210",
+    }
+  }
+
+  @positive("a modulus in GPa")
 }
 
 pub fn Statement.spacing(edit self) -> Spacing {
