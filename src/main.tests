@@ -410,6 +410,14 @@ test "a modulus in MPa is refused with its line, and one of 1000 GPa isn't" with
   })
 }
 
+test "a # inside a name or a number doesn't hide the rest of its line" with scenarios {
+  with_tool(() => {
+    check_golden("hash_in_name", exit_code: 1)
+    expect run_command("-", input: golden_text("stiffest.txt").replace("down 20", "down 20#heavy"))
+      == refusal(2, "line 5: expected a load in kN, but found '20#heavy'")
+  })
+}
+
 test "bad input exits with 2" with scenarios {
   with_tool(() => {
     expect run_command("nowhere") == refusal(2, "\"nowhere\": no such file or folder")
