@@ -321,6 +321,15 @@ test "a modulus is read in GPa up to 1000, and any larger one is refused" (seed:
   }
 }
 
+test "any name may have a # inside it" {
+  name = each("steel", "standard", "transom", "work", "all")
+  text = two_lifts + grouped
+  (plain, renamed) = (parse(text), parse(text.replace(" {name}", " {name}#2")))
+  factors =
+    [plain, renamed].map(frame => scaffold.factor_with(Model(frame.under(frame.cases[0])), []))
+  expect factors[0] is not none and factors[1] == factors[0]
+}
+
 test "a frame needs a factor of at least 1, and a tube" {
   expect parse("") fails Invalid { line_number: none, .. }
   expect parse("require 2") fails Invalid { line_number: none, message: "the frame needs a tube" }

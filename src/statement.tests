@@ -1,3 +1,5 @@
+import random { Rng }
+
 fn first_point(line: Str) -> Point {
   var statement = Statement(line)
   statement.point()
@@ -27,6 +29,26 @@ test "words are read in order, up to a comment" {
   expect statement.zero_or_more("a stiffness") == 15.0
   expect statement.is_at_end()
   expect statement.word("a name") fails Mistake { message: "expected a name, but the line ends" }
+}
+
+// Returns from 1 to 4 of these characters.
+fn random_run(edit rng: Rng, characters: Str) -> Text {
+  choices = characters.char_list()
+  List.filled_by(rng.between(1, 4), _ => "{choices[rng.below(choices.size)]}").join("")
+}
+
+test "every word before a comment is read whole, whatever is inside it" (seed: u32) {
+  var rng = random.new(seed), line = if rng.chance(0.5) { random_run(edit rng, " \t") } else { "" }
+  written = List.filled_by(rng.below(6), _ => {
+    random_run(edit rng, "a2é,-")
+      + (if rng.chance(0.7) { random_run(edit rng, "##a2;/") } else { "" })
+  })
+
+  for word in written { line.add(word + random_run(edit rng, " \t\r")) }
+  comment = each("", "#", "# two words", "#one", "##a#b #c")
+  var statement = Statement(line + comment)
+  for word in written { expect statement.word("a word") == word }
+  expect statement.is_at_end()
 }
 
 test "a point reads back as it's written" (point: Point) { expect first_point("{point}") == point }
