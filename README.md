@@ -85,8 +85,11 @@ crushing, couplers for slip or anchors for strength, and it isn't a design to an
 direction and each deck loading a case of its own.
 
 ## Describing a frame
-A file has a statement on each line, in any order, and `#` starts a comment. A point is `x,y` in
-metres, to the millimetre. x runs out from the wall, and y runs up. Tubes may share a name.
+A file has a statement on each line, in any order. A point is `x,y` in metres, to the millimetre. x
+runs out from the wall, and y runs up. Tubes may share a name.
+
+A `#` starts a comment where it begins a word: first on its line, or after white space. Anywhere else
+it's an ordinary character, so `bay#2` is a name, and `20#heavy` is a bad number.
 
 | Statement | Meaning |
 |-|-|

@@ -20,7 +20,12 @@ pub type Statement {
   offset: Point = Point { x: 0, y: 0 },
 }
 
-pub fn Statement.new(line: Str) -> Statement { Statement { words: line.cut('#').0.words().list() } }
+// A `#` starts a comment only where it begins a word.
+pub fn Statement.new(line: Str) -> Statement {
+  var words = line.words().list()
+  if words.find_where(word => word.starts_with("#")) is some(comment) { words.truncate(comment) }
+  Statement { words }
+}
 
 pub fn Statement.is_at_end(self) -> Bool { @next >= @words.size }
 
