@@ -1,10 +1,6 @@
 import random
-import ./samples { model_of }
+import ./samples { model_of, stored_entries }
 import ./statics
-
-fn stored_entries(matrix: Matrix) -> Int {
-  matrix.position(matrix.size() - 1, matrix.size() - 1) + 1
-}
 
 // The bars are factored each time that the frame is, so a much larger matrix would slow the whole
 // search. If every tube is short, each has about six unknowns to a joint, and they're about equal.

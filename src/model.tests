@@ -1,4 +1,6 @@
-import ./samples { model_of, portal }
+import random
+import ./geometry { Millimetres }
+import ./samples { model_of, portal, stored_entries }
 
 test "a tube is divided wherever something acts on it" {
   model = model_of("""
@@ -34,4 +36,59 @@ test "a load covers the spans beside a crossing that was rounded" {
     wind brace 0,0 3,2 out 0.5
     """)
   expect model.spans.map(span => span.load_per_metre.x) == [0.5, 0.5, 0.0, 0.0]
+}
+
+// Bays and lifts of 2 m. The ground and the ledgers rise by some millimetres in each bay, and the
+// standards rake by some in each lift.
+data Grid { bays: Int, lifts: Int, ground: Int = 0, slope: Int = 0, rake: Int = 0 }
+
+fn Grid.joint(self, bay: Int, lift: Int) -> Point {
+  // A foot that's below its neighbours has to stay in line with its standard.
+  rise = if lift == 0 and @rake == 0 { @ground } else { @slope }
+  Point { x: Millimetres(2000 * bay + @rake * lift), y: Millimetres(2000 * lift + rise * bay) }
+}
+
+fn Grid.statements(self) -> Text {
+  var text = "coupler ledger standard stiffness 15\n"
+  for bay in 0..=@bays {
+    text.add("tube standard steel {@joint(bay, 0)} {@joint(bay, @lifts)}\n")
+  }
+
+  for lift in 1..=@lifts {
+    text.add("tube ledger steel {@joint(0, lift)} {@joint(@bays, lift)}\n")
+  }
+
+  text
+}
+
+// The time that a frame takes to solve grows with this, and soon as its square.
+fn entries_per_row(statements: Str) -> F64 {
+  model = model_of(statements)
+  F64(stored_entries(model.stiffness([], model.spans.map(_ => 0.0)))) / F64(model.size())
+}
+
+test "a long frame's matrix is only as wide as its shorter side, however it slopes or rakes" (
+  seed: u32,
+) {
+  var rng = random.new(seed)
+  (short, long) = (rng.between(2, 8), rng.between(30, 50))
+  level = each(Grid { bays: short, lifts: long }, Grid { bays: long, lifts: short })
+  (ground, slope, rake) = (rng.between(-3, 3), rng.between(-3, 3), 5 * rng.between(-2, 2))
+
+  // A row reaches back across the frame, past joints of four unknowns each.
+  of_level = entries_per_row(level.statements())
+  expect of_level <= 4.0 * F64(short + 2)
+  for grid in [Grid { ..level, ground }, Grid { ..level, slope, rake }] {
+    expect entries_per_row(grid.statements()) <= 1.1 * of_level
+  }
+}
+
+test "nor do many tie points on one tube widen it" {
+  (grid, tube, step) = each(
+    (Grid { bays: 40, lifts: 4 }, "standard 0,0", "0,0.1"),
+    (Grid { bays: 4, lifts: 40 }, "ledger 0,2", "0.1,0"),
+  )
+
+  points = "tie-point {tube} stiffness 800 repeat 80 by {step}"
+  expect entries_per_row(grid.statements() + points) <= 4.0 * F64(4 + 2)
 }

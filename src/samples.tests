@@ -5,6 +5,7 @@ import ./description
 import ./geometry { Line, Millimetres, Point }
 import ./model { Model }
 import ./scaffold { Scaffold }
+import ./skyline { Matrix }
 
 // EI of the section named `steel`, in kN m².
 pub const rigidity = 210e6 * pi * (0.0483.powi(4) - 0.0403.powi(4)) / 64.0
@@ -20,6 +21,10 @@ pub fn model_of(statements: Str, required_factor: F64 = 1.0) -> Model {
 
 pub fn scaffold_of(statements: Str, required_factor: F64 = 1.0) -> Scaffold {
   Scaffold(description.parse(heading(required_factor) + statements))
+}
+
+pub fn stored_entries(matrix: Matrix) -> Int {
+  matrix.position(matrix.size() - 1, matrix.size() - 1) + 1
 }
 
 // Two pinned standards 2 m tall and 1.2 m apart, with a transom across the top.
