@@ -25,6 +25,8 @@
 11. Load cases make no difference to the answers for a file without cases or groups, or to their speed.
 12. The rules for `tie-spacing` make no difference at all to the reports for a file without one.
 13. A `#` inside a word never hides the rest of the line.
+14. A frame that slopes or rakes a little takes about as long as its level, plumb twin, and no level,
+    plumb frame is made slower for it.
 
 ## Other rules
 - Couplers have no free play. One that has some has to be given a lower stiffness.

@@ -182,10 +182,12 @@ Each span has its exact stiffness under axial force (src/beam.stet), so there's 
 The lowest eigenvalue is found by bisection on whether the frame's stiffness is positive definite
 (src/buckling.stet). Every free tie point is tried at each step (src/ties.stet). That finds the best
 next tie, and not always the fewest ties. Joints that are a few millimetres apart are measured from
-one another (src/datums.stet), so that rounding in a very short span doesn't spoil the rest.
+one another (src/datums.stet), so that rounding in a very short span doesn't spoil the rest. The
+solver works up a tall frame and along a wide one, which keeps its matrix narrow (src/sweep.stet).
 
 A scaffold 100 m tall takes about a second, and a frame of 20 bays and 25 lifts about 8 seconds. One
-of 40 bays and 40 lifts takes 3 minutes. Each load case takes up to about as long again.
+of 40 bays and 40 lifts takes 3 minutes. Each load case takes up to about as long again. A slight slope or
+rake makes little difference.
 
 ## What's proved
 The proofs show that the right verdict is drawn from the solver's factors. **That those factors are

@@ -8,6 +8,7 @@ import ./datums { Datums, Link, Term }
 import ./frame { Frame, Spot }
 import ./geometry { Line, Point }
 import ./skyline { Factors, Matrix, make_room }
+import ./sweep
 
 // A base is a spring so stiff, in kN/m, that it gives by less than rounding error would show.
 pub const base_stiffness = 1e60
@@ -85,7 +86,7 @@ fn points_along_tubes(frame: Frame) -> List<List<Point>> {
 
 // Returns each spot's freedoms, and how many there are in all.
 fn number_freedoms(frame: Frame, points: [List<Point>]) -> (Map<Spot, Freedoms>, Size) {
-  spots = spots_in_solving_order(points)
+  spots = sweep.spots_in_solving_order(points)
   var indexes = Map<Spot, Size>(), joints = UnionFind()
   for index, spot in spots { indexes[spot] = index }
   for coupler in frame.couplers {
@@ -102,14 +103,6 @@ fn number_freedoms(frame: Frame, points: [List<Point>]) -> (Map<Spot, Freedoms>,
   }
 
   (freedoms, size)
-}
-
-// Working along the frame's longer direction keeps the matrix's entries near its diagonal.
-fn spots_in_solving_order(points: [List<Point>]) -> List<Spot> {
-  var spots = List<Spot>()
-  for tube, along in points { spots.append(along.map(at => Spot { tube, at })) }
-  is_tall = Set.of(spots.map(spot => spot.at.y)).size >= Set.of(spots.map(spot => spot.at.x)).size
-  spots.sorted_by(spot => if is_tall { (spot.at.y, spot.at.x) } else { (spot.at.x, spot.at.y) })
 }
 
 // The step from a joint's point to where its tubes really cross, by the joint's x freedom.
