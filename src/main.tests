@@ -441,6 +441,38 @@ test "--svg also saves a picture, with every span and tie" with scenarios {
   })
 }
 
+fn attribute(element: Str, name: Str) -> F64 {
+  rest = element.cut_text(" {name}=\"").1 else panic("{element} has no {name}")
+  number(rest.cut('"').0)
+}
+
+// `at` is the left end of the text's baseline.
+data Label { at: Vec2<F64>, text: Text }
+
+// The picture's font is 13 pixels. These allow for a wide one, such as DejaVu Sans.
+const line_height = 15.2
+const letter_width = 8.3
+
+// Returns the ties' labels, from the top of the picture down.
+fn labels_in(picture: Str) -> List<Label> {
+  labels = picture.lines().filter(line => line.contains(", pull ")).map(line => Label {
+    at: vec2(attribute(line, "x"), attribute(line, "y")),
+    text: line.cut_last('<').0.cut_last('>').1 else panic("{line} has no text"),
+  })
+
+  labels.sorted_by(label => label.at.y)
+}
+
+test "two ties at one height have labels that can both be read" with scenarios {
+  with_tool(() => {
+    check_golden("level_ties", exit_code: 0, command: "- --tolerant --svg shape.svg")
+    labels = labels_in(read_file("shape.svg") else panic("it wasn't saved"))
+    expect labels.map(label => label.text)
+      == ["added tie at 0.3,4, pull 2.77 kN", "added tie at 1.5,4, pull 2.78 kN"]
+    expect labels[1].at.y - labels[0].at.y >= line_height
+  })
+}
+
 test "no picture is saved over the input, or for a frame that's refused" with scenarios {
   with_tool(() => {
     expect run_command("example --svg example")
