@@ -27,6 +27,7 @@
 13. A `#` inside a word never hides the rest of the line.
 14. A frame that slopes or rakes a little takes about as long as its level, plumb twin, and no level,
     plumb frame is made slower for it.
+15. Every tie's label in the picture can be read.
 
 ## Other rules
 - Couplers have no free play. One that has some has to be given a lower stiffness.

@@ -71,6 +71,10 @@ the frame can move freely. The first run prints:
   as given. If a missing tie would make that force greater, another names the worst such tie. A loss
   that leaves the frame free is skipped. Warnings change no verdict or exit code.
 
+In the picture, each tie has a ring where it meets the frame, and a label with its place and its pull.
+The labels run down from the highest tie, with the smaller x first at one height. Each is level with
+its tie unless those above push it down, and the picture grows to hold them all.
+
 If a required factor is out of reach, the search goes on until every permitted point has a tie. A tie
 can lower the factor, by drawing wind into a brace. So if the fully tied layout fails, the report and
 the picture are of the layout with the highest factor that the search went through, or the last of

@@ -14,7 +14,10 @@ const wall_face = 44.0
 const gap_from_wall = 30.0
 const top = 84.0
 const bottom_margin = 40.0
-const label_room = 300.0
+const label_margin = 20.0
+const label_line_height = 16.0
+const label_letter_width = 8.5
+const least_label_room = 300.0
 const least_width = 680.0
 const heading_letter_width = 11.0
 
@@ -25,6 +28,9 @@ fn Page.place(self, point: Vec2<F64>) -> Vec2<F64> {
   offset = vec2(point.x - @corner.x, @corner.y - point.y).scale(@pixels_per_metre)
   vec2((wall_face + gap_from_wall + offset.x).round_to(1), (top + offset.y).round_to(1))
 }
+
+// `at` is where a tie meets the buckled frame, and `baseline` is how far down its label is.
+data DrawnTie { at: Vec2<F64>, label: Text, baseline: F64 }
 
 // `figure` and `state` are those of the case.
 pub fn draw(
@@ -44,8 +50,11 @@ pub fn draw(
   longest_name = scaffold.frame.cases.map(named => unicode.display_width(named.name)).max()
   room_for_name =
     longest_name.map(size => heading_letter_width * F64(" in case ".size + size)) else 0.0
+  drawn = drawn_ties(model, figure, state, page)
+  longest_label = drawn.map(tie => tie.label.size).max() else 0
+  label_room = max(least_label_room, label_margin + label_letter_width * F64(longest_label))
   width = max(least_width + room_for_name, far.x + label_room).ceil()
-  height = (far.y + bottom_margin).ceil()
+  height = max(far.y + bottom_margin, (drawn.last()?.baseline else top) + label_margin).ceil()
   picture: Html = """
     <svg xmlns="http://www.w3.org/2000/svg" width="{width}" height="{height}" viewBox="0 0 {width} {height}" font-family="sans-serif" font-size="13">
     <rect width="{width}" height="{height}" fill="#ffffff"/>
@@ -56,7 +65,8 @@ pub fn draw(
     <g fill="#e8a33d">{decks(model, page)}</g>
     <g fill="none" stroke="#c0392b" stroke-width="2.5" stroke-linejoin="round">{curves(figure, page)}</g>
     <g fill="#333333">{fittings(model, figure, page)}</g>
-    <g fill="#1f5fa8">{wall_ties(model, figure, state, page, label_x: far.x + 20.0)}</g>
+    <g fill="#1f5fa8">{wall_ties(drawn, label_x: far.x + label_margin)}</g>
+    <g fill="none">{tie_rings(drawn)}</g>
     </svg>
 
     """
@@ -112,26 +122,36 @@ fn fittings(model: Model, figure: Figure, page: Page) -> List<Html> {
   marks
 }
 
-fn wall_ties(
-  model: Model,
-  figure: Figure,
-  state: Equilibrium,
-  page: Page,
-  label_x: F64,
-) -> List<Html> {
-  var marks = List<Html>()
-  for tie in state.ties {
-    point = model.frame.tie_points.all[tie]
+// Lists the ties from the highest down, and then from the wall out. Each label is level with its
+// tie, unless the one above pushes it down.
+fn drawn_ties(model: Model, figure: Figure, state: Equilibrium, page: Page) -> List<DrawnTie> {
+  points = model.frame.tie_points.all
+  var drawn = List<DrawnTie>(), highest_free = top
+  for tie in state.ties.sorted_by(tie => (-points[tie].spot.at.y, points[tie].spot.at.x)) {
+    point = points[tie]
     at = page.place(figure.position(model, point.spot))
     pull = report.force_text(statics.tie_pull(model, state.movements, tie))
     label = "{report.origin(point)} tie at {point.spot.at}, pull {pull} kN"
-    marks.push("""
-      <line x1="{wall_face}" y1="{at.y}" x2="{at.x}" y2="{at.y}" stroke="#1f5fa8" stroke-width="4"/>
-      <circle cx="{wall_face}" cy="{at.y}" r="5"/>
-      <text x="{label_x}" y="{at.y + 4.0}">{label}</text>
-
-      """)
+    baseline = max(at.y + 4.0, highest_free).round_to(1)
+    drawn.push(DrawnTie { at, label, baseline })
+    highest_free = baseline + label_line_height
   }
 
-  marks
+  drawn
+}
+
+fn wall_ties(drawn: [DrawnTie], label_x: F64) -> List<Html> {
+  drawn.map(tie => """
+    <line x1="{wall_face}" y1="{tie.at.y}" x2="{tie.at.x}" y2="{tie.at.y}" stroke="#1f5fa8" stroke-width="4"/>
+    <circle cx="{wall_face}" cy="{tie.at.y}" r="5"/>
+    <text x="{label_x}" y="{tie.baseline}">{tie.label}</text>
+
+    """)
+}
+
+// Ties at one height share a line, so a ring shows where each of them ends.
+fn tie_rings(drawn: [DrawnTie]) -> List<Html> {
+  drawn.map(tie => {
+    "<circle cx=\"{tie.at.x}\" cy=\"{tie.at.y}\" r=\"6\" stroke=\"#1f5fa8\" stroke-width=\"2\"/>\n"
+  })
 }
