@@ -123,6 +123,10 @@ test "a tie that makes the frame fail is left out, and the goal still isn't met"
   })
 }
 
+test "a tie that just passes is chosen over one that just fails" with scenarios {
+  with_tool(() => check_golden("just_enough", exit_code: 0))
+}
+
 test "a frame that can move freely gets no factor" with scenarios {
   with_tool(() => {
     expect run_command("-", input: pole.replace("tie 0,8", "require 3")) == refusal(
