@@ -206,6 +206,7 @@ fn check_tolerant_plan(scaffold: Scaffold, found: Plan) -> Int {
     expect added.reason == reason
     chosen = margin(scaffold, relied_on + [added.tie])
     expect free.all(tie => margin(scaffold, relied_on + [tie]) <= chosen * 1.000_002)
+    expect chosen >= 1.0 or free.all(tie => margin(scaffold, relied_on + [tie]) < 1.0)
     ties.push(added.tie)
     expect added.strength.factors == factors(scaffold, ties)
   }
@@ -253,6 +254,52 @@ test "the same holds for a heap of tubes, where a tie may have no possible backu
     scaffold = scaffold_of(heap, F64(rng.between(1, 12)))
     _ = check_tolerant_plan(scaffold, plan(scaffold, :tolerate_a_missing_tie) catch _ { continue })
   }
+}
+
+// Returns the line for a tie point whose tie, by itself, gives the mast very nearly this factor.
+fn tuned_point(mast: Str, height: Int, factor: F64) -> Text {
+  var soft = 0.001, stiff = 1000.0, line = ""
+  for _ in 0..36 {
+    stiffness = (soft * stiff).sqrt()
+    line = "tie-point mast 0,{height} stiffness {stiffness}\n"
+    if factors(scaffold_of(mast + line), [0])[0] < factor {
+      soft = stiffness
+    } else {
+      stiff = stiffness
+    }
+  }
+
+  line
+}
+
+test "however close their margins, a point that passes beats one that fails" (seed: u32) {
+  var rng = random.new(seed)
+  mast = """
+    tube mast steel 0,0 0,6
+    base mast 0,0 stiffness 20
+    load mast 0,6 down 1 group top
+    case full top 1
+
+    """
+
+  // Each point's factor is within a millionth of 2.5, and one of them is just enough.
+  var statements = copy mast
+  for height in 4..=6 {
+    statements.add(tuned_point(mast, height, 2.5 + 2.5e-6 * (2.0 * rng.float() - 1.0)))
+  }
+
+  // With a fitted tie, the choice is of a backup.
+  goal = each(Goal.all)
+  if goal is :tolerate_a_missing_tie {
+    statements.add("tie-point mast 0,5.5 stiffness 800\ntie 0,5.5\n")
+  }
+
+  required = factors(scaffold_of(statements), [Size(rng.below(3))])[0]
+  statements.add(each("", "case half top 0.5 require {2.0 * required * (1.0 - 1e-8)}\n"))
+  scaffold = scaffold_of(statements, required)
+  found = plan(scaffold, goal)
+  expect found.layout.meets(goal) and found.additions.size == 1
+  if goal is :tolerate_a_missing_tie { expect check_tolerant_plan(scaffold, found) == 1 }
 }
 
 fn kept_of(seen: [F64], required: F64) -> Size {
