@@ -49,9 +49,9 @@
 - With such a gap, the search still stops once the goal's factors are reached, since more ties can't
   close it. The layout isn't tolerant either. The picture names only the lowest such gap.
 - `passes` and `FAILS` in the table of cases are about that case's factor alone, and not the spacing.
-- Margins within a millionth of each other are equally good, but a layout or a case that fails is
-  never as good as one that passes. Of equally bad cases, the first in the file governs. The worst
-  loss is the one with the very least margin.
+- Margins within a millionth of each other are equally good, but a layout, a case, a new tie or a
+  backup that fails is never as good as one that passes. Of equally bad cases, the first in the file
+  governs. The worst loss is the one with the very least margin.
 - Factors are printed rounded down. With nothing in compression the factor is "unlimited", and passes.
   A force too small to tell from rounding counts as none only if the frame would stand with it at a
   million times the case's required factor. Otherwise the factor is a number that allows for it.

@@ -95,20 +95,26 @@ pub fn strength_with(scaffold: Scaffold, ties: [Size]) -> Strength? {
   Strength { factors, margin: least, governing }
 }
 
-// Returns the scaled margin with these ties, if it's better than the rival one. Ruling a layout out
-// is far quicker than finding its factors.
-pub fn better_margin(scaffold: Scaffold, ties: [Size], rival: F64) -> F64? {
-  to_beat = rival * (1.0 + same_margin)
+// Returns the margin with these ties, if it's better than the rival one. Ruling a layout out is far
+// quicker than finding its factors.
+pub fn better_margin(scaffold: Scaffold, ties: [Size], rival: Margin) -> Margin? {
+  to_beat = rival.scaled * (1.0 + same_margin)
+
+  // Any pass beats a near miss, so then only a layout that's clearly short can be ruled out.
+  clearly_short = scaffold.frame.required_factor * (1.0 - same_margin)
+  is_near_miss = not rival.passes and to_beat > clearly_short
+  least = if is_near_miss { clearly_short } else { to_beat }
   var states = List<Equilibrium>()
   for case, model in scaffold.models {
     state = try statics.solve(model, ties)
-    if not buckling.stands(model, state, to_beat / scaffold.scale(case)) { return none }
+    if not buckling.stands(model, state, least / scaffold.scale(case)) { return none }
     states.push(state)
   }
 
-  List
-    .filled_by(states.size, case => {
-      buckling.critical_factor(scaffold.models[case], states[case]) * scaffold.scale(case)
-    })
-    .min()
+  margins = List.filled_by(states.size, case => {
+    scaffold.margin(case, buckling.critical_factor(scaffold.models[case], states[case]))
+  })
+
+  margin = margins.min() else panic("a scaffold has a case")
+  if margin < rival or (is_near_miss and rival.is_as_good_as(margin)) { none } else { margin }
 }

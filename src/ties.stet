@@ -432,7 +432,7 @@ fn best_tie(scaffold: Scaffold, ties: [Size], taken: [Size]) -> Size? {
     tie < scaffold.frame.tie_points.all.size and not taken.has(tie)
   }
 
-  var best: Size? = none, best_margin = 0.0
+  var best: Size? = none, best_margin = Margin { passes: false, scaled: 0.0 }
   for tie in most_swayed_first(scaffold, ties) {
     if taken.has(tie) { continue }
     best_margin = better_margin(scaffold, ties + [tie], best_margin) else continue
