@@ -1,9 +1,7 @@
 # Notes
 
 ## Open questions
-- What should happen when the permitted points are too far apart to keep the `tie-spacing`? The ticket
-  doesn't say, except that such a layout can't pass. For now it FAILS with exit code 1, and the report
-  names each gap. The other choice is to refuse the file with 2, which would give no report.
+None.
 
 ## Rules that must always hold
 1. The safety factor that I'm given is never higher than the frame's elastic buckling factor.
@@ -32,9 +30,7 @@
 ## Other rules
 - Couplers have no free play. One that has some has to be given a lower stiffness.
 - With a tie missing, the full factor is required.
-- A frame that's free as described, with just its fitted ties, is refused, even if a tie would hold it.
-- A frame that's so nearly free that rounding could spoil its factor is refused like a free one. A
-  few very short spans don't make it so, but a run of them that's over 50 mm long can.
+- Of points that move equally far in a free frame, the refusal may name any.
 - A layout that would move freely without some tie isn't tolerant, and gets no factor for that loss.
 - A frame that passes with no ties has none to lose. It meets `--tolerant`, but isn't called tolerant.
 - With `--tolerant`, each extra tie goes where it most raises the margin with the worst loss. If
@@ -55,9 +51,6 @@
 - Factors are printed rounded down. With nothing in compression the factor is "unlimited", and passes.
   A force too small to tell from rounding counts as none only if the frame would stand with it at a
   million times the case's required factor. Otherwise the factor is a number that allows for it.
-- Where a tube's weight makes its force vary between two joints, the greatest compression is used for
-  the whole span. So a long span that's loaded mainly by its own weight is rated low, a bare pole
-  at a third of its real factor.
 - Ties are level springs that both pull and push. Bases neither slide nor lift.
 - Forces that hold a base down are compared as they're printed, so one of 0.00 gets no warning. The
   warnings with every tie in place come first, and each kind is in the file's order of bases. Where
@@ -66,7 +59,7 @@
   all ties in place.
 - If two lines give the same coupler, the looser one counts.
 - Tubes of one name that are coupled to each other at a point, as at a splice, share one coupler to
-  any other tube there. It goes on the first in the file, whichever name the line gives first.
+  any other tube there, whichever name the line gives first.
 - Any coupler between tubes of one name is a splice, even a hinge. `coupler a a` couples each `a` at a
   point to the first in the file that it meets there.
 - A base, load or tie-point where two tubes of one name meet goes on the first in the file.

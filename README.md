@@ -84,9 +84,9 @@ code is 1 either way, even if the earlier layout passes.
 The search tries no other removals or swaps. A layout that it never went through may meet the goal
 when the reported one doesn't, or meet it with fewer ties.
 
-This is elastic buckling in one plane, under the loads that are given. It doesn't check tubes for
-crushing, couplers for slip or anchors for strength, and it isn't a design to any code. Give each wind
-direction and each deck loading a case of its own.
+This is elastic buckling in one plane, under the loads that are given, and it isn't a design to any
+code. Give each wind direction and each deck loading a case of its own, and read the
+[limits](#limits) before you rely on a report.
 
 ## Describing a frame
 A file has a statement on each line, in any order. A point is `x,y` in metres, to the millimetre. x
@@ -181,6 +181,37 @@ search compares layouts by their margins, and a layout's factor is always its go
 - `--case NAME` draws that case on the same layout, and gives its own tables of ties and tubes, in the
   form for a file without cases. The rest of the report and the exit code don't change.
 
+## Limits
+These can make a frame look safer than it is:
+- **Tubes aren't checked for crushing,** nor couplers for slip or anchors for strength, and the report
+  doesn't say so. A short tube can pass while it's far beyond its yield stress.
+- **The picture's pulls are for one case, so they aren't for choosing anchors.** They're first-order,
+  and the case that governs buckling needn't be the windy one. For golden/four_cases.txt the picture
+  gives 1.38 kN for a tie that takes 5.75 kN in a storm. Use the report's table of ties.
+- **Pulls are with every tie in place, and can double with one missing.** The report doesn't give those
+  forces, even for a layout that it calls tolerant.
+- **At a splice, the order of the tubes decides which one a coupler holds.** It's the first in the
+  file, and the report doesn't say which that was. If the splice is a hinge, swapping two `tube` lines
+  can more than double the factor. To choose, name the tubes differently.
+- **A lone carriage return doesn't end a line, or a comment.** Only LF or CR LF does. So a load that
+  follows a comment and a lone CR is part of that comment, and is left out.
+- A frame that would tip over can pass, be tolerant and exit with 0, since the analysis holds its bases
+  down. Only a warning says so, and a script that reads just the exit code misses it.
+- Any tie counts for the spacing, however soft it is, and even on a tube that isn't joined to the rest.
+- A leaning pull or push can be a little low where a span's compression varies along it, as it does
+  under the tube's weight. One was 8% low. Loads of 0 that cut the spans shorter bring it closer.
+- A span that's in compression at one end and in tension at the other shows only the larger force.
+- A run that's refused leaves any earlier picture as it was, so that may still say PASSES.
+
+These err on the safe side:
+- A span's greatest compression is used for its whole length. So a long span that's loaded mainly by
+  its own weight is rated low, a bare pole at a third of its real factor.
+- A frame that's free as described, with just its fitted ties, is refused, even if a tie would hold it.
+  That's before any tie for spacing is tried.
+- A frame that's so nearly free that rounding could spoil its factor is refused like a free one. A few
+  very short spans don't make it so, but a run of them that's over 50 mm long can, such as 200 tie
+  points 1 mm apart.
+
 ## How it works
 Each span has its exact stiffness under axial force (src/beam.stet), so there's no mesh to refine.
 The lowest eigenvalue is found by bisection on whether the frame's stiffness is positive definite
@@ -250,14 +281,21 @@ The solver is proved to agree with its own stability test, but that test isn't p
   single loose parts on a scaffold, and crossings just beside a base or a tie are compared with an
   exact model of rigid bars.
 - That each tie that the search adds is the best one, and with `--tolerant`, that it backs up the
-  worst loss. If the fully tied layout fails, that the one reported has the highest margin on the way.
+  worst loss. Points that are tuned to within a millionth of the required factor check that one which
+  passes is chosen. If the fully tied layout fails, that the one reported has the highest margin on
+  the way.
 - Where the ties for spacing go, and which gaps are named. On random tie points, they're compared with
   a plain climb up the frame, and with the sorted heights of the ties.
 - Load cases. On random scaffolds, each case is compared with a file of its own that's multiplied by
   hand, and with the finite elements. The governing case is checked to be the first with the least
   margin, and each greatest force to be the greatest that `--case` shows.
 - Reading the file. Random scaffolds get the same factor with rigid splices, and in any order. Random
-  coupler lines either hold every tube that they name, or are refused as ambiguous.
+  coupler lines either hold every tube that they name, or are refused as ambiguous. Random words are
+  read whole up to a comment, and a modulus of any size is read or refused as it should be.
+- That a slope or a rake costs little time. Large frames are timed against their level, plumb twins,
+  and random ones are checked to get as narrow a matrix.
+- That the picture's labels can be read. For random crowds of ties, they're checked to be in order,
+  apart and inside the picture, with letters as wide as DejaVu Sans's digits.
 - Rounding factors down, the rest of the report, the drawings, including the verdict in the picture,
   and that the picture never replaces the frame's file.
 

@@ -173,3 +173,7 @@ above, and the worst are first.
     that for 210, examples/independent.txt PASSES with 1 tie at 191.400, where it needs 4.
 12. **Should a refusal say that an earlier picture is still there?** If a frame is edited so that it
     moves freely, and run again with the same `--svg`, it exits with 3 and the picture still says PASSES.
+
+## Since those reviews
+The three bugs are fixed, and so are questions 10 and 11. The owner has decided that the other questions
+and findings stay as they are, and README.md lists them under Limits.
