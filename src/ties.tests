@@ -205,8 +205,9 @@ fn check_tolerant_plan(scaffold: Scaffold, found: Plan) -> Int {
 
     expect added.reason == reason
     chosen = margin(scaffold, relied_on + [added.tie])
-    expect free.all(tie => margin(scaffold, relied_on + [tie]) <= chosen * 1.000_002)
-    expect chosen >= 1.0 or free.all(tie => margin(scaffold, relied_on + [tie]) < 1.0)
+    choices = free.map(tie => margin(scaffold, relied_on + [tie]))
+    expect choices.all(choice => choice <= chosen * 1.000_002)
+    expect chosen >= 1.0 or choices.all(choice => choice < 1.0)
     ties.push(added.tie)
     expect added.strength.factors == factors(scaffold, ties)
   }
