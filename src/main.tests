@@ -127,6 +127,14 @@ test "a tie that just passes is chosen over one that just fails" with scenarios 
   with_tool(() => check_golden("just_enough", exit_code: 0))
 }
 
+test "a backup that just passes is chosen over one that just fails" with scenarios {
+  with_tool(() => check_golden("just_enough_backup", exit_code: 0, command: "- --tolerant"))
+}
+
+test "a frame that passes with no ties meets --tolerant, but isn't called tolerant" with scenarios {
+  with_tool(() => check_golden("pulled_pole", exit_code: 0, command: "- --tolerant"))
+}
+
 test "a frame that can move freely gets no factor" with scenarios {
   with_tool(() => {
     expect run_command("-", input: pole.replace("tie 0,8", "require 3")) == refusal(
@@ -135,6 +143,26 @@ test "a frame that can move freely gets no factor" with scenarios {
         + "The 'pole' at 0,8 moves furthest. "
         + "Check its couplers and bases, or add a brace or a fitted tie.",
     )
+  })
+}
+
+test "a loose arm is named, though it has a tie point" with scenarios {
+  input = """
+    require 3
+    section steel diameter 48.3 wall 4 modulus 210 mass 4.37
+    tube std steel 0.3,0 0.3,4 repeat 2 by 1.2,0
+    tube tr steel 0.3,2 1.5,2 repeat 2 by 0,2
+    coupler tr std stiffness 15
+    base std 0.3,0 repeat 2 by 1.2,0
+    deck tr 0.3,4 1.5,4 down 4
+    tube arm steel 1.5,3 2.5,3
+    coupler arm std stiffness 0
+    tie-point arm 2.5,3 stiffness 800
+    """
+  with_tool(() => {
+    result = run_command("-", input: input)
+    expect result.exit_code == 3 and result.stdout == ""
+    expect result.stderr.contains("The 'arm' at 2.5,3 moves furthest.")
   })
 }
 
@@ -170,6 +198,10 @@ test "a pushed tie is shown with the greatest push that leaning gives it" with s
   with_tool(() => check_golden("pushed_ties", exit_code: 0))
 }
 
+test "a frame that leans far enough both pulls and pushes on its tie" with scenarios {
+  with_tool(() => check_golden("leaning_pole", exit_code: 0))
+}
+
 test "a frame that buckles under its loads has no leaning forces" with scenarios {
   with_tool(() => check_golden("overloaded", exit_code: 1))
 }
@@ -187,6 +219,10 @@ test "a coupler that could hold either of two transoms is refused, unless they'r
         + "Splice them with a 'coupler tr tr' line, give their name first, or name them differently",
     )
   })
+}
+
+test "spliced standards share their looser coupler to a transom" with scenarios {
+  with_tool(() => check_golden("spliced_standards", exit_code: 1))
 }
 
 test "one layout is found for all of the cases, and each figure's case is named" with scenarios {
@@ -214,6 +250,10 @@ test "--case refuses a name that the file doesn't have" with scenarios {
       == refusal(2, "no case is named 'gusty'")
     expect read_file("shape.svg") is none
   })
+}
+
+test "--case gives a case with no loads its own tables, under the layout's verdict" with scenarios {
+  with_tool(() => check_golden("idle_case", exit_code: 1, command: "- --case idle"))
 }
 
 test "a case that can't buckle is captioned so, and doesn't hide one that fails" with scenarios {
@@ -376,6 +416,11 @@ test "a gap that's too long fails the layout, however high its factors are" with
       and picture.contains(">{lines[0]}<")
       and picture.contains(">{lines[2]}<")
   })
+}
+
+test "with a gap that can't be closed, --tolerant stops once the factors are enough"
+    with scenarios {
+  with_tool(() => check_golden("spaced_too_far", exit_code: 1, command: "- --tolerant"))
 }
 
 test "a gap that's too long doesn't hide a factor that's too low" with scenarios {
@@ -572,6 +617,16 @@ test "no picture is saved over the input, or for a frame that's refused" with sc
     expect run_command("- --svg shape.svg", input: pole.replace("tie 0,8", "require 3")).exit_code
       == 3
     expect read_file("shape.svg") is none
+  })
+}
+
+test "a frame's file is left as it was if it's named as the picture too" with scenarios {
+  text = golden_text("leaning_pole.txt")
+  with_tool(() => {
+    write_file("frame.txt", text)
+    expect run_command("frame.txt --svg frame.txt")
+      == refusal(2, "the picture would replace the frame's file")
+    expect read_file("frame.txt") == text
   })
 }
 
