@@ -49,6 +49,16 @@ pub fn Frame.under(self, case: Case) -> Frame {
   }
 }
 
+// A tie is known by the index of its tie point.
+pub fn Frame.point_of(self, tie: Size) -> Point { @tie_points.all[tie].spot.at }
+
+// Returns a tie for each permitted point, in the file's order.
+pub fn Frame.possible_ties(self) -> List<Size> {
+  claim result.size == @tie_points.all.size and every index, tie in result { tie == index }
+
+  List.filled_by(@tie_points.all.size, tie => Size(tie))
+}
+
 pub data Section {
   axial_rigidity: F64,    // EA, in kN
   bending_rigidity: F64,  // EI, in kN m²

@@ -57,7 +57,7 @@ fn case_named(scaffold: Scaffold, name: Str) -> Size {
 }
 
 // Loads play no part in it, so any case will do.
-fn free_movement(scaffold: Scaffold) -> Refusal {
+fn free_frame_refusal(scaffold: Scaffold) -> Refusal {
   model = scaffold.models[0]
   spot = statics.freest_spot(model, ties.fitted_ties(model.frame))
   Refusal {
@@ -140,7 +140,7 @@ fn run(options: Options) -> u8 {
   }
 
   goal: Goal = if options.tolerant { :tolerate_a_missing_tie } else { :pass }
-  plan = ties.plan(scaffold, goal) catch _ { fail free_movement(scaffold) }
+  plan = ties.plan(scaffold, goal) catch _ { fail free_frame_refusal(scaffold) }
   present(scaffold, plan, goal, only_case, options.svg?.path())
   if plan.layout.meets(goal) { 0 } else { 1 }
 }

@@ -8,7 +8,7 @@ import ./leaning
 import ./linkage
 import ./model { Model }
 import ./reference { Reference }
-import ./samples { heading, one_of, random_scaffold, with_cases }
+import ./samples { fully_tied, heading, one_of, random_scaffold, with_cases }
 
 const example: [u8] = embed "../examples/independent.txt"
 
@@ -802,9 +802,8 @@ fn check_run(result: CommandResult, frame: Frame, must_be_tolerant: Bool) {
   expect result.stdout.contains("No permitted point is left") == (not is_met and is_fully_tied)
   expect result.stdout.contains("With every permitted point") == (not is_met and not is_fully_tied)
   if lines[2].strip_prefix("With every permitted point tied, the factor would be ") is some(word) {
-    every_point = List.filled_by(points.size, tie => Size(tie))
-    fully_tied = checked_factor(word.trim_suffix("."), frame, every_point)
-    expect fully_tied <= factor and fully_tied < frame.required_factor
+    with_all = checked_factor(word.trim_suffix("."), frame, fully_tied(frame))
+    expect with_all <= factor and with_all < frame.required_factor
   }
 
   expect warnings_in(result.stdout) == expected_warnings([(model, ".")], layout)

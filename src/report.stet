@@ -3,7 +3,7 @@ import printf
 import unicode
 import ./envelope
 import ./frame { Frame, TiePoint }
-import ./geometry { Point, in_metres }
+import ./geometry { in_metres }
 import ./leaning { TieForces }
 import ./model { Model, Span }
 import ./scaffold { Scaffold, Strength }
@@ -24,8 +24,6 @@ pub fn origin(tied: TiePoint) -> Text {
   if tied.is_fitted { "fitted" } else { "added" }
 }
 
-fn point_of(scaffold: Scaffold, tie: Size) -> Point { scaffold.frame.tie_points.all[tie].spot.at }
-
 fn case_name(scaffold: Scaffold, case: Size) -> Text {
   printf.replace_control_chars(scaffold.frame.cases[case].name)
 }
@@ -42,7 +40,7 @@ fn factor_in_case(scaffold: Scaffold, strength: Strength) -> Text {
 // Returns the positions in a layout, in the order that the table of pulls lists its ties.
 fn table_order(scaffold: Scaffold, layout: [Size]) -> List<Int> {
   positions = List.filled_by(layout.size, position => position)
-  positions.sorted_by(position => -point_of(scaffold, layout[position]).y)
+  positions.sorted_by(position => -scaffold.frame.point_of(layout[position]).y)
 }
 
 // Returns the first two lines of the report.
@@ -95,7 +93,7 @@ fn tolerance_verdict(scaffold: Scaffold, layout: Rating) -> Text {
     return "Not tolerant of a missing tie: it fails with every tie in place."
   }
 
-  loss = "without the tie at {point_of(scaffold, layout.ties[position])}"
+  loss = "without the tie at {scaffold.frame.point_of(layout.ties[position])}"
   outcome = if layout.strengths_without[position] is some(left) {
     "the factor is {factor_in_case(scaffold, left)}"
   } else {
@@ -144,7 +142,7 @@ pub fn uplift_warnings(scaffold: Scaffold, layout: Rating, states: [Equilibrium]
   listed = table_order(scaffold, layout.ties).map(position => layout.ties[position])
   for index, worst in uplift.worst_losses(scaffold, listed) {
     if worst is some(loss) and loss.lift > max(0.0, in_place[index].force) {
-      text.add("Warning: without the tie at {point_of(scaffold, loss.tie)}, ")
+      text.add("Warning: without the tie at {scaffold.frame.point_of(loss.tie)}, ")
       text.add("the base at {bases[index].spot.at} has to be held down ")
       text.add("against {force_text(loss.lift)} kN{in_case(scaffold, loss.case)}.\n")
     }
@@ -181,11 +179,11 @@ pub fn additions_table(scaffold: Scaffold, plan: Plan) -> Text {
     reason = match added.reason {
       :spacing => "for spacing"
       :margin => ""
-      :backs_up(tie) => "backs up {point_of(scaffold, tie)}"
+      :backs_up(tie) => "backs up {scaffold.frame.point_of(tie)}"
     }
 
     rows.push(
-      ["{point_of(scaffold, added.tie)}"] + factor_cells(scaffold, added.strength) + [reason]
+      ["{scaffold.frame.point_of(added.tie)}"] + factor_cells(scaffold, added.strength) + [reason]
     )
   }
 
@@ -202,7 +200,7 @@ pub fn ties_table(scaffold: Scaffold, layout: Rating, case: Size, state: Equilib
   for position in table_order(scaffold, layout.ties) {
     tie = layout.ties[position]
     rows.push([
-      "{point_of(scaffold, tie)}",
+      "{scaffold.frame.point_of(tie)}",
       origin(model.frame.tie_points.all[tie]),
       force_text(statics.tie_pull(model, state.movements, tie)),
       if leaning_forces is some(forces) { force_text(forces[position].pull) } else { "buckled" },

@@ -2,6 +2,7 @@
 import math { pi }
 import random { Rng }
 import ./description
+import ./frame { Frame }
 import ./geometry { Line, Millimetres, Point }
 import ./model { Model }
 import ./scaffold { Scaffold }
@@ -171,6 +172,11 @@ fn random_point(edit rng: Rng) -> Point {
 }
 
 pub fn one_of(edit rng: Rng, choices: [F64]) -> F64 { choices[rng.below(choices.size)] }
+
+// The tests list every tie for themselves, so that they'd notice if the search overlooked one.
+pub fn fully_tied(frame: Frame) -> List<Size> {
+  List.filled_by(frame.tie_points.all.size, tie => Size(tie))
+}
 
 // Returns some of the model's tie points.
 pub fn random_ties(edit rng: Rng, model: Model) -> List<Size> {

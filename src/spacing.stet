@@ -1,6 +1,6 @@
 // The site's rule that asks for a tie every so many metres of height, whatever the factor.
 import ./frame { Frame, Spacing }
-import ./geometry { Millimetres, Point }
+import ./geometry { Millimetres }
 
 // Two heights with no tie between them.
 pub data Gap { low: Millimetres, high: Millimetres }
@@ -77,7 +77,7 @@ pub fn ties_to_add(frame: Frame, fitted: [Size]) -> List<Size> {
   claim if frame.tie_spacing is none { result.is_empty() }
   claim every tie in result { tie < frame.tie_points.all.size and not fitted.has(tie) }
   claim every i in 0..result.size {
-    every j in 0..i { point_of(frame, result[j]).y < point_of(frame, result[i]).y }
+    every j in 0..i { frame.point_of(result[j]).y < frame.point_of(result[i]).y }
   }
 
   // No gap is left that any layout could have closed.
@@ -88,7 +88,7 @@ pub fn ties_to_add(frame: Frame, fitted: [Size]) -> List<Size> {
   var added = List<Size>(), low = whole.low
   while low < whole.high {
     invariant every tie in added {
-      tie < frame.tie_points.all.size and not fitted.has(tie) and point_of(frame, tie).y <= low
+      tie < frame.tie_points.all.size and not fitted.has(tie) and frame.point_of(tie).y <= low
     }
 
     invariant every height in whole.low..low {
@@ -102,7 +102,7 @@ pub fn ties_to_add(frame: Frame, fitted: [Size]) -> List<Size> {
     prove if high - low > spacing { needs_tie_above(frame, low, spacing) }
     if high - low > spacing and tie_inside(frame, Gap { low, high }, spacing) is some(tie) {
       added.push(tie)
-      low = point_of(frame, tie).y
+      low = frame.point_of(tie).y
     } else {
       low = high
     }
@@ -115,24 +115,20 @@ pub fn ties_to_add(frame: Frame, fitted: [Size]) -> List<Size> {
 // the gap that's left as short as it can be. Of two at one height, it's the one nearer the wall.
 fn tie_inside(frame: Frame, gap: Gap, spacing: Spacing) -> Size? {
   claim if result is some(tie) {
-    tie < frame.tie_points.all.size and gap.low < point_of(frame, tie).y < gap.high
+    tie < frame.tie_points.all.size and gap.low < frame.point_of(tie).y < gap.high
   }
 
   claim every point in frame.tie_points.all {
     if gap.low < point.spot.at.y < gap.high and point.spot.at.y - gap.low <= spacing {
-      result is some(tie) and point.spot.at.y <= point_of(frame, tie).y <= gap.low + spacing
+      result is some(tie) and point.spot.at.y <= frame.point_of(tie).y <= gap.low + spacing
     }
   }
 
-  inside = List
-    .filled_by(frame.tie_points.all.size, tie => Size(tie))
-    .filter(tie => gap.low < point_of(frame, tie).y < gap.high)
-  allowed = inside.filter(tie => point_of(frame, tie).y - gap.low <= spacing)
-  allowed.min_by(tie => (-point_of(frame, tie).y, point_of(frame, tie).x))
-    else inside.min_by(tie => (point_of(frame, tie).y, point_of(frame, tie).x))
+  inside = frame.possible_ties().filter(tie => gap.low < frame.point_of(tie).y < gap.high)
+  allowed = inside.filter(tie => frame.point_of(tie).y - gap.low <= spacing)
+  allowed.min_by(tie => (-frame.point_of(tie).y, frame.point_of(tie).x))
+    else inside.min_by(tie => (frame.point_of(tie).y, frame.point_of(tie).x))
 }
-
-fn point_of(frame: Frame, tie: Size) -> Point { frame.tie_points.all[tie].spot.at }
 
 // Runs from the lowest base to the highest end of any tube. A frame with no base has none.
 fn full_height(frame: Frame) -> Gap? {
@@ -152,14 +148,14 @@ fn full_height(frame: Frame) -> Gap? {
 // Returns the height of the lowest tie that's above `low`, or else the top.
 fn next_height(frame: Frame, ties: [Size], low: Millimetres, top: Millimetres) -> Millimetres {
   claim result == top
-    or (low < result < top and any tie in ties { point_of(frame, tie).y == result })
+    or (low < result < top and any tie in ties { frame.point_of(tie).y == result })
   claim every tie in ties {
-    tie < frame.tie_points.all.size and not (low < point_of(frame, tie).y < result)
+    tie < frame.tie_points.all.size and not (low < frame.point_of(tie).y < result)
   }
 
   var next = top
   for tie in ties {
-    height = point_of(frame, tie).y
+    height = frame.point_of(tie).y
     if low < height < next { next = height }
   }
 

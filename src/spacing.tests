@@ -46,7 +46,7 @@ test "with no spacing, no gap is too long" {
 
 fn ties_of(spacing: Str, points: Str) -> Text {
   frame = poles_with(spacing, points)
-  ties_to_add(frame, fitted_ties(frame)).map(tie => "{point_of(frame, tie)}").join(" ")
+  ties_to_add(frame, fitted_ties(frame)).map(tie => "{frame.point_of(tie)}").join(" ")
 }
 
 test ties_of {
@@ -111,7 +111,7 @@ test "the ties and the gaps are those of a plain climb" (seed: u32) {
 
   for ties in [fitted_ties(frame), fitted_ties(frame) + added] {
     heights =
-      (ties.map(tie => point_of(frame, tie).y).filter(y => y > 1000) + [1000, 11_000]).sorted()
+      (ties.map(tie => frame.point_of(tie).y).filter(y => y > 1000) + [1000, 11_000]).sorted()
     gaps = List.filled_by(heights.size - 1, at => Gap { low: heights[at], high: heights[at + 1] })
     expect long_gaps(frame, ties) == gaps.filter(gap => gap.high - gap.low > spacing)
   }

@@ -418,11 +418,7 @@ fn first_untied(scaffold: Scaffold, ties: [Size]) -> Size? {
     none => every tie in 0..scaffold.frame.tie_points.all.size { ties.has(tie) }
   }
 
-  for tie in 0..scaffold.frame.tie_points.all.size {
-    if not ties.has(tie) { return tie }
-  }
-
-  none
+  scaffold.frame.possible_ties().first_where(tie => not ties.has(tie))
 }
 
 // Returns the tie point, apart from those taken, that gives the highest margin along with `ties`.
@@ -448,7 +444,7 @@ fn best_tie(scaffold: Scaffold, ties: [Size], taken: [Size]) -> Size? {
 // out.
 fn most_swayed_first(scaffold: Scaffold, ties: [Size]) -> List<Size> {
   points = scaffold.frame.tie_points.all
-  var order = List.filled_by(points.size, tie => Size(tie))
+  var order = scaffold.frame.possible_ties()
   strength = strength_with(scaffold, ties) else return order
   if not strength.factor().is_finite() { return order }
   model = scaffold.models[strength.governing]

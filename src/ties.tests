@@ -2,7 +2,8 @@ import random { Rng }
 import ./description
 import ./reference { Reference }
 import ./samples {
-  CaseFiles, heading, one_of, portal, random_heap, random_scaffold, scaffold_of, with_cases,
+  CaseFiles, fully_tied, heading, one_of, portal, random_heap, random_scaffold, scaffold_of,
+  with_cases,
 }
 import ./scaffold { factor_with }
 
@@ -17,7 +18,7 @@ const pole = """
   """
 
 fn added_points(scaffold: Scaffold, found: Plan) -> Text {
-  found.additions.map(added => "{scaffold.frame.tie_points.all[added.tie].spot.at}").join(" ")
+  found.additions.map(added => "{scaffold.frame.point_of(added.tie)}").join(" ")
 }
 
 test "a frame that already passes gets no ties" {
@@ -175,7 +176,7 @@ fn all_but(ties: [Size], position: Size) -> List<Size> { ties[..position] + ties
 
 // Follows a plan step by step, trying every choice that it had. Returns how many ties were backups.
 fn check_tolerant_plan(scaffold: Scaffold, found: Plan) -> Int {
-  every_point = List.filled_by(scaffold.frame.tie_points.all.size, tie => Size(tie))
+  every_point = fully_tied(scaffold.frame)
   var ties = fitted_ties(scaffold.frame), backups = 0
   for_spacing = spacing.ties_to_add(scaffold.frame, ties)
   expect count_for_spacing(found) == for_spacing.size
@@ -370,9 +371,8 @@ test "a layout that fails is the best that the search saw, whatever the goal" (s
     }
 
     _ = check_tolerant_plan(scaffold, plans[1])
-    fully_tied =
-      margin(scaffold, List.filled_by(scaffold.frame.tie_points.all.size, tie => Size(tie)))
-    if fully_tied < min(1.0, 0.999 * margin(scaffold, plans[0].layout.ties)) { harmed += 1 }
+    with_all = margin(scaffold, fully_tied(scaffold.frame))
+    if with_all < min(1.0, 0.999 * margin(scaffold, plans[0].layout.ties)) { harmed += 1 }
     if harmed >= 2 { break }
   }
 

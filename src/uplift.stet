@@ -1,6 +1,7 @@
 // The forces that have to hold the bases down.
 //
 // The analysis holds every base still, but a real base plate can't hold a standard down.
+import ./envelope
 import ./frame { Base }
 import ./model { Model }
 import ./scaffold { Scaffold }
@@ -13,7 +14,7 @@ pub data Loss { tie: Size, case: Size, lift: F64 }
 // Returns the force that has to hold a base down, which is negative if it bears on the ground. It's
 // rounded as it's printed, so that forces which look the same count as the same.
 pub fn lift(model: Model, state: Equilibrium, base: Base) -> F64 {
-  -statics.base_reaction(model, state.movements, base).y.round_to(2)
+  -envelope.as_printed(statics.base_reaction(model, state.movements, base).y)
 }
 
 // Says whether no base is lifted by more than its worst loss, in one case and with just these ties.
