@@ -32,11 +32,26 @@ pub fn Scaffold.has_cases(self) -> Bool { not @frame.cases.is_empty() }
 // where a division could round two of them together.
 pub data Margin { passes: Bool, scaled: F64 }
 
-// However close they are, a margin that fails is less than one that passes.
+// A record is ordered by its fields, from the first, so `passes` has to stay before `scaled`.
 Margin is Ordered
 
+// However close they are, a margin that fails is less than one that passes.
+claim every failing: Margin {
+  every passing: Margin {
+    if passing.passes and not failing.passes { failing < passing }
+  }
+}
+
+// What a layout that moves freely counts as. No layout that stands has less.
+pub const no_margin = Margin { passes: false, scaled: 0.0 }
+
+// Returns the highest scaled margin that's too close to this one to count as higher.
+fn Margin.draw_limit(self) -> F64 { @scaled * (1.0 + same_margin) }
+
+// One margin beats another unless that one is as good as it. So there are two ways to win: to be
+// above the other's draw limit, or to pass where the other fails.
 pub fn Margin.is_as_good_as(self, other: Margin) -> Bool {
-  @scaled * (1.0 + same_margin) >= other.scaled and (@passes or not other.passes)
+  other.scaled <= @draw_limit() and (@passes or not other.passes)
 }
 
 // Returns what a case's factor is multiplied by, to give its scaled margin.
@@ -48,7 +63,7 @@ fn Scaffold.margin(self, case: Size, factor: F64) -> Margin {
   Margin { passes: factor >= @models[case].frame.required_factor, scaled: factor * @scale(case) }
 }
 
-// How one layout stands up to the cases. Only `strength_with` makes one.
+// How one layout stands up to the cases. Only `strength_from` makes one.
 pub type Strength {
   pub readonly factors: List<F64>,  // for each case
   pub readonly margin: Margin,      // the least of theirs
@@ -56,6 +71,24 @@ pub type Strength {
 }
 
 pub fn Strength.factor(self) -> F64 { @factors[@governing] }
+
+// Takes a factor for each case.
+fn strength_from(scaffold: Scaffold, take factors: List<F64>) -> Strength {
+  claim identical(result.factors, old factors)
+  claim result.margin.passes == every case, factor in result.factors {
+    factor >= scaffold.models[case].frame.required_factor
+  }
+
+  margins = List.filled_by(factors.size, case => scaffold.margin(case, factors[case]))
+  least = margins.min() else panic("a scaffold has a case")
+  governing =
+    margins.find_where(margin => least.is_as_good_as(margin)) else panic("the least is among them")
+  prove if least.passes {
+    every case in 0..factors.size { margins[case].passes }
+  }
+
+  Strength { factors, margin: least, governing }
+}
 
 // Returns none if the frame moves freely with just these ties.
 pub fn factor_with(model: Model, ties: [Size]) -> F64? {
@@ -88,33 +121,37 @@ pub fn strength_with(scaffold: Scaffold, ties: [Size]) -> Strength? {
 
   var factors = List<F64>()
   for model in scaffold.models { factors.push(try factor_with(model, ties)) }
-  margins = List.filled_by(factors.size, case => scaffold.margin(case, factors[case]))
-  least = margins.min() else panic("a scaffold has a case")
-  governing =
-    margins.find_where(margin => least.is_as_good_as(margin)) else panic("the least is among them")
-  Strength { factors, margin: least, governing }
+  strength_from(scaffold, factors)
 }
 
-// Returns the margin with these ties, if it's better than the rival one. Ruling a layout out is far
-// quicker than finding its factors.
+// Returns the margin with these ties, if it beats the rival.
 pub fn better_margin(scaffold: Scaffold, ties: [Size], rival: Margin) -> Margin? {
-  to_beat = rival.scaled * (1.0 + same_margin)
+  just_below_a_pass = scaffold.frame.required_factor * (1.0 - same_margin)
+  if rival.passes or rival.draw_limit() <= just_below_a_pass {
+    // The only way to win is to be above the draw limit, and standing there shows that. The factors
+    // are then found from just below, so they're compared with the rival and not with its limit.
+    margin = try margin_above(scaffold, ties, rival.draw_limit())
+    if margin < rival { none } else { margin }
+  } else {
+    // The rival fails so narrowly that a layout may win by passing, without reaching that limit.
+    margin = try margin_above(scaffold, ties, just_below_a_pass)
+    if rival.is_as_good_as(margin) { none } else { margin }
+  }
+}
 
-  // Any pass beats a near miss, so then only a layout that's clearly short can be ruled out.
-  clearly_short = scaffold.frame.required_factor * (1.0 - same_margin)
-  is_near_miss = not rival.passes and to_beat > clearly_short
-  least = if is_near_miss { clearly_short } else { to_beat }
+// Returns the margin with these ties, if every case stands at this scaled margin. Ruling a layout
+// out that way is far quicker than finding its factors.
+fn margin_above(scaffold: Scaffold, ties: [Size], scaled: F64) -> Margin? {
   var states = List<Equilibrium>()
   for case, model in scaffold.models {
     state = try statics.solve(model, ties)
-    if not buckling.stands(model, state, least / scaffold.scale(case)) { return none }
+    if not buckling.stands(model, state, scaled / scaffold.scale(case)) { return none }
     states.push(state)
   }
 
-  margins = List.filled_by(states.size, case => {
-    scaffold.margin(case, buckling.critical_factor(scaffold.models[case], states[case]))
+  factors = List.filled_by(states.size, case => {
+    buckling.critical_factor(scaffold.models[case], states[case])
   })
 
-  margin = margins.min() else panic("a scaffold has a case")
-  if margin < rival or (is_near_miss and rival.is_as_good_as(margin)) { none } else { margin }
+  strength_from(scaffold, factors).margin
 }

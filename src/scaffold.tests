@@ -45,6 +45,33 @@ test "with no cases, margins are the very factors" {
   expect strength_with(scaffold, [0]) is some(found) and found.margin.scaled == found.factor()
 }
 
+test "a layout beats a rival by more than a millionth, or by passing where the rival fails" {
+  // The required factor and the rival's are given as shares of the layout's own.
+  (required, rival, wins) = each(
+    (0.5, 0.999_998, true),
+    (0.5, 0.999_999_5, false),
+    (0.5, 1.1, false),
+    (2.0, 0.999_998, true),
+    (2.0, 0.999_999_5, false),
+    (0.999_999_9, 0.999_999_5, true),
+    (1.000_000_1, 0.999_999_5, false),
+    (1.000_000_1, 0.999_998_5, true),
+  )
+
+  factor = tied_pole("case a top 1").factor()
+  scaffold = scaffold_of(pole + "case a top 1", required * factor)
+  own = strength_with(scaffold, [0]) else panic("it's tied")
+  other = Margin { passes: rival >= required, scaled: rival * factor }
+  expect other.is_as_good_as(own.margin) == not wins
+  expect better_margin(scaffold, [0], other) == if wins { some(own.margin) } else { none }
+}
+
+test "a layout beats one that moves freely, unless it moves freely too" {
+  scaffold = scaffold_of(pole + "case a top 1e9")
+  expect better_margin(scaffold, [0], no_margin) is not none
+  expect better_margin(scaffold, [], no_margin) is none
+}
+
 test "each case has the factor that it would have in a file of its own" (seed: u32) {
   var rng = random.new(seed)
   files = random_cases(edit rng)

@@ -4,7 +4,9 @@
 // A layout is a list of indexes into the frame's tie points.
 import ./buckling
 import ./frame { Frame }
-import ./scaffold { Margin, Scaffold, Strength, better_margin, passes_every_case, strength_with }
+import ./scaffold {
+  Margin, Scaffold, Strength, better_margin, no_margin, passes_every_case, strength_with,
+}
 import ./spacing { Gap }
 import ./statics
 
@@ -100,7 +102,7 @@ pub fn Rating.bears_each_loss(self) -> Bool { @strengths_without.all(left => is_
 
 // Returns the position in `ties` of the one whose loss would leave the frame weakest.
 pub fn Rating.most_needed(self) -> Size? {
-  @strengths_without.find_min_by(left => left?.margin else Margin { passes: false, scaled: 0.0 })
+  @strengths_without.find_min_by(left => left?.margin else no_margin)
 }
 
 pub fn Rating.meets(self, goal: Goal) -> Bool {
@@ -428,7 +430,7 @@ fn best_tie(scaffold: Scaffold, ties: [Size], taken: [Size]) -> Size? {
     tie < scaffold.frame.tie_points.all.size and not taken.has(tie)
   }
 
-  var best: Size? = none, best_margin = Margin { passes: false, scaled: 0.0 }
+  var best: Size? = none, best_margin = no_margin
   for tie in most_swayed_first(scaffold, ties) {
     if taken.has(tie) { continue }
     best_margin = better_margin(scaffold, ties + [tie], best_margin) else continue
