@@ -6,12 +6,14 @@ import io
 import system
 import ./description
 import ./figure { Figure }
+import ./layout { fitted_ties }
+import ./rating { Goal, Rating }
 import ./report
 import ./scaffold { Scaffold }
 import ./sketch
 import ./statics
 import ./svg
-import ./ties { Goal, Plan, Rating }
+import ./ties { Plan }
 
 // Finds the load at which a scaffold frame buckles, and adds wall ties where they raise it most.
 // Exits with 0 if the goal is met, 1 if it isn't, 2 for a mistake in the input or a file that can't
@@ -59,7 +61,7 @@ fn case_named(scaffold: Scaffold, name: Str) -> Size {
 // Loads play no part in it, so any case will do.
 fn free_frame_refusal(scaffold: Scaffold) -> Refusal {
   model = scaffold.models[0]
-  spot = statics.freest_spot(model, ties.fitted_ties(model.frame))
+  spot = statics.freest_spot(model, fitted_ties(model.frame))
   Refusal {
     exit_code: 3,
     message: "the frame can move freely, or too nearly so to solve, and gets no safety factor. "

@@ -762,7 +762,7 @@ fn expected_warnings(cases: [(Model, Text)], layout: [Size]) -> Text {
 // Reads a run as its user would, and checks it against the finite elements and the rigid bars.
 fn check_run(result: CommandResult, frame: Frame, must_be_tolerant: Bool) {
   points = frame.tie_points.all
-  if linkage.is_mechanism(frame, ties.fitted_ties(frame)) {
+  if linkage.is_mechanism(frame, fitted_ties(frame)) {
     expect result.exit_code == 3 and result.stdout == ""
     return
   }
@@ -836,7 +836,7 @@ test "a report passes just when its factor and its listed ties keep both rules" 
   frame = description.parse(input)
   with_tool(() => {
     result = run_command(if must_be_tolerant { "- --tolerant" } else { "-" }, input: input)
-    expect (result.exit_code == 3) == linkage.is_mechanism(frame, ties.fitted_ties(frame))
+    expect (result.exit_code == 3) == linkage.is_mechanism(frame, fitted_ties(frame))
     if result.exit_code == 3 { return }
 
     rows = rows_under("Pull kN", result.stdout)
@@ -966,7 +966,7 @@ fn check_drawn_cases(seed: u32, must_be_tolerant: Bool) {
   command = if must_be_tolerant { "- --tolerant" } else { "-" }
   with_tool(() => {
     whole = run_command(command, input: files.together)
-    expect (whole.exit_code == 3) == linkage.is_mechanism(frames[0], ties.fitted_ties(frames[0]))
+    expect (whole.exit_code == 3) == linkage.is_mechanism(frames[0], fitted_ties(frames[0]))
     if whole.exit_code == 3 { return }
 
     var shown = List<Text>(), passes = true, is_tolerant = true

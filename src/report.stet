@@ -6,10 +6,11 @@ import ./frame { Frame, TiePoint }
 import ./geometry { in_metres }
 import ./leaning { TieForces }
 import ./model { Model, Span }
+import ./rating { Goal, Rating }
 import ./scaffold { Scaffold, Strength }
 import ./spacing { Gap }
 import ./statics { Equilibrium }
-import ./ties { Goal, Plan, Rating }
+import ./ties { Plan }
 import ./uplift
 
 // Factors are rounded down, so that one which falls short never looks as if it passes.
@@ -89,7 +90,7 @@ fn tolerance_verdict(scaffold: Scaffold, layout: Rating) -> Text {
   }
 
   position = layout.most_needed() else return "There's no tie that could go missing."
-  if not layout.long_gaps.is_empty() and layout.bears_each_loss() {
+  if not layout.long_gaps.is_empty() and layout.bears_each_loss {
     return "Not tolerant of a missing tie: it fails with every tie in place."
   }
 

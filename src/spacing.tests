@@ -1,7 +1,7 @@
 import random
 import ./description
+import ./layout { fitted_ties }
 import ./samples { heading }
-import ./ties { fitted_ties }
 
 // Two poles on uneven ground. The gaps run from 1 m to 11 m, though the first hangs below its base.
 const poles = """

@@ -4,10 +4,10 @@ import unicode
 import vectors { Vec2, vec2 }
 import ./figure { Figure }
 import ./model { Model }
+import ./rating { Rating }
 import ./report
 import ./scaffold { Scaffold }
 import ./statics { Equilibrium }
-import ./ties { Rating }
 
 // These are in pixels.
 const wall_face = 44.0

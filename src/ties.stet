@@ -1,16 +1,11 @@
 // Adds the wall ties that a frame's spacing asks for. It then adds more, one at a time, each where
 // it most raises the least of the cases' margins against buckling.
-//
-// A layout is a list of indexes into the frame's tie points.
-import ./buckling
 import ./frame { Frame }
-import ./scaffold {
-  Margin, Scaffold, Strength, better_margin, no_margin, passes_every_case, strength_with,
-}
-import ./spacing { Gap }
-import ./statics
-
-pub type Goal = pass | tolerate_a_missing_tie
+import ./layout { fitted_ties, is_layout, without }
+import ./ranking { best_tie, next_tie }
+import ./rating { Goal, Rating, rate }
+import ./scaffold { Margin, Scaffold, Strength, passes_every_case, strength_with }
+import ./spacing
 
 // A backup names the tie whose loss it makes up for.
 pub type Reason = spacing | margin | backs_up(Size)
@@ -29,42 +24,7 @@ pub data Plan {
   withdrawn: List<Addition>,
 }
 
-// Only `rate` makes one, so its verdicts are always those of its own ties.
-pub type Rating {
-  pub readonly ties: List<Size>,
-  pub readonly strength: Strength,
-  // The strength with each of `ties` removed in turn, or none if the frame then moves freely.
-  pub readonly strengths_without: List<Strength?>,
-  pub readonly long_gaps: List<Gap>,
-  pub readonly passes: Bool,
-  pub readonly is_tolerant: Bool,
-}
-  claim @strengths_without.size == @ties.size
-  claim if @passes or @is_tolerant { @long_gaps.is_empty() }
-
 pub data MovesFreely {}
-
-// Every tie is at a permitted point, and no two are at the same one.
-spec fn is_layout(frame: Frame, ties: [Size]) -> Bool {
-  points = frame.tie_points.all
-  (every tie in ties { tie < points.size }) and every i in 0..ties.size {
-    every j in 0..i { points[ties[i]].spot.at != points[ties[j]].spot.at }
-  }
-}
-
-pub fn fitted_ties(frame: Frame) -> List<Size> {
-  claim is_layout(frame, result)
-  claim every tie, point in frame.tie_points.all { result.has(tie) == point.is_fitted }
-
-  var ties = List<Size>()
-  for tie, point in frame.tie_points.all {
-    invariant is_layout(frame, ties) and every earlier in ties { earlier < tie }
-
-    if point.is_fitted { ties.push(tie) }
-  }
-
-  ties
-}
 
 // The search starts from these, and takes none of them back.
 fn spaced_ties(frame: Frame) -> List<Size> {
@@ -77,39 +37,6 @@ fn spaced_ties(frame: Frame) -> List<Size> {
 spec fn starts_spaced(frame: Frame, ties: [Size]) -> Bool {
   spaced = spaced_ties(frame)
   spaced.size <= ties.size and ties[..spaced.size] == spaced
-}
-
-fn is_enough(strength: Strength?) -> Bool { strength is some(found) and found.margin.passes }
-
-pub fn without(ties: [Size], missing: Size) -> List<Size> {
-  claim every tie: Size { result.has(tie) == (ties.has(tie) and tie != missing) }
-
-  ties.filter(tie => tie != missing)
-}
-
-// Returns none if the frame moves freely with these ties.
-fn rate(scaffold: Scaffold, ties: [Size]) -> Rating? {
-  strength = try strength_with(scaffold, ties)
-  strengths_without = ties.map(missing => strength_with(scaffold, without(ties, missing)))
-  long_gaps = spacing.long_gaps(scaffold.frame, ties)
-  passes = strength.margin.passes and long_gaps.is_empty()
-  is_tolerant = passes and strengths_without.all(left => is_enough(left))
-  Rating { ties, strength, strengths_without, long_gaps, passes, is_tolerant }
-}
-
-// With a tie missing, only the factor matters.
-pub fn Rating.bears_each_loss(self) -> Bool { @strengths_without.all(left => is_enough(left)) }
-
-// Returns the position in `ties` of the one whose loss would leave the frame weakest.
-pub fn Rating.most_needed(self) -> Size? {
-  @strengths_without.find_min_by(left => left?.margin else no_margin)
-}
-
-pub fn Rating.meets(self, goal: Goal) -> Bool {
-  match goal {
-    :pass => @passes
-    :tolerate_a_missing_tie => @is_tolerant
-  }
 }
 
 spec fn falls_short(scaffold: Scaffold, ties: [Size], goal: Goal) -> Bool {
@@ -406,52 +333,5 @@ fn tie_to_back_up(scaffold: Scaffold, ties: [Size]) -> Size? {
   }
 
   layout = rate(scaffold, ties) else panic("it has just stood")
-  if layout.bears_each_loss() { none } else { ties[try layout.most_needed()] }
-}
-
-// Returns the tie that most helps the whole layout, or none if every point has one.
-fn next_tie(scaffold: Scaffold, ties: [Size]) -> Size? {
-  best_tie(scaffold, ties, taken: ties) else first_untied(scaffold, ties)
-}
-
-fn first_untied(scaffold: Scaffold, ties: [Size]) -> Size? {
-  claim match result {
-    some(tie) => tie < scaffold.frame.tie_points.all.size and not ties.has(tie)
-    none => every tie in 0..scaffold.frame.tie_points.all.size { ties.has(tie) }
-  }
-
-  scaffold.frame.possible_ties().first_where(tie => not ties.has(tie))
-}
-
-// Returns the tie point, apart from those taken, that gives the highest margin along with `ties`.
-// Each is solved afresh, since a tie also changes the forces in the tubes.
-fn best_tie(scaffold: Scaffold, ties: [Size], taken: [Size]) -> Size? {
-  claim if result is some(tie) {
-    tie < scaffold.frame.tie_points.all.size and not taken.has(tie)
-  }
-
-  var best: Size? = none, best_margin = no_margin
-  for tie in most_swayed_first(scaffold, ties) {
-    if taken.has(tie) { continue }
-    best_margin = better_margin(scaffold, ties + [tie], best_margin) else continue
-    best = tie
-  }
-
-  best
-}
-
-// Orders the tie points by how far they move in the governing case's buckled shape. That settles a
-// draw in favour of a point that's buckling, as when two parts are equally weak and no one tie
-// helps both. It also tends to try the best point early, after which the others are quick to rule
-// out.
-fn most_swayed_first(scaffold: Scaffold, ties: [Size]) -> List<Size> {
-  points = scaffold.frame.tie_points.all
-  var order = scaffold.frame.possible_ties()
-  strength = strength_with(scaffold, ties) else return order
-  if not strength.factor().is_finite() { return order }
-  model = scaffold.models[strength.governing]
-  state = statics.solve(model, ties) else panic("it has just stood")
-  shape = buckling.buckled_shape(model, state, strength.factor())
-  order.sort_by(tie => -shape[model.freedoms_at(points[tie].spot).x].abs())
-  order
+  if layout.bears_each_loss { none } else { ties[try layout.most_needed()] }
 }

@@ -3,10 +3,10 @@
 // The analysis holds every base still, but a real base plate can't hold a standard down.
 import ./envelope
 import ./frame { Base }
+import ./layout { without }
 import ./model { Model }
 import ./scaffold { Scaffold }
 import ./statics { Equilibrium }
-import ./ties { without }
 
 // A missing tie, and the force that then has to hold some base down in one case.
 pub data Loss { tie: Size, case: Size, lift: F64 }
