@@ -1,6 +1,6 @@
 // The verdicts on one layout: whether it passes, and whether it tolerates a missing tie.
 import ./layout { without }
-import ./scaffold { Margin, Scaffold, Strength, no_margin, strength_with }
+import ./scaffold { Margin, Scaffold, Strength, no_margin, passes_every_case, strength_with }
 import ./spacing { Gap }
 
 pub type Goal = pass | tolerate_a_missing_tie
@@ -22,6 +22,12 @@ pub type Rating {
 
 // Returns none if the frame moves freely with these ties.
 pub fn rate(scaffold: Scaffold, ties: [Size]) -> Rating? {
+  claim if result is some(layout) {
+    layout.ties == ties
+      and layout.bears_each_loss
+        == every missing in ties { passes_every_case(scaffold, without(ties, missing)) }
+  }
+
   strength = try strength_with(scaffold, ties)
   strengths_without = ties.map(missing => strength_with(scaffold, without(ties, missing)))
   bears_each_loss = strengths_without.all(left => margin_of(left).passes)

@@ -1,20 +1,12 @@
 // Adds the wall ties that a frame's spacing asks for. It then adds more, one at a time, each where
 // it most raises the least of the cases' margins against buckling.
 import ./frame { Frame }
+import ./history { Addition, History, MovesFreely }
 import ./layout { fitted_ties, is_layout, without }
 import ./ranking { best_tie, next_tie }
 import ./rating { Goal, Rating, rate }
 import ./scaffold { Margin, Scaffold, Strength, passes_every_case, strength_with }
 import ./spacing
-
-// A backup names the tie whose loss it makes up for.
-pub type Reason = spacing | margin | backs_up(Size)
-
-// `strength` is the frame's once it has this tie.
-pub data Addition { tie: Size, strength: Strength, reason: Reason }
-
-// `strengths` are the frame's as described, and after each addition.
-data Search { ties: List<Size>, additions: List<Addition>, strengths: List<Strength> }
 
 pub data Plan {
   starting_strength: Strength,  // with only the ties that were already fitted
@@ -23,8 +15,6 @@ pub data Plan {
   // The additions that the search went on to make, and took back because the frame then failed.
   withdrawn: List<Addition>,
 }
-
-pub data MovesFreely {}
 
 // The search starts from these, and takes none of them back.
 fn spaced_ties(frame: Frame) -> List<Size> {
@@ -134,25 +124,28 @@ pub fn plan(scaffold: Scaffold, goal: Goal) -> Plan {
   }
 
   spaced = add_for_spacing(scaffold)
-  for_spacing = spaced.additions.size
-  Search { ties, additions, strengths } = search(scaffold, goal, spaced)
-  margins = strengths[for_spacing..].map(strength => strength.margin)
-  spec start = spaced_ties(scaffold.frame).size
-  prove every count in start..=ties.size {
-    margins[count - start].passes == passes_every_case(scaffold, ties[..count])
+  var searched = search(scaffold, goal, spaced)
+  spec placed = searched.ties()
+  margins = searched.margins()
+  prove every count in searched.start.size..=placed.size {
+    margins[count - searched.start.size].passes == passes_every_case(scaffold, placed[..count])
   }
 
-  kept = for_spacing + additions_to_keep(margins)
-  tie_count = ties.size - additions.size + kept
+  prove strength_with(scaffold, placed) is some(strength)
+    and identical(strength, searched.strength())
+  spec with_all = searched.strength()
+  withdrawn = searched.additions.split_off(additions_to_keep(margins))
+  prove if withdrawn.last() is some(last) { identical(last.strength, with_all) }
+  prove searched.ties() + withdrawn.map(added => added.tie) == placed
+  prove searched.ties() == placed[..searched.ties().size]
   chosen = Plan {
-    starting_strength: strengths[0],
-    additions: additions[..kept],
-    layout: rate(scaffold, ties[..tie_count]) else panic("it has already stood"),
-    withdrawn: additions[kept..],
+    starting_strength: spaced.starting_strength,
+    additions: spaced.additions + searched.additions,
+    layout: rate(scaffold, searched.ties()) else panic("it has already stood"),
+    withdrawn,
   }
 
-  prove chosen.layout.ties == ties[..tie_count]
-  prove chosen.placed() == ties
+  prove chosen.placed() == placed
   chosen
 }
 
@@ -197,38 +190,7 @@ proof fn searches_agree(
   if count > start { searches_agree(scaffold, first, second, start, count - 1) }
 }
 
-// Says whether these are the strengths of the frame as described, and after each tie that was
-// added.
-spec fn are_strengths_of(scaffold: Scaffold, ties: [Size], strengths: [Strength]) -> Bool {
-  fitted = fitted_ties(scaffold.frame).size
-  strengths.size == ties.size - fitted + 1 and every count in fitted..=ties.size {
-    strength_with(scaffold, ties[..count]) is some(strength)
-      and identical(strength, strengths[count - fitted])
-  }
-}
-
-// Says whether the ties, the additions and the strengths tell the same story of this scaffold.
-spec fn Search.is_of(self, scaffold: Scaffold) -> Bool {
-  @ties == fitted_ties(scaffold.frame) + @additions.map(added => added.tie)
-    and are_strengths_of(scaffold, @ties, @strengths)
-    and every index, added in @additions { identical(added.strength, @strengths[index + 1]) }
-}
-
-// A tie can't loosen a frame, but one that's all but free may be found out only now.
-fn Search.add(edit self, scaffold: Scaffold, tie: Size, reason: Reason) {
-  proved require @is_of(scaffold)
-  claim if succeeds { @is_of(scaffold) and @ties == old @ties + [tie] }
-  claim if fails {
-    any strength_with(solved, _) returned none { identical(solved, scaffold) }
-  }
-
-  @ties.push(tie)
-  strength = strength_with(scaffold, @ties) else fail MovesFreely {}
-  @additions.push(Addition { tie, strength, reason })
-  @strengths.push(strength)
-}
-
-fn add_for_spacing(scaffold: Scaffold) -> Search {
+fn add_for_spacing(scaffold: Scaffold) -> History {
   claim if strength_with(scaffold, fitted_ties(scaffold.frame)) is none { fails }
   claim if fails {
     any strength_with(solved, _) returned none { identical(solved, scaffold) }
@@ -236,75 +198,77 @@ fn add_for_spacing(scaffold: Scaffold) -> Search {
 
   claim if succeeds {
     result.is_of(scaffold)
+      and result.start == fitted_ties(scaffold.frame)
       and spaced_ties(scaffold.frame) returns _
-      and result.ties == spaced_ties(scaffold.frame)
+      and result.ties() == spaced_ties(scaffold.frame)
   }
 
   fitted = fitted_ties(scaffold.frame)
   strength = strength_with(scaffold, fitted) else fail MovesFreely {}
-  var found = Search { ties: fitted, additions: [], strengths: [strength] }
+  var found = History { start: fitted, starting_strength: strength }
   needed = spaced_ties(scaffold.frame)[fitted.size..]
   for tie in needed { found.add(scaffold, tie, :spacing) }
 
   found
 }
 
-// Adds ties until the goal's factors are reached, or every permitted point has one.
-fn search(scaffold: Scaffold, goal: Goal, take start: Search) -> Search {
-  proved require start.is_of(scaffold) and start.ties == spaced_ties(scaffold.frame)
+// Adds ties until the goal's factors are reached, or every permitted point has one. The history
+// that's returned has only these, and not the ties for spacing, so any of them can be taken back.
+fn search(scaffold: Scaffold, goal: Goal, spaced: History) -> History {
+  proved require spaced.is_of(scaffold) and spaced.ties() == spaced_ties(scaffold.frame)
   claim if fails {
     any strength_with(solved, _) returned none { identical(solved, scaffold) }
   }
 
   claim if succeeds {
-    result.is_of(scaffold) and is_layout(scaffold.frame, result.ties)
+    result.is_of(scaffold) and is_layout(scaffold.frame, result.ties())
   }
 
-  claim if succeeds { starts_spaced(scaffold.frame, result.ties) }
+  claim if succeeds { result.start == spaced_ties(scaffold.frame) }
 
-  claim if succeeds and falls_short(scaffold, result.ties, goal) {
-    every tie in 0..scaffold.frame.tie_points.all.size { result.ties.has(tie) }
+  claim if succeeds and falls_short(scaffold, result.ties(), goal) {
+    every tie in 0..scaffold.frame.tie_points.all.size { result.ties().has(tie) }
   }
 
   claim if succeeds {
-    every count in spaced_ties(scaffold.frame).size..result.ties.size {
-      falls_short(scaffold, result.ties[..count], goal)
+    every count in spaced_ties(scaffold.frame).size..result.ties().size {
+      falls_short(scaffold, result.ties()[..count], goal)
     }
   }
 
   claim if succeeds {
-    strengthens_first(scaffold, result.ties, spaced_ties(scaffold.frame).size)
+    strengthens_first(scaffold, result.ties(), spaced_ties(scaffold.frame).size)
   }
 
-  var found = start
+  var found = spaced.continued()
   loop {
-    invariant found.is_of(scaffold) and is_layout(scaffold.frame, found.ties)
-    invariant starts_spaced(scaffold.frame, found.ties)
-    invariant strengthens_first(scaffold, found.ties, spaced_ties(scaffold.frame).size)
-    invariant every count in spaced_ties(scaffold.frame).size..found.ties.size {
-      falls_short(scaffold, found.ties[..count], goal)
+    invariant found.is_of(scaffold) and is_layout(scaffold.frame, found.ties())
+    invariant found.start == spaced_ties(scaffold.frame)
+    invariant strengthens_first(scaffold, found.ties(), spaced_ties(scaffold.frame).size)
+    invariant every count in spaced_ties(scaffold.frame).size..found.ties().size {
+      falls_short(scaffold, found.ties()[..count], goal)
     }
 
-    spec earlier = found.ties
-    prove earlier[..earlier.size] == earlier
+    ties = found.ties()
+    prove ties[..ties.size] == ties
     var backs_up: Size? = none
-    if found.strengths[found.additions.size].margin.passes {
+    if found.strength().margin.passes {
       if goal is :pass { break }
-      backs_up = tie_to_back_up(scaffold, found.ties) else break
+      backs_up = tie_to_back_up(scaffold, ties) else break
     }
 
     if backs_up is some(missing)
-        and best_tie(scaffold, without(found.ties, missing), taken: found.ties) is some(backup) {
+        and best_tie(scaffold, without(ties, missing), taken: ties) is some(backup) {
       found.add(scaffold, backup, :backs_up(missing))
     } else {
       // If no point could make up for a loss, the goal is out of reach, and the rest get ties
       // anyway.
-      tie = next_tie(scaffold, found.ties) else break
+      tie = next_tie(scaffold, ties) else break
       found.add(scaffold, tie, :margin)
     }
 
-    prove falls_short(scaffold, earlier, goal)
-    prove every count in 0..=earlier.size { found.ties[..count] == earlier[..count] }
+    prove falls_short(scaffold, ties, goal)
+    prove every count in 0..=ties.size { found.ties()[..count] == ties[..count] }
   }
 
   found

@@ -1,5 +1,6 @@
 import random { Rng }
 import ./description
+import ./history { Reason }
 import ./reference { Reference }
 import ./samples {
   CaseFiles, fully_tied, heading, one_of, portal, random_heap, random_scaffold, scaffold_of,
