@@ -1,7 +1,8 @@
 // Turns the text of a frame's file into a Frame. README.md describes the statements.
 import math { pi }
 import vectors { Vec2, vec2 }
-import ./frame { Base, Case, Coupler, Frame, LineLoad, PointLoad, Section, Spot, TieRefusal, Tube }
+import ./couplers { Couplings, Junction }
+import ./frame { Base, Case, Frame, LineLoad, PointLoad, Section, Spot, TieRefusal, Tube }
 import ./geometry { Point }
 import ./statement { Mistake, Statement }
 
@@ -29,12 +30,6 @@ table Keyword | word: Str {
 
 data Entry { line_number: Int, keyword: Keyword, statement: Statement }
 
-// A point on a tube, and the tubes of one name that it meets there, in the file's order.
-data Junction { at: Point, tube: Size, others: List<Size> }
-
-// A coupler's line that holds only the first of a junction's others, and so needs them spliced.
-data NeededSplice { line_number: Int, junction: Junction }
-
 // What a line in a group gives, for checking the cases that multiply it.
 data GroupedLoad { line_number: Int, group: Text, amount: Vec2<F64>, is_deck: Bool }
 
@@ -43,8 +38,7 @@ type Reader {
   has_factor: Bool = false,
   has_lean: Bool = false,
   sections: Map<Text, Section> = Map(),
-  couplers: Map<(Point, Size, Size), F64> = Map(),
-  needed_splices: List<NeededSplice> = [],
+  couplings: Couplings = Couplings.new(),
   grouped_loads: List<GroupedLoad> = [],
 }
 
@@ -59,9 +53,11 @@ pub fn parse(text: Str) -> Frame {
   }
 
   if reader.frame.tubes.is_empty() { fail missing("a tube") }
-  reader.check_splices()
+  reader.frame.couplers = reader.couplings.couplers(reader.frame.tubes) catch needed {
+    fail on_line(needed.line_number, ask_for_splice(reader.frame.tubes, needed.junction))
+  }
+
   reader.check_groups_are_listed()
-  reader.frame.couplers = reader.distinct_couplers()
   reader.frame
 }
 
@@ -187,104 +183,25 @@ fn Reader.read_coupler(edit self, edit words: Statement, line_number: Int) {
   stiffness = words.zero_or_more("a stiffness in kNm/rad")
   only_at: Point? = if words.skip("at") { words.point() } else { none }
 
-  places = @junctions(name, other_name).filter(place => only_at is none or only_at == place.at)
+  places = couplers.junctions(@frame.tubes, name, other_name)
+    .filter(place => only_at is none or only_at == place.at)
   if places.is_empty() {
     place = if only_at is some(at) { " at {at}" } else { "" }
     fail Mistake { message: "no '{name}' meets a '{other_name}'{place}" }
   }
 
   for junction in places {
-    // Of several others, as at a splice, only the first is held. A second coupler would double the
-    // stiffness.
-    (tube, other) = (junction.tube, junction.others[0])
-    edit kept =
-      @couplers.get_or_insert((junction.at, min(tube, other), max(tube, other)), stiffness)
-    kept = min(kept, stiffness)
-    if name != other_name and junction.others.size > 1 {
-      @needed_splices.push(NeededSplice { line_number, junction })
-    }
+    @couplings.add(@frame.tubes, junction, stiffness, line_number)
   }
 }
 
-// Lists where a tube with the first name meets any with the second.
-fn Reader.junctions(self, name: Str, other_name: Str) -> List<Junction> {
-  others = @tubes_named(other_name)
-  var found = List<Junction>()
-  for tube in @tubes_named(name) {
-    var met_at = Map<Point, List<Size>>()
-    for other in others {
-      if name == other_name and other >= tube { break }
-      meeting = @frame.tubes[tube].line.meeting(@frame.tubes[other].line)
-      if meeting is :at(point) { met_at.get_or_insert(point, []).push(other) }
-    }
-
-    for at, met in met_at { found.push(Junction { at, tube, others: met }) }
+fn ask_for_splice(tubes: [Tube], junction: Junction) -> Mistake {
+  (name, other_name) = (tubes[junction.tube].name, tubes[junction.others[0]].name)
+  Mistake {
+    message: "a '{name}' meets two tubes named '{other_name}' at {junction.at} "
+      + "that aren't spliced there. Splice them with a 'coupler {other_name} {other_name}' line, "
+      + "give their name first, or name them differently",
   }
-
-  found
-}
-
-// Returns the earlier tube of its own name that each spot is coupled to, if any.
-fn Reader.splices(self) -> Map<Spot, Size> {
-  var spliced_to = Map<Spot, Size>()
-  for (at, first, second), _ in @couplers {
-    if @have_one_name(first, second) { spliced_to[Spot { tube: second, at }] = first }
-  }
-
-  spliced_to
-}
-
-// A splice may come anywhere in the file, so this has to wait until every coupler has been read.
-fn Reader.check_splices(self) {
-  spliced_to = @splices()
-  for needed in @needed_splices {
-    Junction { at, tube, others } = needed.junction
-    firsts = others.map(other => first_spliced(spliced_to, Spot { tube: other, at }))
-    if firsts.all(first => first == firsts[0]) { continue }
-    (name, other_name) = (@frame.tubes[tube].name, @frame.tubes[others[0]].name)
-    fail Invalid {
-      line_number: needed.line_number,
-      message: "a '{name}' meets two tubes named '{other_name}' at {at} that aren't spliced there. "
-        + "Splice them with a 'coupler {other_name} {other_name}' line, give their name first, "
-        + "or name them differently",
-    }
-  }
-}
-
-// Returns the first of the tubes that are spliced together at a spot. A tube may be joined to that
-// one only by way of another, if their own crossing rounds to a different millimetre.
-fn first_spliced(spliced_to: Map<Spot, Size>, spot: Spot) -> Size {
-  var tube = spot.tube
-  while spliced_to.get(Spot { tube, at: spot.at }) is some(earlier) { tube = earlier }
-  tube
-}
-
-// Tubes of one name that are coupled to each other, as at a splice, count as one tube there. So
-// another tube's couplers to them are one coupler, whichever name its lines gave first.
-fn Reader.distinct_couplers(self) -> List<Coupler> {
-  spliced_to = @splices()
-  var kept = Map<(Point, Size, Size), Coupler>()
-  for (at, first, second), stiffness in @couplers {
-    held = [first, second].map(tube => first_spliced(spliced_to, Spot { tube, at })).sorted()
-    place = if @have_one_name(first, second) { (at, first, second) } else { (at, held[0], held[1]) }
-    edit coupler = kept.get_or_insert(place, Coupler { at, tubes: (first, second), stiffness })
-    coupler.stiffness = min(coupler.stiffness, stiffness)
-  }
-
-  kept.values()
-}
-
-fn Reader.have_one_name(self, tube: Size, other: Size) -> Bool {
-  @frame.tubes[tube].name == @frame.tubes[other].name
-}
-
-fn Reader.tubes_named(self, name: Str) -> List<Size> {
-  var found = List<Size>()
-  for index, tube in @frame.tubes {
-    if tube.name == name { found.push(index) }
-  }
-
-  found
 }
 
 fn Reader.read_spot(self, edit words: Statement) -> Spot {

@@ -28,6 +28,19 @@ pub fn stored_entries(matrix: Matrix) -> Int {
   matrix.position(matrix.size() - 1, matrix.size() - 1) + 1
 }
 
+// A whole file of 8 lines.
+pub const two_lifts = """
+  require 3
+  section steel diameter 48.3 wall 4 modulus 210 mass 4.37
+  tube standard steel 0,0 0,4 repeat 2 by 1.2,0
+  tube transom steel -0.2,2 1.2,2 repeat 2 by 0,2
+  coupler transom standard stiffness 15
+  base standard 0,0 repeat 2 by 1.2,0
+  deck transom 0,4 1.2,4 down 5
+  tie-point standard 0,2 stiffness 500 repeat 2 by 0,2
+
+  """
+
 // Two pinned standards 2 m tall and 1.2 m apart, with a transom across the top.
 pub fn portal(coupler_stiffness: F64) -> Text {
   """
