@@ -5,12 +5,11 @@ import cli
 import io
 import system
 import ./description
-import ./figure { Figure }
 import ./layout { fitted_ties }
 import ./rating { Goal, Rating }
 import ./report
+import ./results { Results }
 import ./scaffold { Scaffold }
-import ./sketch
 import ./statics
 import ./svg
 import ./ties { Plan }
@@ -75,37 +74,9 @@ fn present(scaffold: Scaffold, plan: Plan, goal: Goal, only_case: Size?, picture
     io.printed() is some(out) and out.starts_with(report.verdict_lines(scaffold, plan.layout).bytes)
   }
 
-  layout = plan.layout
-  states = scaffold.models.map(model => {
-    statics.solve(model, layout.ties) else panic("a rated layout stands")
-  })
-
-  case = only_case else layout.strength.governing
-  (model, state) = (scaffold.models[case], states[case])
-  figure = Figure(model, state)
-  if picture is some(path) {
-    io.save(path, svg.draw(scaffold, layout, case, figure, state))
-  }
-
-  (ties_table, tubes_table) = if scaffold.has_cases() and only_case is none {
-    (
-      report.greatest_ties_table(scaffold, layout, states),
-      report.greatest_tubes_table(scaffold, states),
-    )
-  } else {
-    (report.ties_table(scaffold, layout, case, state), report.tubes_table(model, state))
-  }
-
-  sections = [
-    report.verdicts(scaffold, plan, goal) + report.uplift_warnings(scaffold, layout, states),
-    report.cases_table(scaffold, layout),
-    "{report.caption(scaffold, layout, case)}\n{sketch.draw(model, figure, layout.ties)}",
-    report.additions_table(scaffold, plan),
-    ties_table,
-    tubes_table,
-  ]
-  text = sections.filter(section => not section.is_empty()).join("\n")
-  prove text.starts_with(sections[0])
+  results = Results(scaffold, plan, only_case)
+  if picture is some(path) { io.save(path, svg.draw(results)) }
+  text = report.write(results, goal)
   io.with_stdout(add => add(text))
 }
 

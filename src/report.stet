@@ -5,16 +5,43 @@ import ./envelope
 import ./frame { Frame, TiePoint }
 import ./geometry { in_metres }
 import ./leaning { TieForces }
-import ./model { Model, Span }
+import ./model { Span }
 import ./rating { Goal, Rating }
+import ./results { Results, ShownCase }
 import ./scaffold { Scaffold, Strength }
+import ./sketch
 import ./spacing { Gap }
 import ./statics { Equilibrium }
 import ./ties { Plan }
 import ./uplift
 
+// Returns the whole report.
+pub fn write(results: Results, goal: Goal) -> Text {
+  claim result.starts_with(verdict_lines(results.scaffold, results.plan.layout))
+
+  Results { scaffold, plan, states, shown, is_case_chosen } = results
+  layout = plan.layout
+  (of_ties, of_tubes) = if scaffold.has_cases() and not is_case_chosen {
+    (greatest_ties_table(scaffold, layout, states), greatest_tubes_table(scaffold, states))
+  } else {
+    (ties_table(scaffold, layout, shown), tubes_table(shown))
+  }
+
+  sections = [
+    verdicts(scaffold, plan, goal) + uplift_warnings(scaffold, layout, states),
+    cases_table(scaffold, layout),
+    "{caption(results)}\n{sketch.draw(shown)}",
+    additions_table(scaffold, plan),
+    of_ties,
+    of_tubes,
+  ]
+  text = sections.filter(section => not section.is_empty()).join("\n")
+  prove text.starts_with(sections[0])
+  text
+}
+
 // Factors are rounded down, so that one which falls short never looks as if it passes.
-pub fn factor_text(factor: F64) -> Text {
+fn factor_text(factor: F64) -> Text {
   if factor.is_finite() { ((factor * 1000.0).floor() / 1000.0).to_fixed(3) } else { "unlimited" }
 }
 
@@ -55,7 +82,7 @@ pub fn verdict_lines(scaffold: Scaffold, layout: Rating) -> Text {
   "{strength_verdict(scaffold, layout)}\n{tolerance_verdict(scaffold, layout)}\n"
 }
 
-pub fn verdicts(scaffold: Scaffold, plan: Plan, goal: Goal) -> Text {
+fn verdicts(scaffold: Scaffold, plan: Plan, goal: Goal) -> Text {
   claim result.starts_with(verdict_lines(scaffold, plan.layout))
 
   var text = verdict_lines(scaffold, plan.layout)
@@ -114,9 +141,10 @@ pub fn gap_verdict(scaffold: Scaffold, gap: Gap) -> Text {
     + "is longer than the tie spacing of {in_metres(spacing)} m."
 }
 
-pub fn caption(scaffold: Scaffold, layout: Rating, case: Size) -> Text {
+pub fn caption(results: Results) -> Text {
+  (scaffold, case) = (results.scaffold, results.shown.index)
   subject = if scaffold.has_cases() { "Case {case_name(scaffold, case)}. " } else { "" }
-  if layout.strength.factors[case].is_finite() {
+  if results.plan.layout.strength.factors[case].is_finite() {
     "{subject}The buckled shape, exaggerated, with the wall on the left:"
   } else {
     "{subject}Nothing is in compression, so the frame doesn't buckle:"
@@ -124,7 +152,7 @@ pub fn caption(scaffold: Scaffold, layout: Rating, case: Size) -> Text {
 }
 
 // `states` has one for each case.
-pub fn uplift_warnings(scaffold: Scaffold, layout: Rating, states: [Equilibrium]) -> Text {
+fn uplift_warnings(scaffold: Scaffold, layout: Rating, states: [Equilibrium]) -> Text {
   bases = scaffold.frame.bases
   in_place = bases.map(base => {
     envelope.greatest(List.filled_by(states.size, case => {
@@ -152,7 +180,7 @@ pub fn uplift_warnings(scaffold: Scaffold, layout: Rating, states: [Equilibrium]
   text
 }
 
-pub fn cases_table(scaffold: Scaffold, layout: Rating) -> Text {
+fn cases_table(scaffold: Scaffold, layout: Rating) -> Text {
   if not scaffold.has_cases() { return "" }
   var rows: List<List<Text>> = [["Case", "Factor", "Required", ""]]
   for case, factor in layout.strength.factors {
@@ -170,7 +198,7 @@ fn factor_cells(scaffold: Scaffold, strength: Strength) -> List<Text> {
   if scaffold.has_cases() { [factor, case_name(scaffold, strength.governing)] } else { [factor] }
 }
 
-pub fn additions_table(scaffold: Scaffold, plan: Plan) -> Text {
+fn additions_table(scaffold: Scaffold, plan: Plan) -> Text {
   if plan.additions.is_empty() { return "" }
   var rows: List<List<Text>> = [
     ["Tie added at", "Factor", if scaffold.has_cases() { "Case" } else { "" }],
@@ -191,22 +219,21 @@ pub fn additions_table(scaffold: Scaffold, plan: Plan) -> Text {
   unicode.format_table(rows, [:left, :right, :left, :left])
 }
 
-pub fn ties_table(scaffold: Scaffold, layout: Rating, case: Size, state: Equilibrium) -> Text {
+fn ties_table(scaffold: Scaffold, layout: Rating, shown: ShownCase) -> Text {
   if layout.ties.is_empty() { return "" }
   var rows: List<List<Text>> = [
     ["Tie at", "", "Pull kN", "Leaning pull kN", "Leaning push kN", "Factor without it"],
   ]
-  model = scaffold.models[case]
-  leaning_forces = leaning.greatest_forces(model, state)
+  leaning_forces = leaning.greatest_forces(shown.model, shown.state)
   for position in table_order(scaffold, layout.ties) {
     tie = layout.ties[position]
     rows.push([
       "{scaffold.frame.point_of(tie)}",
-      origin(model.frame.tie_points.all[tie]),
-      force_text(statics.tie_pull(model, state.movements, tie)),
+      origin(scaffold.frame.tie_points.all[tie]),
+      force_text(statics.tie_pull(shown.model, shown.state.movements, tie)),
       if leaning_forces is some(forces) { force_text(forces[position].pull) } else { "buckled" },
       if leaning_forces is some(forces) { force_text(forces[position].push) } else { "buckled" },
-      layout.strengths_without[position].map(left => factor_text(left.factors[case]))
+      layout.strengths_without[position].map(left => factor_text(left.factors[shown.index]))
         else "moves freely",
     ])
   }
@@ -229,13 +256,12 @@ fn span_cells(frame: Frame, span: Span) -> List<Text> {
   [printf.replace_control_chars(frame.tubes[span.tube].name), "{span.line.from}", "{span.line.to}"]
 }
 
-pub fn tubes_table(model: Model, state: Equilibrium) -> Text {
+fn tubes_table(shown: ShownCase) -> Text {
   var rows: List<List<Text>> = [["Tube", "From", "To", "Compression kN", "Moment kNm"]]
-  for span in model.spans {
-    forces = span_forces(span, state)
-    rows.push(
-      span_cells(model.frame, span) + [force_text(forces.compression), force_text(forces.moment)]
-    )
+  for span in shown.model.spans {
+    forces = span_forces(span, shown.state)
+    cells = [force_text(forces.compression), force_text(forces.moment)]
+    rows.push(span_cells(shown.model.frame, span) + cells)
   }
 
   unicode.format_table(rows, [:left, :left, :left, :right, :right])
@@ -259,7 +285,7 @@ fn leaning_cells(scaffold: Scaffold, by_case: [List<TieForces>?], position: Size
     + greatest_cells(scaffold, of_tie.map(forces => forces.push))
 }
 
-pub fn greatest_ties_table(scaffold: Scaffold, layout: Rating, states: [Equilibrium]) -> Text {
+fn greatest_ties_table(scaffold: Scaffold, layout: Rating, states: [Equilibrium]) -> Text {
   if layout.ties.is_empty() { return "" }
   var rows: List<List<Text>> = [
     [
@@ -287,7 +313,7 @@ pub fn greatest_ties_table(scaffold: Scaffold, layout: Rating, states: [Equilibr
   unicode.format_table(rows, [:left, :left, :right, :left, :right, :left, :right, :left])
 }
 
-pub fn greatest_tubes_table(scaffold: Scaffold, states: [Equilibrium]) -> Text {
+fn greatest_tubes_table(scaffold: Scaffold, states: [Equilibrium]) -> Text {
   var rows: List<List<Text>> = [
     ["Tube", "From", "To", "Compression kN", "Case", "Tension kN", "Case", "Moment kNm", "Case"],
   ]

@@ -1,7 +1,7 @@
 // Draws the buckled shape for a terminal, in braille characters, which have 2 by 4 dots each.
 import vectors { Vec2, vec2 }
 import ./figure { Figure }
-import ./model { Model }
+import ./results { ShownCase }
 
 // The bit for each dot of a braille character, by row and then by column.
 const dot_bits: [[u8; 2]; 4] = [[0x01, 0x08], [0x02, 0x10], [0x04, 0x20], [0x40, 0x80]]
@@ -15,17 +15,17 @@ const gap_from_wall = 3
 // `corner` is the top left one, in metres.
 type Canvas { corner: Vec2<F64>, dots_per_metre: Vec2<F64>, cells: List<List<u8>> }
 
-pub fn draw(model: Model, figure: Figure, ties: [Size]) -> Text {
-  var canvas = Canvas.around(figure)
-  for curve in figure.curves {
+pub fn draw(shown: ShownCase) -> Text {
+  var canvas = Canvas.around(shown.figure)
+  for curve in shown.figure.curves {
     for step in 1..curve.size { canvas.draw_line(curve[step - 1], curve[step]) }
   }
 
   var text = ""
   for row, cells in canvas.cells {
-    spots = ties
-      .map(tie => model.frame.tie_points.all[tie].spot)
-      .filter(spot => canvas.dot_at(figure.position(model, spot)).1 / 4 == row)
+    spots = shown.state.ties
+      .map(tie => shown.model.frame.tie_points.all[tie].spot)
+      .filter(spot => canvas.dot_at(shown.position(spot)).1 / 4 == row)
     var line = row_text(cells, is_tied: not spots.is_empty())
     if not spots.is_empty() {
       line.add("  tie at {spots.map(spot => "{spot.at}").join(" and ")}")

@@ -3,11 +3,12 @@ import markup
 import unicode
 import vectors { Vec2, vec2 }
 import ./figure { Figure }
-import ./model { Model }
+import ./frame { Frame }
 import ./rating { Rating }
 import ./report
+import ./results { Results, ShownCase }
 import ./scaffold { Scaffold }
-import ./statics { Equilibrium }
+import ./statics
 
 // These are in pixels.
 const wall_face = 44.0
@@ -32,41 +33,50 @@ fn Page.place(self, point: Vec2<F64>) -> Vec2<F64> {
 // `at` is where a tie meets the buckled frame, and `baseline` is how far down its label is.
 data DrawnTie { at: Vec2<F64>, label: Text, baseline: F64 }
 
-// `figure` and `state` are those of the case.
-pub fn draw(
-  scaffold: Scaffold,
-  layout: Rating,
-  case: Size,
-  figure: Figure,
-  state: Equilibrium,
-) -> Text {
-  model = scaffold.models[case]
+// Where everything goes, in pixels. `far` is the figure's bottom right corner.
+data Sheet { page: Page, far: Vec2<F64>, ties: List<DrawnTie>, width: F64, height: F64 }
+
+// The sheet grows to hold the longest heading, and all of the labels.
+fn Sheet.new(results: Results) -> Sheet {
+  figure = results.shown.figure
   page = Page {
     corner: vec2(figure.low.x, figure.high.y),
     pixels_per_metre: max(30.0, 640.0 / (figure.high - figure.low).length()),
   }
 
   far = page.place(vec2(figure.high.x, figure.low.y))
-  longest_name = scaffold.frame.cases.map(named => unicode.display_width(named.name)).max()
-  room_for_name =
-    longest_name.map(size => heading_letter_width * F64(" in case ".size + size)) else 0.0
-  drawn = drawn_ties(model, figure, state, page)
-  longest_label = drawn.map(tie => tie.label.size).max() else 0
-  label_room = max(least_label_room, label_margin + label_letter_width * F64(longest_label))
-  width = max(least_width + room_for_name, far.x + label_room).ceil()
-  height = max(far.y + bottom_margin, (drawn.last()?.baseline else top) + label_margin).ceil()
+  ties = drawn_ties(results.shown, page)
+  width = max(heading_width(results.scaffold.frame), far.x + label_room(ties)).ceil()
+  height = max(far.y + bottom_margin, (ties.last()?.baseline else top) + label_margin).ceil()
+  Sheet { page, far, ties, width, height }
+}
+
+fn heading_width(frame: Frame) -> F64 {
+  longest_name =
+    frame.cases.map(case => unicode.display_width(case.name)).max() else return least_width
+  least_width + heading_letter_width * F64(" in case ".size + longest_name)
+}
+
+fn label_room(ties: [DrawnTie]) -> F64 {
+  longest_label = ties.map(tie => tie.label.size).max() else 0
+  max(least_label_room, label_margin + label_letter_width * F64(longest_label))
+}
+
+pub fn draw(results: Results) -> Text {
+  (scaffold, layout, shown) = (results.scaffold, results.plan.layout, results.shown)
+  Sheet { page, far, ties, width, height } = Sheet(results)
   picture: Html = """
     <svg xmlns="http://www.w3.org/2000/svg" width="{width}" height="{height}" viewBox="0 0 {width} {height}" font-family="sans-serif" font-size="13">
     <rect width="{width}" height="{height}" fill="#ffffff"/>
     <text x="20" y="28" font-size="15" font-weight="bold">{report.strength_verdict(scaffold, layout)}</text>
-    <text x="20" y="48" fill="#555555">{report.caption(scaffold, layout, case)}</text>{gap_note(scaffold, layout)}
+    <text x="20" y="48" fill="#555555">{report.caption(results)}</text>{gap_note(scaffold, layout)}
     <rect x="{wall_face - 24.0}" y="{top - 16.0}" width="24" height="{far.y - top + 32.0}" fill="#d9c7b0"/>
-    <g fill="none" stroke="#c2c8ce" stroke-width="2">{straight_frame(model, page)}</g>
-    <g fill="#e8a33d">{decks(model, page)}</g>
-    <g fill="none" stroke="#c0392b" stroke-width="2.5" stroke-linejoin="round">{curves(figure, page)}</g>
-    <g fill="#333333">{fittings(model, figure, page)}</g>
-    <g fill="#1f5fa8">{wall_ties(drawn, label_x: far.x + label_margin)}</g>
-    <g fill="none">{tie_rings(drawn)}</g>
+    <g fill="none" stroke="#c2c8ce" stroke-width="2">{straight_frame(scaffold.frame, page)}</g>
+    <g fill="#e8a33d">{decks(shown.model.frame, page)}</g>
+    <g fill="none" stroke="#c0392b" stroke-width="2.5" stroke-linejoin="round">{curves(shown.figure, page)}</g>
+    <g fill="#333333">{fittings(shown, page)}</g>
+    <g fill="#1f5fa8">{wall_ties(ties, label_x: far.x + label_margin)}</g>
+    <g fill="none">{tie_rings(ties)}</g>
     </svg>
 
     """
@@ -83,8 +93,8 @@ fn polyline(points: [Vec2<F64>]) -> Html {
   "<polyline points=\"{points.map(point => "{point.x},{point.y}").join(" ")}\"/>\n"
 }
 
-fn straight_frame(model: Model, page: Page) -> List<Html> {
-  model.frame.tubes.map(tube => {
+fn straight_frame(frame: Frame, page: Page) -> List<Html> {
+  frame.tubes.map(tube => {
     polyline([page.place(tube.line.from.metres()), page.place(tube.line.to.metres())])
   })
 }
@@ -93,9 +103,9 @@ fn curves(figure: Figure, page: Page) -> List<Html> {
   figure.curves.map(curve => polyline(curve.map(point => page.place(point))))
 }
 
-fn decks(model: Model, page: Page) -> List<Html> {
+fn decks(frame: Frame, page: Page) -> List<Html> {
   var boards = List<Html>()
-  for load in model.frame.line_loads {
+  for load in frame.line_loads {
     if load.force_per_metre.y == 0.0 { continue }
     (from, to) = (page.place(load.line.from.metres()), page.place(load.line.to.metres()))
     corners = "{from.x},{from.y} {to.x},{to.y} {to.x},{to.y - 6.0} {from.x},{from.y - 6.0}"
@@ -106,14 +116,14 @@ fn decks(model: Model, page: Page) -> List<Html> {
 }
 
 // Returns a dot for each coupler, and a triangle for each base.
-fn fittings(model: Model, figure: Figure, page: Page) -> List<Html> {
+fn fittings(shown: ShownCase, page: Page) -> List<Html> {
   var marks = List<Html>()
-  for coupler in model.frame.couplers {
-    at = page.place(figure.position(model, coupler.spots().0))
+  for coupler in shown.model.frame.couplers {
+    at = page.place(shown.position(coupler.spots().0))
     marks.push("<circle cx=\"{at.x}\" cy=\"{at.y}\" r=\"3\"/>\n")
   }
 
-  for base in model.frame.bases {
+  for base in shown.model.frame.bases {
     at = page.place(base.spot.at.metres())
     corners = "{at.x},{at.y} {at.x - 8.0},{at.y + 12.0} {at.x + 8.0},{at.y + 12.0}"
     marks.push("<polygon points=\"{corners}\"/>\n")
@@ -124,13 +134,13 @@ fn fittings(model: Model, figure: Figure, page: Page) -> List<Html> {
 
 // Lists the ties from the highest down, and then from the wall out. Each label is level with its
 // tie, unless the one above pushes it down.
-fn drawn_ties(model: Model, figure: Figure, state: Equilibrium, page: Page) -> List<DrawnTie> {
-  points = model.frame.tie_points.all
+fn drawn_ties(shown: ShownCase, page: Page) -> List<DrawnTie> {
+  points = shown.model.frame.tie_points.all
   var drawn = List<DrawnTie>(), highest_free = top
-  for tie in state.ties.sorted_by(tie => (-points[tie].spot.at.y, points[tie].spot.at.x)) {
+  for tie in shown.state.ties.sorted_by(tie => (-points[tie].spot.at.y, points[tie].spot.at.x)) {
     point = points[tie]
-    at = page.place(figure.position(model, point.spot))
-    pull = report.force_text(statics.tie_pull(model, state.movements, tie))
+    at = page.place(shown.position(point.spot))
+    pull = report.force_text(statics.tie_pull(shown.model, shown.state.movements, tie))
     label = "{report.origin(point)} tie at {point.spot.at}, pull {pull} kN"
     baseline = max(at.y + 4.0, highest_free).round_to(1)
     drawn.push(DrawnTie { at, label, baseline })
