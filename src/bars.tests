@@ -18,7 +18,7 @@ test "a scaffold that's built of short pieces isn't much costlier as bars" {
     """))
 }
 
-test "nor is any other, tall or wide, however its tubes are cut and listed" (seed: u32) {
+test "no scaffold is much costlier as bars, however its tubes are cut and listed" (seed: u32) {
   var rng = random.new(seed)
   (short, long) = (rng.between(1, 6), rng.between(6, 30))
   (bays, lifts) = if rng.chance(0.5) { (short, long) } else { (long, short) }

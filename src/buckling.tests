@@ -1,7 +1,7 @@
 import math { pi }
 import random
 import ./reference { Reference }
-import ./samples { model_of, portal, random_scaffold, random_ties, rigidity }
+import ./samples { model_of, portal, random_scaffold, random_ties, rigidity, solved }
 
 // A pinned strut 4 m tall under 1 kN. Its first tie point is at the top.
 const strut = """
@@ -15,7 +15,7 @@ const euler_load = pi * pi * rigidity / 16.0
 
 fn factor_of(statements: Str, ties: [Size]) -> F64 {
   model = model_of(statements)
-  critical_factor(model, statics.solve(model, ties) else panic("this frame stands"))
+  critical_factor(model, solved(model, ties))
 }
 
 fn is_close(found: F64, expected: F64) -> Bool { found.is_near(expected, 1e-6 * expected) }
@@ -201,22 +201,22 @@ test "the factor is never above that of finite elements, and is close to it" (se
   check_against_elements(seed)
 }
 
-test "it's no higher for a limp frame, where the elements' rounding could show" {
+test "a limp frame's factor isn't above the elements', though their rounding could show" {
   check_against_elements(4_235_843_745)
 }
 
-test "it's unlimited for a scaffold that's pulled all over, and the elements agree" {
+test "the factor is unlimited for a scaffold that's pulled all over, and the elements agree" {
   check_against_elements(4_131_264_900)
 }
 
-test "it's close even where a transom buckles in waves too short for coarse elements" {
+test "the factor is close to the elements', even where a transom buckles in short waves" {
   check_against_elements(3_157_076_007)
 }
 
 test "a pinned strut buckles into half a sine wave, and into a whole one if it's tied halfway" {
   waves = each(1, 2)
   model = model_of(strut + "base pole 0,0\ntie-point pole 0,2 stiffness 1e6")
-  state = statics.solve(model, List.filled_by(waves, tie => Size(tie))) else panic("it stands")
+  state = solved(model, List.filled_by(waves, tie => Size(tie)))
   factor = critical_factor(model, state)
   shape = buckled_shape(model, state, factor)
 

@@ -19,7 +19,7 @@ test "a transom at a splice gets one coupler" {
   expect couplers_of(two_lifts + splice) == "0,2=15 1.2,2=15 0,4=15 1.2,4=15 0,4=7"
 }
 
-test "it still gets one if a line names the spliced tube first" {
+test "a transom at a splice gets one coupler, even if a line names the spliced tube first" {
   splice = """
     tube standard steel 0,4 0,6
     coupler standard transom stiffness 2 at 0,4

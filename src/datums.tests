@@ -3,8 +3,8 @@ import ./buckling
 import ./geometry { Point }
 import ./leaning
 import ./model { Model }
-import ./samples { model_of, portal, random_scaffold, random_ties }
-import ./statics { Equilibrium, solve, tie_pull }
+import ./samples { model_of, portal, random_scaffold, random_ties, solved }
+import ./statics { solve, tie_pull }
 
 // Returns spans of these lengths, end to end, whose joints are 0, 3, 6 and so on.
 fn chain(lengths: [F64]) -> List<Link> {
@@ -14,10 +14,6 @@ fn chain(lengths: [F64]) -> List<Link> {
 test "the closest joints share a datum, unless one is on a base" {
   datums = Datums(chain([0.001, 0.03, 0.03, 0.001, 2.0]), held: Set.of([0]))
   expect [0, 3, 6, 9, 12, 15].map(joint => datums.of(joint)) == [none, none, 3, none, 9, none]
-}
-
-fn solved(model: Model, ties: [Size]) -> Equilibrium {
-  solve(model, ties) else panic("this frame stands")
 }
 
 test "a scaffold's factor hardly changes as its tie points come within 1 mm of its transoms" {

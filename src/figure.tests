@@ -1,5 +1,5 @@
 import random
-import ./samples { model_of, random_scaffold, random_ties }
+import ./samples { model_of, random_scaffold, random_ties, solved }
 
 test "a pinned pole is drawn bowing outward, by half a metre" {
   model = model_of("""
@@ -8,7 +8,7 @@ test "a pinned pole is drawn bowing outward, by half a metre" {
     load pole 0,8 down 1
     tie-point pole 0,8 stiffness 1e6
     """)
-  figure = Figure(model, statics.solve(model, [0]) else panic("it stands"))
+  figure = Figure(model, solved(model, [0]))
   expect (figure.curves[0][6] - vec2(0.5, 4.0)).length() < 1e-6
   expect (figure.high - vec2(0.5, 8.0)).length() < 1e-6 and figure.low.length() < 1e-6
 }

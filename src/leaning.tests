@@ -1,8 +1,8 @@
-import ./samples { model_of, rigidity }
+import ./samples { model_of, rigidity, solved }
 
 fn forces_of(statements: Str) -> List<TieForces>? {
   model = model_of("tube pole steel 0,0 0,4\n{statements}")
-  greatest_forces(model, statics.solve(model, [0]) else panic("this frame stands"))
+  greatest_forces(model, solved(model, [0]))
 }
 
 const softly_tied = "base pole 0,0\ntie-point pole 0,4 stiffness 1\n"

@@ -995,7 +995,8 @@ test "what's printed for several cases is true of each, and is the greatest that
   check_drawn_cases(seed, must_be_tolerant)
 }
 
-test "that holds with 1,000 kN on a braced scaffold too" with scenarios {
+// This seed draws a load so heavy that any give in the finite elements' joints shows in the forces.
+test "what's printed for a case of 1,000 kN on a braced scaffold is true of it" with scenarios {
   check_drawn_cases(2_178_511_935, must_be_tolerant: false)
 }
 

@@ -83,7 +83,7 @@ test "a long frame's matrix is only as wide as its shorter side, however it slop
   }
 }
 
-test "nor do many tie points on one tube widen it" {
+test "many tie points on one tube don't widen a frame's matrix" {
   (grid, tube, step) = each(
     (Grid { bays: 40, lifts: 4 }, "standard 0,0", "0,0.1"),
     (Grid { bays: 4, lifts: 40 }, "ledger 0,2", "0.1,0"),

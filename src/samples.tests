@@ -7,6 +7,7 @@ import ./geometry { Line, Millimetres, Point }
 import ./model { Model }
 import ./scaffold { Scaffold }
 import ./skyline { Matrix }
+import ./statics { Equilibrium }
 
 // EI of the section named `steel`, in kN m².
 pub const rigidity = 210e6 * pi * (0.0483.powi(4) - 0.0403.powi(4)) / 64.0
@@ -22,6 +23,10 @@ pub fn model_of(statements: Str, required_factor: F64 = 1.0) -> Model {
 
 pub fn scaffold_of(statements: Str, required_factor: F64 = 1.0) -> Scaffold {
   Scaffold(description.parse(heading(required_factor) + statements))
+}
+
+pub fn solved(model: Model, ties: [Size]) -> Equilibrium {
+  statics.solve(model, ties) else panic("this frame stands")
 }
 
 pub fn stored_entries(matrix: Matrix) -> Int {

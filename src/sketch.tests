@@ -1,10 +1,10 @@
 import random
-import ./samples { random_scaffold, random_ties, scaffold_of }
+import ./samples { random_scaffold, random_ties, scaffold_of, solved }
 import ./scaffold { Scaffold }
 import ./statics
 
 fn sketch_of(scaffold: Scaffold, ties: [Size]) -> Text {
-  state = statics.solve(scaffold.models[0], ties) else panic("this frame stands")
+  state = solved(scaffold.models[0], ties)
   draw(ShownCase(scaffold, [state], 0))
 }
 

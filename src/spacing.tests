@@ -69,7 +69,8 @@ test ties_of {
   "0.001", "0,7 0,4"              => "0,4 0,7"
 }
 
-// Follows the ticket's words up `poles`, half a metre at a time. Returns the ties that it adds.
+// A slow model of the ties for spacing. It climbs `poles` half a metre at a time, and whenever it's
+// more than the spacing above the last tie, it ties the latest point that it has passed since.
 fn climbed(frame: Frame, spacing: Int) -> List<Size> {
   points = frame.tie_points.all
   var added = List<Size>(), last_tied = 1000, candidate: Size? = none

@@ -1,10 +1,8 @@
 import ./frame { Frame }
 import ./geometry { Line, Millimetres, Point }
 import ./linkage
-import ./samples { model_of, one_of, portal, random_heap, random_scaffold, random_ties, rigidity }
-
-fn solved(model: Model, ties: [Size]) -> Equilibrium {
-  solve(model, ties) else panic("this frame stands")
+import ./samples {
+  model_of, one_of, portal, random_heap, random_scaffold, random_ties, rigidity, solved,
 }
 
 fn moves_freely(statements: Str) -> Bool { solve(model_of(statements), []) is none }

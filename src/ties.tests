@@ -244,7 +244,7 @@ test "each backup is the best one for the worst loss, and none is spare" (seed: 
   expect backups >= 3
 }
 
-test "the same holds for a heap of tubes, where a tie may have no possible backup" (seed: u32) {
+test "in a heap of tubes, each backup is the best one, though a tie may have none" (seed: u32) {
   var rng = random.new(seed)
   for _ in 0..10 {
     var heap = random_heap(edit rng)
