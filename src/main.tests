@@ -8,6 +8,10 @@ import ./leaning
 import ./linkage
 import ./model { Model }
 import ./reference { Reference }
+import ./report_reader {
+  InCase, case_rows, common_sections, fully_tied_factor_in, greatest_span_rows, greatest_tie_rows,
+  listed_ties, number, point, spacing_ties_in, span_rows, tie_rows, verdict_in, warnings_in,
+}
 import ./samples { fully_tied, heading, one_of, random_scaffold, with_cases }
 
 const example: [u8] = embed "../examples/independent.txt"
@@ -380,13 +384,6 @@ test "the example's windows leave room for a spacing of 4 m, and no less" with s
   })
 }
 
-fn spacing_ties_in(stdout: Str) -> Text {
-  stdout.lines()
-    .filter(line => line.ends_with("for spacing"))
-    .map(line => line.cut(' ').0)
-    .join(" ")
-}
-
 // The first tie point is fitted, and the other is at the top, so neither gap can be closed.
 const windowed = """
   section steel diameter 48.3 wall 4 modulus 210 mass 0
@@ -551,10 +548,10 @@ fn crowded_portal(edit rng: Rng) -> Text {
 }
 
 fn check_labels(picture: Str, stdout: Str) {
-  rows = rows_under("Pull kN", stdout).sorted_by(row => (-point(row[0]).y, point(row[0]).x))
+  rows = tie_rows(stdout).sorted_by(row => (-point(row.at).y, point(row.at).x))
   labels = labels_in(picture)
   expect labels.map(label => label.text)
-    == rows.map(row => "{row[1]} tie at {row[0]}, pull {row[2]} kN")
+    == rows.map(row => "{row.origin} tie at {row.at}, pull {row.pull} kN")
 
   // The headings end 68 pixels down.
   var above = 68.0
@@ -646,41 +643,13 @@ test "a picture replaces an older picture, but never the frame, however that was
   })
 }
 
-// Returns the words of each row of the table whose heading has this title in it.
-fn rows_under(title: Str, stdout: Str) -> List<List<Text>> {
-  lines = stdout.lines()
-  start = lines.find_where(line => line.contains(title)) else return []
-  var rows = List<List<Text>>()
-  for line in lines[start + 1..] {
-    if line.is_blank() { break }
-    rows.push(line.words().map(word => "{word}"))
-  }
-
-  rows
-}
-
-// Returns the ties in the order of the table of pulls.
-fn listed_ties(stdout: Str, frame: Frame) -> List<Size> {
-  rows_under("Leaning pull kN", stdout).map(row => {
-    frame.tie_points.all.find_where(permitted => "{permitted.spot.at}" == row[0])
-      else panic("it's not permitted")
-  })
-}
-
-fn number(word: Str) -> F64 { word.to_float() else panic("'{word}' isn't a number") }
-
-fn point(word: Str) -> Vec2<F64> {
-  (x, y) = word.cut(',')
-  vec2(number(x), number(y else panic("'{word}' isn't a point")))
-}
-
 // Forces are printed to two places, and the finite elements are a little out too.
 const printed_error = 0.007
 
 // Checks that a printed factor isn't too high for these ties, and returns it.
 fn checked_factor(word: Str, frame: Frame, layout: [Size]) -> F64 {
-  expect (word == "moves") == linkage.is_mechanism(frame, layout)
-  if word == "moves" { return 0.0 }
+  expect (word == "moves freely") == linkage.is_mechanism(frame, layout)
+  if word == "moves freely" { return 0.0 }
   factor = if word == "unlimited" { 1000.0 } else { number(word) }
   expect Reference(frame, layout).is_stable(0.9999 * factor)
   factor
@@ -688,13 +657,13 @@ fn checked_factor(word: Str, frame: Frame, layout: [Size]) -> F64 {
 
 fn check_tubes_table(stdout: Str, frame: Frame, reference: Reference) {
   var listed_length = 0.0
-  for row in rows_under("Compression kN", stdout) {
-    (from, to, shown) = (point(row[1]), point(row[2]), number(row[3]))
+  for row in span_rows(stdout) {
+    (from, to, shown) = (point(row.from), point(row.to), number(row.compression))
     forces = reference.forces_between(from, to)
     expect forces.any(force => force.compression.is_near(shown, printed_error))
     expect forces.all(force => force.compression.abs() <= shown.abs() + printed_error)
     expect forces.map(force => force.moment.abs()).max() is some(moment)
-      and moment.is_near(number(row[4]), printed_error)
+      and moment.is_near(number(row.moment), printed_error)
     listed_length += (to - from).length()
   }
 
@@ -712,10 +681,6 @@ fn checked_lifts(model: Model, layout: [Size]) -> List<F64>? {
     expect lift.is_near(reference.lift(base), printed_error)
     lift
   })
-}
-
-fn warnings_in(stdout: Str) -> Text {
-  stdout.lines().filter(line => line.starts_with("Warning")).join("\n")
 }
 
 // The force at each base in one case, with one tie missing or none.
@@ -767,15 +732,15 @@ fn check_run(result: CommandResult, frame: Frame, must_be_tolerant: Bool) {
     return
   }
 
-  rows = rows_under("Pull kN", result.stdout)
+  rows = tie_rows(result.stdout)
   layout = listed_ties(result.stdout, frame)
   expect Set.of(layout).size == layout.size
 
   lines = result.stdout.lines()
-  verdict = lines[0].words().list()
-  factor = checked_factor(verdict[8].trim_suffix(","), frame, layout)
-  expect verdict[0] == if factor >= frame.required_factor { "PASSES" } else { "FAILS" }
-  expect verdict[2] == "{layout.size}"
+  verdict = verdict_in(result.stdout)
+  factor = checked_factor(verdict.factor, frame, layout)
+  expect verdict.word == if factor >= frame.required_factor { "PASSES" } else { "FAILS" }
+  expect verdict.tie_count == "{layout.size}"
 
   model = Model(frame)
   state = statics.solve(model, layout) else panic("it stood")
@@ -783,16 +748,19 @@ fn check_run(result: CommandResult, frame: Frame, must_be_tolerant: Bool) {
   reference = Reference(frame, layout)
   var least = factor
   for position, row in rows {
-    expect (row[1] == "fitted") == points[layout[position]].is_fitted
-    expect number(row[2]).is_near(reference.pull(layout[position]), printed_error)
+    expect (row.origin == "fitted") == points[layout[position]].is_fitted
+    expect number(row.pull).is_near(reference.pull(layout[position]), printed_error)
     if leaning_forces is some(forces) {
-      expect number(row[3]).is_near(forces[position].pull, printed_error)
-      expect number(row[4]).is_near(forces[position].push, printed_error)
+      expect number(row.leaning_pull).is_near(forces[position].pull, printed_error)
+      expect number(row.leaning_push).is_near(forces[position].push, printed_error)
     } else {
-      expect row[3..5] == ["buckled", "buckled"]
+      expect row.leaning_pull == "buckled" and row.leaning_push == "buckled"
     }
 
-    least = min(least, checked_factor(row[5], frame, layout[..position] + layout[position + 1..]))
+    least = min(
+      least,
+      checked_factor(row.factor_without, frame, layout[..position] + layout[position + 1..]),
+    )
   }
 
   expect lines[1].starts_with("Tolerant") == (least >= frame.required_factor and rows.size > 0)
@@ -801,8 +769,8 @@ fn check_run(result: CommandResult, frame: Frame, must_be_tolerant: Bool) {
   is_fully_tied = layout.size == points.size
   expect result.stdout.contains("No permitted point is left") == (not is_met and is_fully_tied)
   expect result.stdout.contains("With every permitted point") == (not is_met and not is_fully_tied)
-  if lines[2].strip_prefix("With every permitted point tied, the factor would be ") is some(word) {
-    with_all = checked_factor(word.trim_suffix("."), frame, fully_tied(frame))
+  if fully_tied_factor_in(result.stdout) is some(word) {
+    with_all = checked_factor(word, frame, fully_tied(frame))
     expect with_all <= factor and with_all < frame.required_factor
   }
 
@@ -839,23 +807,23 @@ test "a report passes just when its factor and its listed ties keep both rules" 
     expect (result.exit_code == 3) == linkage.is_mechanism(frame, fitted_ties(frame))
     if result.exit_code == 3 { return }
 
-    rows = rows_under("Pull kN", result.stdout)
-    is_spaced = longest_gap(frame, rows.map(row => point(row[0]).y)) <= spacing
+    rows = tie_rows(result.stdout)
+    is_spaced = longest_gap(frame, rows.map(row => point(row.at).y)) <= spacing
     permitted = frame.tie_points.all.map(each_point => each_point.spot.at.metres().y)
     expect is_spaced == (longest_gap(frame, permitted) <= spacing)
     expect result.stdout.contains("\nThe gap from ") == not is_spaced
 
     layout = listed_ties(result.stdout, frame)
-    verdict = result.stdout.words().list()
-    factor = checked_factor(verdict[8].trim_suffix(","), frame, layout)
+    verdict = verdict_in(result.stdout)
+    factor = checked_factor(verdict.factor, frame, layout)
     passes = is_spaced and factor >= frame.required_factor
     var is_tolerant = passes
     for position, row in rows {
-      left = checked_factor(row[5], frame, layout[..position] + layout[position + 1..])
+      left = checked_factor(row.factor_without, frame, layout[..position] + layout[position + 1..])
       if left < frame.required_factor { is_tolerant = false }
     }
 
-    expect verdict[0] == if passes { "PASSES" } else { "FAILS" }
+    expect verdict.word == if passes { "PASSES" } else { "FAILS" }
     expect result.stdout.contains("\nTolerant") == (is_tolerant and rows.size > 0)
     expect result.exit_code == Int(not (if must_be_tolerant { is_tolerant } else { passes }))
   })
@@ -894,44 +862,39 @@ test "each base's warnings are the greatest of any case" (seed: u32) with scenar
 }
 
 // Takes the figure that --case shows for each case, and returns the greatest and its case.
-fn expected_greatest(figures: [Text], sign: F64 = 1.0) -> List<Text> {
-  if figures.find("buckled") is some(case) { return ["buckled", "c{case}"] }
+fn expected_greatest(figures: [Str], sign: F64 = 1.0) -> InCase {
+  if figures.find("buckled") is some(case) { return InCase { figure: "buckled", case: "c{case}" } }
   forces = figures.map(figure => sign * number(figure))
   case =
     forces.find_where(force => forces.all(other => other <= force)) else panic("there's a case")
-  if forces[case] > 0.0 { [figures[case].trim_prefix("-"), "c{case}"] } else { ["0.00", "-"] }
+  if forces[case] <= 0.0 { return InCase { figure: "0.00", case: "-" } }
+  InCase { figure: figures[case].trim_prefix("-"), case: "c{case}" }
 }
 
-// Returns the report's sections, without the drawing and the tables of ties and tubes.
-fn common_sections(stdout: Str) -> List<Text> {
-  sections = stdout.split_text("\n\n").map(section => "{section}")
-  sections.filter(section => {
-    not ["Case c", "Tie at ", "Tube "].any(start => section.starts_with(start))
-  })
-}
-
+// `shown` has what --case prints for each case.
 fn check_greatest_tables(whole: Str, shown: [Text]) {
-  for index, row in rows_under("Compression kN", whole) {
-    rows = shown.map(stdout => rows_under("Compression kN", stdout)[index])
-    compressions = rows.map(of_case => of_case[3])
-    expect rows.all(of_case => of_case[..3] == row[..3])
-    expect row[3..]
-      == expected_greatest(compressions)
-        + expected_greatest(compressions, sign: -1.0)
-        + expected_greatest(rows.map(of_case => of_case[4]))
+  for index, row in greatest_span_rows(whole) {
+    rows = shown.map(stdout => span_rows(stdout)[index])
+    expect rows.all(
+      of_case => (of_case.tube, of_case.from, of_case.to) == (row.tube, row.from, row.to)
+    )
+    compressions = rows.map(of_case => of_case.compression)
+    expect row.compression == expected_greatest(compressions)
+    expect row.tension == expected_greatest(compressions, sign: -1.0)
+    expect row.moment == expected_greatest(rows.map(of_case => of_case.moment))
   }
 
-  for index, row in rows_under("Leaning pull kN", whole) {
-    rows = shown.map(stdout => rows_under("Leaning pull kN", stdout)[index])
-    expect rows.all(of_case => of_case[..2] == row[..2])
-    expect row[2..6]
-      == expected_greatest(rows.map(of_case => of_case[3]))
-        + expected_greatest(rows.map(of_case => of_case[4]))
-    if row[6] == "moves" {
-      expect row[8] == "-" and rows.all(of_case => of_case[5] == "moves")
+  for index, row in greatest_tie_rows(whole) {
+    rows = shown.map(stdout => tie_rows(stdout)[index])
+    expect rows.all(of_case => (of_case.at, of_case.origin) == (row.at, row.origin))
+    expect row.leaning_pull == expected_greatest(rows.map(of_case => of_case.leaning_pull))
+    expect row.leaning_push == expected_greatest(rows.map(of_case => of_case.leaning_push))
+    loss = row.factor_without
+    if loss.figure == "moves freely" {
+      expect loss.case == "-" and rows.all(of_case => of_case.factor_without == "moves freely")
     } else {
-      case = row[7].trim_prefix("c").to_int() else panic("'{row[7]}' isn't a case")
-      expect row[6] == rows[case][5]
+      case = loss.case.trim_prefix("c").to_int() else panic("'{loss.case}' isn't a case")
+      expect loss.figure == rows[case].factor_without
     }
   }
 }
@@ -940,17 +903,17 @@ fn check_greatest_tables(whole: Str, shown: [Text]) {
 // it also does with each tie missing.
 fn check_case(stdout: Str, case: Int, frame: Frame) -> (Bool, Bool) {
   layout = listed_ties(stdout, frame)
-  row = rows_under("Required", stdout)[case]
-  passes = checked_factor(row[1], frame, layout) >= frame.required_factor
-  expect row[0] == "c{case}" and number(row[2]) == frame.required_factor
-  expect row[3] == if passes { "passes" } else { "FAILS" }
+  row = case_rows(stdout)[case]
+  passes = checked_factor(row.factor, frame, layout) >= frame.required_factor
+  expect row.name == "c{case}" and number(row.required) == frame.required_factor
+  expect row.verdict == if passes { "passes" } else { "FAILS" }
 
   reference = Reference(frame, layout)
   check_tubes_table(stdout, frame, reference)
   var is_tolerant = passes
-  for position, of_tie in rows_under("Pull kN", stdout) {
-    expect number(of_tie[2]).is_near(reference.pull(layout[position]), printed_error)
-    left = checked_factor(of_tie[5], frame, layout[..position] + layout[position + 1..])
+  for position, of_tie in tie_rows(stdout) {
+    expect number(of_tie.pull).is_near(reference.pull(layout[position]), printed_error)
+    left = checked_factor(of_tie.factor_without, frame, layout[..position] + layout[position + 1..])
     if left < frame.required_factor { is_tolerant = false }
   }
 
@@ -1014,13 +977,13 @@ test "the leaning forces are the greatest of either way of leaning" (seed: u32) 
     if result.exit_code == 3 { return }
     reference = Reference(frame, listed_ties(result.stdout, frame))
     both_ways = (reference.leaning_pulls(frame.lean), reference.leaning_pulls(-frame.lean))
-    for position, row in rows_under("Pull kN", result.stdout) {
+    for position, row in tie_rows(result.stdout) {
       if both_ways is (some(outward), some(inward)) {
         (first, second) = (outward[position], inward[position])
-        expect number(row[3]).is_near(max(0.0, max(first, second)), printed_error)
-        expect number(row[4]).is_near(max(0.0, max(-first, -second)), printed_error)
+        expect number(row.leaning_pull).is_near(max(0.0, max(first, second)), printed_error)
+        expect number(row.leaning_push).is_near(max(0.0, max(-first, -second)), printed_error)
       } else {
-        expect row[3..5] == ["buckled", "buckled"]
+        expect row.leaning_pull == "buckled" and row.leaning_push == "buckled"
       }
     }
   })
