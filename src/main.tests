@@ -1,6 +1,5 @@
 // These tests run the real main on a simulated machine.
 import random { Rng }
-import vectors { Vec2, vec2 }
 import server/scenarios { CommandResult, read_file, run_command, write_file }
 import ./frame { Frame }
 import ./geometry { Point }
@@ -30,7 +29,7 @@ const pole = """
 
   """
 
-fn with_tool(scene: fn()) {
+pub fn with_tool(scene: fn()) {
   scenarios.run(main, autostart: false, files: [("example", example.utf8_lossy())], scene)
 }
 
@@ -43,7 +42,7 @@ fn golden_text(name: Str) -> Text {
   bytes.utf8_lossy()
 }
 
-fn check_golden(name: Str, exit_code: u8, command: Str = "-") {
+pub fn check_golden(name: Str, exit_code: u8, command: Str = "-") {
   expect run_command(command, input: golden_text("{name}.txt"))
     == CommandResult { exit_code, stdout: golden_text("{name}.report") }
 }
@@ -484,125 +483,6 @@ test "--svg also saves a picture, with every span and tie" with scenarios {
 
     // Each tube is drawn straight, and each span bent.
     expect picture.count("<polyline") == 10 + 24
-  })
-}
-
-fn attribute(element: Str, name: Str) -> F64 {
-  rest = element.cut_text(" {name}=\"").1 else panic("{element} has no {name}")
-  number(rest.cut('"').0)
-}
-
-// `at` is the left end of the text's baseline.
-data Label { at: Vec2<F64>, text: Text }
-
-// The picture's font is 13 pixels. These allow for a wide one, such as DejaVu Sans.
-const line_height = 15.2
-const letter_width = 8.3
-
-// Returns the ties' labels, from the top of the picture down.
-fn labels_in(picture: Str) -> List<Label> {
-  labels = picture.lines().filter(line => line.contains(", pull ")).map(line => Label {
-    at: vec2(attribute(line, "x"), attribute(line, "y")),
-    text: line.cut_last('<').0.cut_last('>').1 else panic("{line} has no text"),
-  })
-
-  labels.sorted_by(label => label.at.y)
-}
-
-test "two ties at one height have labels that can both be read" with scenarios {
-  with_tool(() => {
-    check_golden("level_ties", exit_code: 0, command: "- --tolerant --svg shape.svg")
-    labels = labels_in(read_file("shape.svg") else panic("it wasn't saved"))
-    expect labels.map(label => label.text)
-      == ["added tie at 0.3,4, pull 2.77 kN", "added tie at 1.5,4, pull 2.78 kN"]
-    expect labels[1].at.y - labels[0].at.y >= line_height
-  })
-}
-
-// Returns a portal of any size, anywhere, with ties crowded along its top and at one foot.
-fn crowded_portal(edit rng: Rng) -> Text {
-  corner = one_of(edit rng, [0.0, -987.654])
-  (width, height) = (one_of(edit rng, [1.2, 60.0]), one_of(edit rng, [0.5, 8.0]))
-  (right, top) = ((corner + width).to_fixed(3), (corner + height).to_fixed(3))
-  var lines = List<Text>(), points = Set<Text>()
-  for _ in 0..rng.between(1, 14) {
-    along = (corner + width * F64(rng.below(11)) / 10.0).to_fixed(3)
-    above = (corner + one_of(edit rng, [0.0, 0.001, 0.1, 0.3, height - 0.1, height])).to_fixed(3)
-    (tube, at) = if rng.chance(0.5) {
-      ("transom", "{along},{top}")
-    } else {
-      ("standard", "{if rng.chance(0.5) { right } else { corner.to_fixed(3) }},{above}")
-    }
-
-    if points.add(at) { lines.push("tie-point {tube} {at} stiffness 800\ntie {at}") }
-  }
-
-  heading(1.0) + """
-    tube standard steel {corner},{corner} {corner},{top} repeat 2 by {width},0
-    tube transom steel {corner},{top} {right},{top}
-    coupler transom standard stiffness 15
-    base standard {corner},{corner} repeat 2 by {width},0
-    load standard {corner},{top} down 1 out {one_of(edit rng, [0.0, 1.0, -1e9])}
-    {lines.join("\n")}
-    """
-}
-
-fn check_labels(picture: Str, stdout: Str) {
-  rows = tie_rows(stdout).sorted_by(row => (-point(row.at).y, point(row.at).x))
-  labels = labels_in(picture)
-  expect labels.map(label => label.text)
-    == rows.map(row => "{row.origin} tie at {row.at}, pull {row.pull} kN")
-
-  // The headings end 68 pixels down.
-  var above = 68.0
-  for label in labels {
-    expect label.at.y - above >= line_height
-    expect label.at.x + letter_width * F64(label.text.size) <= attribute(picture, "width")
-    above = label.at.y
-  }
-
-  expect above + line_height <= attribute(picture, "height")
-}
-
-// Each tie's line has to end on a buckled tube, at a ring that no line is drawn over.
-fn check_marks(picture: Str, tie_count: Size) {
-  lines = picture.lines()
-  last_tie = lines.find_last_where(line => line.contains("<line ")) else panic("it has a tie")
-  ends = lines
-    .filter(line => line.contains("<line "))
-    .map(line => { "{attribute(line, "x2")},{attribute(line, "y2")}" })
-
-  rings =
-    lines[last_tie + 1..].filter(line => line.contains("<circle ") and line.contains("stroke"))
-  expect ends.size == tie_count
-  expect rings.map(line => "{attribute(line, "cx")},{attribute(line, "cy")}") == ends
-  expect ends.all(end => lines.any(line => line.contains("<polyline ") and line.contains(end)))
-}
-
-test "however crowded the ties are, each has a mark and a label that can be read" (seed: u32)
-    with scenarios {
-  var rng = random.new(seed)
-  input = crowded_portal(edit rng)
-  with_tool(() => {
-    result = run_command("- --svg shape.svg", input: input)
-    picture = read_file("shape.svg") else panic("it wasn't saved")
-    check_labels(picture, result.stdout)
-    check_marks(picture, labels_in(picture).size)
-  })
-}
-
-test "the picture grows to hold more labels than the frame has room for" with scenarios {
-  input = heading(1.0) + """
-    tube beam steel 0,0 59,0
-    base beam 0,0 repeat 2 by 59,0
-    tie-point beam 0,0 stiffness 800 repeat 60 by 1,0
-    tie 0,0 repeat 60 by 1,0
-    """
-  with_tool(() => {
-    result = run_command("- --svg shape.svg", input: input)
-    picture = read_file("shape.svg") else panic("it wasn't saved")
-    check_labels(picture, result.stdout)
-    check_marks(picture, 60)
   })
 }
 
