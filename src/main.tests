@@ -1,17 +1,8 @@
-// These tests run the real main on a simulated machine.
-import random { Rng }
+// These tests run the real main on a simulated machine, each on an example that was chosen by hand.
 import server/scenarios { CommandResult, read_file, run_command, write_file }
-import ./frame { Frame }
-import ./geometry { Point }
-import ./leaning
-import ./linkage
-import ./model { Model }
-import ./reference { Reference }
-import ./report_reader {
-  InCase, case_rows, common_sections, fully_tied_factor_in, greatest_span_rows, greatest_tie_rows,
-  listed_ties, number, point, spacing_ties_in, span_rows, tie_rows, verdict_in, warnings_in,
-}
-import ./samples { fully_tied, heading, one_of, random_scaffold, with_cases }
+import ./audit { check_run }
+import ./report_reader { spacing_ties_in, warnings_in }
+import ./samples { heading }
 
 const example: [u8] = embed "../examples/independent.txt"
 
@@ -519,352 +510,6 @@ test "a picture replaces an older picture, but never the frame, however that was
       expect run_command("{source} --svg {name}", input: example)
         == refusal(2, "the picture would replace the frame's file")
       expect read_file("example") == example.utf8_lossy()
-    }
-  })
-}
-
-// Forces are printed to two places, and the finite elements are a little out too.
-const printed_error = 0.007
-
-// Checks that a printed factor isn't too high for these ties, and returns it.
-fn checked_factor(word: Str, frame: Frame, layout: [Size]) -> F64 {
-  expect (word == "moves freely") == linkage.is_mechanism(frame, layout)
-  if word == "moves freely" { return 0.0 }
-  factor = if word == "unlimited" { 1000.0 } else { number(word) }
-  expect Reference(frame, layout).is_stable(0.9999 * factor)
-  factor
-}
-
-fn check_tubes_table(stdout: Str, frame: Frame, reference: Reference) {
-  var listed_length = 0.0
-  for row in span_rows(stdout) {
-    (from, to, shown) = (point(row.from), point(row.to), number(row.compression))
-    forces = reference.forces_between(from, to)
-    expect forces.any(force => force.compression.is_near(shown, printed_error))
-    expect forces.all(force => force.compression.abs() <= shown.abs() + printed_error)
-    expect forces.map(force => force.moment.abs()).max() is some(moment)
-      and moment.is_near(number(row.moment), printed_error)
-    listed_length += (to - from).length()
-  }
-
-  expect listed_length.is_near(frame.tubes.sum(tube => tube.line.run().length()), 1e-9)
-}
-
-// Returns the force that holds each base down, to two places, or none if the frame is free. The
-// finite elements are too rough to settle a last digit, so they only check the solver's forces.
-fn checked_lifts(model: Model, layout: [Size]) -> List<F64>? {
-  if linkage.is_mechanism(model.frame, layout) { return none }
-  state = statics.solve(model, layout) else panic("it's no mechanism")
-  reference = Reference(model.frame, layout)
-  model.frame.bases.map(base => {
-    lift = -statics.base_reaction(model, state.movements, base).y.round_to(2)
-    expect lift.is_near(reference.lift(base), printed_error)
-    lift
-  })
-}
-
-// The force at each base in one case, with one tie missing or none.
-data Lifts { missing: Point?, ending: Text, forces: List<F64> }
-
-fn first_greatest(all: [Lifts], base: Int) -> Lifts? {
-  all.first_where(lifts => all.all(other => other.forces[base] <= lifts.forces[base]))
-}
-
-// Takes each case's model, and the words that end a sentence about it.
-fn expected_warnings(cases: [(Model, Text)], layout: [Size]) -> Text {
-  frame = cases[0].0.frame
-  in_place = cases.map(((model, ending)) => {
-    Lifts { missing: none, ending, forces: checked_lifts(model, layout) else panic("it stood") }
-  })
-
-  losses = layout.flat_map(missing => cases.filter_map(((model, ending)) => {
-    forces = try checked_lifts(model, layout.filter(tie => tie != missing))
-    Lifts { missing: frame.tie_points.all[missing].spot.at, ending, forces }
-  }))
-
-  var first = List<Text>(), later = List<Text>()
-  for index, base in frame.bases {
-    whole = first_greatest(in_place, index) else panic("there's a case")
-    if whole.forces[index] > 0.0 {
-      first.push(
-        "Warning: these results need the base at {base.spot.at} "
-          + "to be held down against {whole.forces[index].to_fixed(2)} kN{whole.ending}"
-      )
-    }
-
-    loss = first_greatest(losses, index) else continue
-    if loss.missing is some(tie) and loss.forces[index] > max(0.0, whole.forces[index]) {
-      later.push(
-        "Warning: without the tie at {tie}, the base at {base.spot.at} "
-          + "has to be held down against {loss.forces[index].to_fixed(2)} kN{loss.ending}"
-      )
-    }
-  }
-
-  (first + later).join("\n")
-}
-
-// Reads a run as its user would, and checks it against the finite elements and the rigid bars.
-fn check_run(result: CommandResult, frame: Frame, must_be_tolerant: Bool) {
-  points = frame.tie_points.all
-  if linkage.is_mechanism(frame, fitted_ties(frame)) {
-    expect result.exit_code == 3 and result.stdout == ""
-    return
-  }
-
-  rows = tie_rows(result.stdout)
-  layout = listed_ties(result.stdout, frame)
-  expect Set.of(layout).size == layout.size
-
-  lines = result.stdout.lines()
-  verdict = verdict_in(result.stdout)
-  factor = checked_factor(verdict.factor, frame, layout)
-  expect verdict.word == if factor >= frame.required_factor { "PASSES" } else { "FAILS" }
-  expect verdict.tie_count == "{layout.size}"
-
-  model = Model(frame)
-  state = statics.solve(model, layout) else panic("it stood")
-  leaning_forces = leaning.greatest_forces(model, state)
-  reference = Reference(frame, layout)
-  var least = factor
-  for position, row in rows {
-    expect (row.origin == "fitted") == points[layout[position]].is_fitted
-    expect number(row.pull).is_near(reference.pull(layout[position]), printed_error)
-    if leaning_forces is some(forces) {
-      expect number(row.leaning_pull).is_near(forces[position].pull, printed_error)
-      expect number(row.leaning_push).is_near(forces[position].push, printed_error)
-    } else {
-      expect row.leaning_pull == "buckled" and row.leaning_push == "buckled"
-    }
-
-    least = min(
-      least,
-      checked_factor(row.factor_without, frame, layout[..position] + layout[position + 1..]),
-    )
-  }
-
-  expect lines[1].starts_with("Tolerant") == (least >= frame.required_factor and rows.size > 0)
-  is_met = (if must_be_tolerant { least } else { factor }) >= frame.required_factor
-  expect result.exit_code == if is_met { 0 } else { 1 }
-  is_fully_tied = layout.size == points.size
-  expect result.stdout.contains("No permitted point is left") == (not is_met and is_fully_tied)
-  expect result.stdout.contains("With every permitted point") == (not is_met and not is_fully_tied)
-  if fully_tied_factor_in(result.stdout) is some(word) {
-    with_all = checked_factor(word, frame, fully_tied(frame))
-    expect with_all <= factor and with_all < frame.required_factor
-  }
-
-  expect warnings_in(result.stdout) == expected_warnings([(model, ".")], layout)
-  check_tubes_table(result.stdout, frame, reference)
-}
-
-test "what's printed for a scaffold is true of it" (seed: u32, must_be_tolerant: Bool)
-    with scenarios {
-  var rng = random.new(seed)
-  input = heading(F64(rng.between(1, 9))) + random_scaffold(edit rng)
-  with_tool(() => {
-    result = run_command(if must_be_tolerant { "- --tolerant" } else { "-" }, input: input)
-    check_run(result, description.parse(input), must_be_tolerant)
-  })
-}
-
-// Returns the longest stretch of a scaffold that stands at 0, between these heights and its top.
-fn longest_gap(frame: Frame, heights: [F64]) -> F64 {
-  ends = (heights + [0.0, frame.tubes[0].line.to.metres().y]).sorted_by(height => height)
-  List.filled_by(ends.size - 1, at => ends[at + 1] - ends[at]).max() else panic("it has two ends")
-}
-
-test "a report passes just when its factor and its listed ties keep both rules" (
-  seed: u32,
-  must_be_tolerant: Bool,
-) with scenarios {
-  var rng = random.new(seed)
-  spacing = F64(rng.between(1, 8)) / 2.0
-  input = heading(F64(rng.between(1, 9))) + random_scaffold(edit rng) + "tie-spacing {spacing}"
-  frame = description.parse(input)
-  with_tool(() => {
-    result = run_command(if must_be_tolerant { "- --tolerant" } else { "-" }, input: input)
-    expect (result.exit_code == 3) == linkage.is_mechanism(frame, fitted_ties(frame))
-    if result.exit_code == 3 { return }
-
-    rows = tie_rows(result.stdout)
-    is_spaced = longest_gap(frame, rows.map(row => point(row.at).y)) <= spacing
-    permitted = frame.tie_points.all.map(each_point => each_point.spot.at.metres().y)
-    expect is_spaced == (longest_gap(frame, permitted) <= spacing)
-    expect result.stdout.contains("\nThe gap from ") == not is_spaced
-
-    layout = listed_ties(result.stdout, frame)
-    verdict = verdict_in(result.stdout)
-    factor = checked_factor(verdict.factor, frame, layout)
-    passes = is_spaced and factor >= frame.required_factor
-    var is_tolerant = passes
-    for position, row in rows {
-      left = checked_factor(row.factor_without, frame, layout[..position] + layout[position + 1..])
-      if left < frame.required_factor { is_tolerant = false }
-    }
-
-    expect verdict.word == if passes { "PASSES" } else { "FAILS" }
-    expect result.stdout.contains("\nTolerant") == (is_tolerant and rows.size > 0)
-    expect result.exit_code == Int(not (if must_be_tolerant { is_tolerant } else { passes }))
-  })
-}
-
-// A loaded deck holds most scaffolds down, so these have wind in its place.
-test "every base that would lift is warned of" (seed: u32, must_be_tolerant: Bool) with scenarios {
-  var rng = random.new(seed)
-  scaffold = heading(F64(rng.between(1, 40))) + random_scaffold(edit rng)
-  var input = scaffold.lines().filter(line => not line.starts_with("deck")).join("\n")
-  for point in description.parse(scaffold).tie_points.all {
-    input.add("\nload standard {point.spot.at} out {rng.between(-2, 2)}")
-    if not point.is_fitted and rng.chance(0.3) { input.add("\ntie {point.spot.at}") }
-  }
-
-  with_tool(() => {
-    result = run_command(if must_be_tolerant { "- --tolerant" } else { "-" }, input: input)
-    check_run(result, description.parse(input), must_be_tolerant)
-  })
-}
-
-test "each base's warnings are the greatest of any case" (seed: u32) with scenarios {
-  var rng = random.new(seed)
-  undecked = random_scaffold(edit rng).lines().filter(line => not line.starts_with("deck"))
-  files = with_cases(edit rng, undecked.join("\n"), F64(rng.between(1, 40)))
-  cases = List.filled_by(files.alone.size, case => {
-    (Model(description.parse(files.alone[case])), " in case c{case}.")
-  })
-
-  with_tool(() => {
-    result = run_command("-", input: files.together)
-    if result.exit_code == 3 { return }
-    expect warnings_in(result.stdout)
-      == expected_warnings(cases, listed_ties(result.stdout, cases[0].0.frame))
-  })
-}
-
-// Takes the figure that --case shows for each case, and returns the greatest and its case.
-fn expected_greatest(figures: [Str], sign: F64 = 1.0) -> InCase {
-  if figures.find("buckled") is some(case) { return InCase { figure: "buckled", case: "c{case}" } }
-  forces = figures.map(figure => sign * number(figure))
-  case =
-    forces.find_where(force => forces.all(other => other <= force)) else panic("there's a case")
-  if forces[case] <= 0.0 { return InCase { figure: "0.00", case: "-" } }
-  InCase { figure: figures[case].trim_prefix("-"), case: "c{case}" }
-}
-
-// `shown` has what --case prints for each case.
-fn check_greatest_tables(whole: Str, shown: [Text]) {
-  for index, row in greatest_span_rows(whole) {
-    rows = shown.map(stdout => span_rows(stdout)[index])
-    expect rows.all(
-      of_case => (of_case.tube, of_case.from, of_case.to) == (row.tube, row.from, row.to)
-    )
-    compressions = rows.map(of_case => of_case.compression)
-    expect row.compression == expected_greatest(compressions)
-    expect row.tension == expected_greatest(compressions, sign: -1.0)
-    expect row.moment == expected_greatest(rows.map(of_case => of_case.moment))
-  }
-
-  for index, row in greatest_tie_rows(whole) {
-    rows = shown.map(stdout => tie_rows(stdout)[index])
-    expect rows.all(of_case => (of_case.at, of_case.origin) == (row.at, row.origin))
-    expect row.leaning_pull == expected_greatest(rows.map(of_case => of_case.leaning_pull))
-    expect row.leaning_push == expected_greatest(rows.map(of_case => of_case.leaning_push))
-    loss = row.factor_without
-    if loss.figure == "moves freely" {
-      expect loss.case == "-" and rows.all(of_case => of_case.factor_without == "moves freely")
-    } else {
-      case = loss.case.trim_prefix("c").to_int() else panic("'{loss.case}' isn't a case")
-      expect loss.figure == rows[case].factor_without
-    }
-  }
-}
-
-// Checks what's said of one case against a file of its own. Returns whether it passes, and whether
-// it also does with each tie missing.
-fn check_case(stdout: Str, case: Int, frame: Frame) -> (Bool, Bool) {
-  layout = listed_ties(stdout, frame)
-  row = case_rows(stdout)[case]
-  passes = checked_factor(row.factor, frame, layout) >= frame.required_factor
-  expect row.name == "c{case}" and number(row.required) == frame.required_factor
-  expect row.verdict == if passes { "passes" } else { "FAILS" }
-
-  reference = Reference(frame, layout)
-  check_tubes_table(stdout, frame, reference)
-  var is_tolerant = passes
-  for position, of_tie in tie_rows(stdout) {
-    expect number(of_tie.pull).is_near(reference.pull(layout[position]), printed_error)
-    left = checked_factor(of_tie.factor_without, frame, layout[..position] + layout[position + 1..])
-    if left < frame.required_factor { is_tolerant = false }
-  }
-
-  (passes, is_tolerant)
-}
-
-fn check_drawn_cases(seed: u32, must_be_tolerant: Bool) {
-  var rng = random.new(seed)
-  statements =
-    random_scaffold(edit rng) + (if rng.chance(0.1) { "load standard 0,2 down 500\n" } else { "" })
-  files = with_cases(edit rng, statements, F64(rng.between(1, 9)))
-  frames = files.alone.map(text => description.parse(text))
-  command = if must_be_tolerant { "- --tolerant" } else { "-" }
-  with_tool(() => {
-    whole = run_command(command, input: files.together)
-    expect (whole.exit_code == 3) == linkage.is_mechanism(frames[0], fitted_ties(frames[0]))
-    if whole.exit_code == 3 { return }
-
-    var shown = List<Text>(), passes = true, is_tolerant = true
-    for case, frame in frames {
-      result = run_command("{command} --case c{case}", input: files.together)
-      expect result.exit_code == whole.exit_code
-      expect common_sections(result.stdout) == common_sections(whole.stdout)
-      verdicts = check_case(result.stdout, case, frame)
-      passes = passes and verdicts.0
-      is_tolerant = is_tolerant and verdicts.1
-      shown.push(result.stdout)
-    }
-
-    has_ties = not listed_ties(whole.stdout, frames[0]).is_empty()
-    expect whole.stdout.starts_with(if passes { "PASSES" } else { "FAILS" })
-    expect whole.stdout.contains("\nTolerant") == (is_tolerant and has_ties)
-    expect whole.exit_code == Int(not (if must_be_tolerant { is_tolerant } else { passes }))
-    check_greatest_tables(whole.stdout, shown)
-  })
-}
-
-test "what's printed for several cases is true of each, and is the greatest that --case shows" (
-  seed: u32,
-  must_be_tolerant: Bool,
-) with scenarios {
-  check_drawn_cases(seed, must_be_tolerant)
-}
-
-// This seed draws a load so heavy that any give in the finite elements' joints shows in the forces.
-test "what's printed for a case of 1,000 kN on a braced scaffold is true of it" with scenarios {
-  check_drawn_cases(2_178_511_935, must_be_tolerant: false)
-}
-
-// The tubes are weightless, since the finite elements spread a weight along a span, where the
-// program takes the span's greatest compression.
-test "the leaning forces are the greatest of either way of leaning" (seed: u32) with scenarios {
-  var rng = random.new(seed)
-  input = heading(F64(rng.between(2, 6)))
-    + random_scaffold(edit rng).replace("heavy 0,0", "steel 0,0")
-    + "lean {rng.between(0, 4)} in 200\n"
-    + (if rng.chance(0.1) { "load standard 0,2 down 5000" } else { "" })
-  frame = description.parse(input)
-  with_tool(() => {
-    result = run_command("-", input: input)
-    if result.exit_code == 3 { return }
-    reference = Reference(frame, listed_ties(result.stdout, frame))
-    both_ways = (reference.leaning_pulls(frame.lean), reference.leaning_pulls(-frame.lean))
-    for position, row in tie_rows(result.stdout) {
-      if both_ways is (some(outward), some(inward)) {
-        (first, second) = (outward[position], inward[position])
-        expect number(row.leaning_pull).is_near(max(0.0, max(first, second)), printed_error)
-        expect number(row.leaning_push).is_near(max(0.0, max(-first, -second)), printed_error)
-      } else {
-        expect row.leaning_pull == "buckled" and row.leaning_push == "buckled"
-      }
     }
   })
 }

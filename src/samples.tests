@@ -191,6 +191,11 @@ fn random_point(edit rng: Rng) -> Point {
 
 pub fn one_of(edit rng: Rng, choices: [F64]) -> F64 { choices[rng.below(choices.size)] }
 
+// The tests leave a tie out for themselves, and not by the program's `without`.
+pub fn all_but(ties: [Size], position: Size) -> List<Size> {
+  ties[..position] + ties[position + 1..]
+}
+
 // The tests list every tie for themselves, so that they'd notice if the search overlooked one.
 pub fn fully_tied(frame: Frame) -> List<Size> {
   List.filled_by(frame.tie_points.all.size, tie => Size(tie))

@@ -3,8 +3,8 @@ import ./description
 import ./history { Reason }
 import ./reference { Reference }
 import ./samples {
-  CaseFiles, fully_tied, heading, one_of, portal, random_heap, random_scaffold, scaffold_of,
-  with_cases,
+  CaseFiles, all_but, fully_tied, heading, one_of, portal, random_heap, random_scaffold,
+  scaffold_of, with_cases,
 }
 import ./scaffold { factor_with }
 
@@ -172,8 +172,6 @@ test "if no point can back up a tie, every point still gets one" {
   expect found.layout.ties.sorted() == [0, 1, 2, 3, 4]
   expect found.additions.all(added => added.reason is :margin)
 }
-
-fn all_but(ties: [Size], position: Size) -> List<Size> { ties[..position] + ties[position + 1..] }
 
 // Follows a plan step by step, trying every choice that it had. Returns how many ties were backups.
 fn check_tolerant_plan(scaffold: Scaffold, found: Plan) -> Int {
