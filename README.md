@@ -1,18 +1,55 @@
 # scaffold-ties
 
-Finds the load at which a plane scaffold frame buckles, with loose couplers included, and adds wall
-ties where they raise it most, until the required safety factor is reached. It draws the buckled
-shape, and lists the forces in the tubes and the pull on each tie.
+A tall scaffold usually fails by bowing sideways, long before its tubes crush. This command is for the
+engineer who has to decide where to tie one to the wall. You describe a plane frame of tubes, with its
+couplers, its loads and the places where the wall can take a tie. The command finds the load at which
+the frame buckles, and adds ties where they raise it most, until the frame is as safe as you require.
+
+- The **buckling factor** is the number by which every load, including the tubes' weight and the wind,
+  would have to be multiplied to buckle the frame. You say what factor you require.
+- A **tie** anchors one point of the frame to the wall, and resists both a pull and a push. It can go
+  only at a point that you permit. A set of ties is a **layout**, and it **passes** if it gives the
+  required factor.
+- A layout is **tolerant** if it passes, and still gives that factor with any one of its ties missing.
+
+This is elastic buckling in one plane, under the loads that you give, and it isn't a design to any
+code. Read the [limits](#limits) before you rely on a report.
+
+## A first run
+The file examples/independent.txt describes a scaffold that has one tie, at its top:
+
+    # A section through an independent scaffold, 16 m tall, with a lift every 2 m.
+    # Points are x,y in metres. x runs out from the wall, and y runs up.
+    require 3
+
+    section steel diameter 48.3 wall 4 modulus 210 mass 4.37
+
+    tube inner   steel 0.3,0 0.3,16
+    tube outer   steel 1.5,0 1.5,16
+    tube transom steel 0.3,2 1.5,2   repeat 8 by 0,2
+
+    coupler transom inner stiffness 15
+    coupler transom outer stiffness 15
+    coupler transom outer stiffness 2 at 1.5,6   # this one is worn
+
+    base inner 0.3,0
+    base outer 1.5,0
+
+    deck transom 0.3,14 1.5,14 down 5   repeat 2 by 0,2
+    wind outer   1.5,0  1.5,16 out 0.2
+
+    # Windows leave nothing to tie to at 8 m.
+    tie-point inner 0.3,2  stiffness 800   repeat 3 by 0,2
+    tie-point inner 0.3,10 stiffness 800   repeat 4 by 0,2
+    tie 0.3,16
+
+From the top of the project, build the command and run it on that file:
 
     stet build
     tmp/main examples/independent.txt
-    tmp/main examples/independent.txt --tolerant --svg tmp/shape.svg
-    tmp/main golden/four_cases.txt --case storm-in
 
-`--tolerant` goes on adding ties until the frame passes with any one of them missing. `--svg` also
-draws the shape to scale. `--case` shows one of a file's [load cases](#load-cases). The exit code is 0
-if the goal is met, 1 if it isn't, 2 for bad input or a file that can't be read or written, and 3 if
-the frame can move freely. The first run prints:
+The frame's factor is only 0.987 as it's described, so the command adds three ties. It prints this
+report, whose last table is cut short here:
 
     PASSES with 4 ties: the buckling factor is 3.762, and 3 is required.
     Not tolerant of a missing tie: without the tie at 0.3,16 the factor is 1.683.
@@ -61,9 +98,13 @@ the frame can move freely. The first run prints:
     inner    0.3,2   0.3,4             6.93        0.17
     …
 
-- The **factor** multiplies every load, the tubes' weight and the wind included.
-- **Pull** and the tubes' forces are first-order, under the loads as given. A negative pull is a
-  push, and a negative compression is tension.
+## Reading the report
+The first line says whether the layout passes, and the second whether it's tolerant. After the drawing,
+the tables give the ties in the order that they were added, the forces on each tie, and the forces in
+each span. A span is the part of a tube between two neighbouring points where something acts on it.
+
+- **Pull** and the tubes' forces are first-order, which means that they ignore how far the frame bends.
+  They're for the loads as given. A negative pull is a push, and a negative compression is tension.
 - **Leaning pull** and **Leaning push** are the greatest second-order pull and push on a tie, with the
   frame out of plumb either way. Each is 0.00 if the tie never gets that kind of force, and both say
   `buckled` if the frame buckles under the loads as given.
@@ -71,22 +112,22 @@ the frame can move freely. The first run prints:
   as given. If a missing tie would make that force greater, another names the worst such tie. A loss
   that leaves the frame free is skipped. Warnings change no verdict or exit code.
 
-In the picture, each tie has a ring where it meets the frame, and a label with its place and its pull.
-The labels run down from the highest tie, with the smaller x first at one height. Each is level with
-its tie unless those above push it down, and the picture grows to hold them all.
+## Options and exit codes
 
-If a required factor is out of reach, the search goes on until every permitted point has a tie. A tie
-can lower the factor, by drawing wind into a brace. So if the fully tied layout fails, the report and
-the picture are of the layout with the highest factor that the search went through, or the last of
-equally good ones. If that's an earlier one, the report also gives the fully tied factor. The exit
-code is 1 either way, even if the earlier layout passes.
+    tmp/main examples/independent.txt --tolerant --svg tmp/shape.svg
+    tmp/main golden/four_cases.txt --case storm-in
 
-The search tries no other removals or swaps. A layout that it never went through may meet the goal
-when the reported one doesn't, or meet it with fewer ties.
+- `--tolerant` goes on adding ties until the layout is tolerant. The example then gets 7 ties.
+- `--svg` also saves a picture of the buckled shape, drawn to scale. Each tie has a ring where it meets
+  the frame, and a label with its place and its pull. The labels run down from the highest tie, with the
+  smaller x first at one height. Each is level with its tie unless those above push it down, and the
+  picture grows to hold them all.
+- `--case` shows one of a file's [load cases](#load-cases).
+- A `-` in place of the file's name reads the frame from standard input.
 
-This is elastic buckling in one plane, under the loads that are given, and it isn't a design to any
-code. Give each wind direction and each deck loading a case of its own, and read the
-[limits](#limits) before you rely on a report.
+The **goal** is a layout that passes, or with `--tolerant`, one that's tolerant. The exit code is 0 if
+the goal is met, and 1 if it isn't. It's 2 for bad input or a file that can't be read or written, and 3
+if the frame can move freely, as one can that has only hinges for joints, and no brace or tie.
 
 ## Describing a frame
 A file has a statement on each line, in any order. A point is `x,y` in metres, to the millimetre. x
@@ -123,10 +164,11 @@ With a `tie-spacing` line, a layout passes only if no gap is longer than that. O
 gaps run from the lowest base, through each fitted or added tie above it, to the highest end of any
 tube. With a tie missing, only the factor matters.
 
-Before the search, the command works up from the lowest base. Wherever a gap is too long, it adds a
-tie as high as the spacing allows, at the smaller x if there's a choice, and goes on from there. These
-ties go in even if the factor is enough without them, and are never taken back. The search starts from
-that layout. For golden/spaced_then_searched.txt, which has a tie fitted at 6 m:
+Before it searches for the best ties, the command works up from the lowest base. Wherever a gap is too
+long, it adds a tie as high as the spacing allows, at the smaller x if there's a choice, and goes on
+from there. These ties go in even if the factor is enough without them, and are never taken back. The
+search starts from that layout. This is the table for golden/spaced_then_searched.txt, which has a tie
+fitted at 6 m:
 
     Tie added at    Factor
     (as described)   3.054
@@ -134,15 +176,17 @@ that layout. For golden/spaced_then_searched.txt, which has a tie fitted at 6 m:
     0.3,10           6.285  for spacing
     0.3,12           9.585
 
-If the permitted points are too far apart, the layout FAILS whatever its factor, and the exit code is
-1. The other gaps are still closed, the search still looks for the factor, and the report names each
-gap that's left. The first example has no tie point at 8 m, so it says this for `tie-spacing 3`:
+If the permitted points are too far apart, the layout FAILS whatever its factor, and the command exits
+with code 1. The other gaps are still closed, the search still looks for the factor, and the report
+names each gap that's left. The scaffold of the first run has no tie point at 8 m, so it says this for
+`tie-spacing 3`:
 
     The gap from 6 m up to 10 m is longer than the tie spacing of 3 m.
 
 ## Load cases
-A `deck`, `wind` or `load` line may end with `group NAME`, before any `repeat`. One layout is then
-found for all of the file's cases.
+Give each wind direction and each deck loading a case of its own, and one layout is found for them all.
+A `deck`, `wind` or `load` line may end with `group NAME`, before any `repeat`, and a `case` line says
+how much of each group acts:
 
     deck tr 0.3,8 1.5,8 down 4 group work repeat 2 by 0,2
     wind std 1.5,0 1.5,10 out 0.8 group gale
@@ -160,7 +204,8 @@ that a line could give, so a deck can't be turned upward.
 A layout that keeps any `tie-spacing` passes if every case reaches its required factor, and is
 tolerant if they also do with each tie missing. Its **margin** is the least, over the cases, of the
 factor divided by the required one. That case **governs**, even if another's factor is lower. The
-search compares layouts by their margins, and a layout's factor is always its governing case's:
+search compares layouts by their margins, and a layout's factor is always its governing case's. These
+are parts of the report on golden/four_cases.txt:
 
     PASSES with 3 ties: the buckling factor is 3.023, and 3 is required in case working.
     Not tolerant of a missing tie: without the tie at 0.3,6 the factor is 2.019 in case working.
@@ -180,6 +225,17 @@ search compares layouts by their margins, and a layout's factor is always its go
   cases' positive and negative compressions, each of which is at the end with the larger force.
 - `--case NAME` draws that case on the same layout, and gives its own tables of ties and tubes, in the
   form for a file without cases. The rest of the report and the exit code don't change.
+
+## How the ties are chosen
+The search adds one tie at a time. It tries every free tie point and takes the best, and it stops once
+the goal's factors are reached.
+
+If a required factor is out of reach, the search goes on until every permitted point has a tie. A tie
+can lower the factor, by drawing wind into a brace. So if the fully tied layout falls short of a
+factor, the last ties may be taken back. The report and the picture are then of the layout with the
+highest margin that the search went through, or the last of equally good ones. If that's an earlier
+one, the report also gives the fully tied factor. The exit code is 1 either way, even if the earlier
+layout passes.
 
 ## Limits
 These can make a frame look safer than it is:
@@ -202,8 +258,15 @@ These can make a frame look safer than it is:
   under the tube's weight. One was 8% low. Loads of 0 that cut the spans shorter bring it closer.
 - A span that's in compression at one end and in tension at the other shows only the larger force.
 - A run that's refused leaves any earlier picture as it was, so that may still say PASSES.
+- Crossings that round to the same millimetre are analysed as one joint, which can give a higher factor
+  than the exact crossings would.
+- The allowance for rounding is an estimate. A compression that's too slight to tell from rounding can
+  be called unlimited, if the frame would stand with it at a million times the required factor.
 
 These err on the safe side:
+- The search finds the best next tie, and not always the fewest ties. It takes back only its last ones,
+  and tries no other removals or swaps. So a layout that it never went through may meet the goal when
+  the reported one doesn't, or meet it with fewer ties.
 - A span's greatest compression is used for its whole length. So a long span that's loaded mainly by
   its own weight is rated low, a bare pole at a third of its real factor.
 - A frame that's free as described, with just its fitted ties, is refused, even if a tie would hold it.
@@ -212,93 +275,77 @@ These err on the safe side:
   very short spans don't make it so, but a run of them that's over 50 mm long can, such as 200 tie
   points 1 mm apart.
 
-## How it works
-Each span has its exact stiffness under axial force (src/beam.stet), so there's no mesh to refine.
-The lowest eigenvalue is found by bisection on whether the frame's stiffness is positive definite
-(src/buckling.stet). Every free tie point is tried at each step (src/ties.stet). That finds the best
-next tie, and not always the fewest ties. Joints that are a few millimetres apart are measured from
-one another (src/datums.stet), so that rounding in a very short span doesn't spoil the rest. The
-solver works up a tall frame and along a wide one, which keeps its matrix narrow (src/sweep.stet).
-
 A scaffold 100 m tall takes about a second, and a frame of 20 bays and 25 lifts about 8 seconds. One
-of 40 bays and 40 lifts takes 3 minutes. Each load case takes up to about as long again. A slight slope or
-rake makes little difference.
+of 40 bays and 40 lifts takes 3 minutes. Each load case takes up to about as long again. A slight slope
+or rake makes little difference.
 
 ## What's proved
-The proofs show that the right verdict is drawn from the solver's factors. **That those factors are
-right is only tested**, and so are reading the file, multiplying each case's loads and working out the
-forces. The proofs cover every run that finishes without a panic. A file without cases counts as one case.
+**The verdicts and the exit code are proved to follow from the solver's factors. That those factors are
+right is only tested.** The proofs cover every run that finishes without a panic, and a file without
+cases counts as one case.
 
-Verdicts:
-- A layout passes exactly when it has no gap longer than the spacing, and its own ties give every case
-  its required factor. If any case falls short, the one that governs does.
-- It's tolerant of a missing tie exactly when it passes, and still reaches those factors with each tie
-  removed in turn.
-- The report's first line starts with PASSES if the layout passes, and otherwise with FAILS. Its
-  second starts with Tolerant exactly when the layout is tolerant and has a tie.
-- After a report, the exit code is 0 if the goal is met, and otherwise 1. The goal is to pass, or with
-  `--tolerant`, to be tolerant. A refused frame, or a picture that can't be saved, gives 2 or more.
-- If the solver finds that the frame as described can move freely, the exit code is 3, and no report
-  or picture is made. That a frame which stands is never refused is only tested.
-
-Ties:
+- The report says PASSES exactly when the layout's own ties give every case its required factor, and
+  leave no gap longer than the spacing. If any case falls short, the one that governs does.
+- It says Tolerant exactly when the layout passes, has a tie, and still reaches those factors with each
+  tie removed in turn. A frame that passes without `--tolerant` never gets a failing layout with it.
+- After a report, the exit code is 0 if the goal is met, and otherwise 1. A refused frame, or a picture
+  that can't be saved, gives 2 or more. If the solver finds that the frame as described can move
+  freely, the code is 3, and no report or picture is made.
 - Every tie is at a permitted point, no two are at one point, and the fitted ties are kept.
-- The layout breaks the spacing only if it would even with a tie at every permitted point.
 - The ties for spacing come first, from the bottom up, and are never taken back. A file with no
-  `tie-spacing` gets none. Which points get them, and that none is spare, are only tested.
-- After those, no tie is added once the goal's factors are reached. The search gives up only after
-  it has tied every point. That each tie goes at the best point is only tested.
-- Ties are taken back only if the fully tied layout falls short of a factor. The exit code is then 1.
-- If any layout that the search went through reached every required factor, so does the one that's
-  reported. The search starts with the ties for spacing already in.
-- A frame that passes without `--tolerant` never gets a failing layout with it.
+  `tie-spacing` gets none. The spacing is broken only if it would be with every permitted point tied.
+- After those, no tie is added once the goal's factors are reached, and the search gives up only after
+  it has tied every point. Ties are taken back only if the fully tied layout falls short of a factor,
+  and the exit code is then 1. If any layout that the search went through, with its ties for spacing
+  in, reached every required factor, so does the one that's reported.
+- Of the forces that were worked out, the greatest over the cases is picked, and so is the missing tie
+  that lifts each base most. Gathering those forces and printing them are only tested.
+- A finite factor above 0 is one at which the solver's own test finds the frame stable. A factor is
+  "unlimited" exactly when the solver finds no span in compression, and that test finds the frame
+  stable at a million times the required factor. The test itself isn't proved right.
 
-Greatest forces. Only the picking is proved, and not gathering the forces or printing them:
-- For each base, the missing tie and the case that are picked as worst lift it the most. A loss that
-  leaves the frame free is skipped.
-- Of a force's values in the cases, the greatest is picked, along with a case that has it.
-
-The solver is proved to agree with its own stability test, but that test isn't proved right:
-- A factor above 0 is one at which the test finds the frame stable.
-- The factor is "unlimited" exactly when the solver finds no span in compression, and the test finds
-  the frame stable at a million times the required factor.
+Indexes, and a few facts such as that a layout which has just stood still stands, are checked as the
+program runs. If one is false, it panics, and stops with exit code 101.
 
 ## What's only tested
-- That the solver's factor is never too high. Factors are compared with Euler's, Winter's and
-  Greenhill's results, and on random scaffolds with a separate finite element analysis. Other tests
-  add huge loads beside small ones, cut spans of 1 mm, and make a frame all but free. Crossings that
-  round to the same millimetre are analysed as one joint, which can give a higher factor than the
-  exact crossings would.
-- The allowance for rounding, which is an estimate. A compression that's too slight to tell from
-  rounding can be called unlimited, if the frame would stand with it at a million times the required
-  factor.
-- The forces. Reactions are checked to balance the loads. On random scaffolds, the printed tube
-  forces, moments and pulls are compared with the finite elements. Leaning pulls and pushes are
-  compared with textbook cases, and on weightless scaffolds with the finite elements.
-- The warnings. On random scaffolds they're worked out again with each tie missing, from forces that
-  are compared with the finite elements.
-- Telling that a frame can move freely, and that a sound one isn't refused. Random heaps of tubes,
-  single loose parts on a scaffold, and crossings just beside a base or a tie are compared with an
-  exact model of rigid bars.
-- That each tie that the search adds is the best one, and with `--tolerant`, that it backs up the
-  worst loss. Points that are tuned to within a millionth of the required factor check that one which
-  passes is chosen. If the fully tied layout fails, that the one reported has the highest margin on
-  the way.
-- Where the ties for spacing go, and which gaps are named. On random tie points, they're compared with
-  a plain climb up the frame, and with the sorted heights of the ties.
-- Load cases. On random scaffolds, each case is compared with a file of its own that's multiplied by
-  hand, and with the finite elements. The governing case is checked to be the first with the least
-  margin, and each greatest force to be the greatest that `--case` shows.
-- Reading the file. Random scaffolds get the same factor with rigid splices, and in any order. Random
-  coupler lines either hold every tube that they name, or are refused as ambiguous. Random words are
-  read whole up to a comment, and a modulus of any size is read or refused as it should be.
-- That a slope or a rake costs little time. Large frames are timed against their level, plumb twins,
-  and random ones are checked to get as narrow a matrix.
-- That the picture's labels can be read. For random crowds of ties, they're checked to be in order,
-  apart and inside the picture, with letters as wide as DejaVu Sans's digits.
-- Rounding factors down, the rest of the report, the drawings, including the verdict in the picture,
-  and that the picture never replaces the frame's file.
+**That a factor is never too high, that the forces are right, and that a frame is refused just when it
+can move freely, are tested and not proved.**
 
-## What's checked at run time
-Indexes, and a few facts such as that a layout which has just stood still stands, are checked as the
-program runs. If one is false, it stops with exit code 101.
+- Factors are compared with Euler's, Winter's and Greenhill's results, and on random scaffolds with a
+  separate finite element analysis. Other tests try huge loads, 1 mm spans and frames that are all but
+  free.
+- Forces, pulls and warnings are compared with the finite elements, and reactions have to balance the
+  loads. Leaning forces are compared with textbook cases, and with the elements only on weightless
+  frames.
+- Whether a frame moves freely is compared with an exact model of rigid bars.
+- That each new tie or backup is the best one, and that the best layout is kept when ties are taken
+  back, are checked by trying every choice. The ties for spacing, and the gaps that are named, are
+  compared with a plain climb up the frame.
+- Each load case is compared with a file of its own that's multiplied by hand. The governing case has
+  to be the first with the least margin, and each greatest force the greatest that `--case` shows.
+- Reading the file is tried on random frames, with their lines in any order and their tubes spliced.
+- A frame that slopes or rakes is timed against its level, plumb twin.
+- The picture's labels are checked to be in order, apart and inside it, with letters as wide as DejaVu
+  Sans's digits. Rounding factors down, the rest of the report and the drawings, the picture's verdict,
+  and that the picture never replaces the frame's file are only tested too.
+
+## Working on the code
+`stet prove --thorough` and then `stet test --thorough --scripts` check a change. NOTES.md has the
+rules that must always hold, and the finer ones that this page leaves out. A run goes through src/ in
+this order:
+
+1. description.stet reads the file, and couplers.stet works out which tubes are held together.
+2. model.stet makes the frame into spans and springs. Each span has its exact stiffness under axial
+   force (beam.stet), so there's no mesh to refine. Joints that are a few millimetres apart are measured
+   from one another (datums.stet), so that rounding in a very short span doesn't spoil the rest. The
+   solver works up a tall frame and along a wide one, which keeps its matrix narrow (sweep.stet).
+3. statics.stet finds the forces, and buckling.stet finds the lowest eigenvalue, by bisection on
+   whether the frame's stiffness is positive definite. scaffold.stet does that for each case, and
+   compares margins.
+4. ties.stet is the search. It starts from the ties that spacing.stet asks for, chooses each new one by
+   ranking.stet, records it in history.stet, and takes its verdicts from rating.stet.
+5. results.stet solves the chosen layout, which report.stet puts into words and svg.stet draws.
+
+The tests of whole runs are in main.tests, random_runs.tests and labels.tests. The slow models that the
+tests compare with, such as reference.tests and linkage.tests, are kept apart from the code on purpose,
+so that one slip can't change both.
