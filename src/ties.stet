@@ -160,6 +160,7 @@ pub proof fn tolerance_costs_no_pass(scaffold: Scaffold, plain: Plan, tolerant: 
     prove first == plain.layout.ties
     prove spaced_ties(scaffold.frame) returns _
     if spaced_ties(scaffold.frame) returns spaced {
+      // Every layout that the second search went through failed, so the goal never swayed it.
       prove every count in spaced.size..=second.size {
         falls_short(scaffold, second[..count], :pass)
       }
